@@ -1,0 +1,8 @@
+// What a sentencing order says. Nothing here depends on how or when it arrived.
+import ./calendar { Day }
+
+// Orders are replayed in the order of these fields: by case, then by effective date, and on the
+// same date by number.
+pub data Order { case_number: Text, effective: Day, number: Text, days: u32 }
+
+Order is Ordered
