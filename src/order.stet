@@ -3,6 +3,17 @@ import ./calendar { Day }
 
 // Orders are replayed in the order of these fields: by case, then by effective date, and on the
 // same date by number.
-pub data Order { case_number: Text, effective: Day, number: Text, days: u32 }
+pub data Order {
+  case_number: Text,
+  effective: Day,
+  number: Text,
+  days: u32,
+  supersedes: List<Text> = [],
+}
 
 Order is Ordered
+
+// An order's number only identifies it within its case.
+pub data OrderId { case_number: Text, number: Text }
+
+pub fn Order.id(self) -> OrderId { OrderId { case_number: @case_number, number: @number } }

@@ -1,12 +1,27 @@
-// Replays orders by effective date, to find when each one's term starts and ends.
+// Replays orders by effective date, to find which of them apply, and when each one's term starts
+// and ends.
 import ./calendar { Day }
-import ./order { Order }
+import ./order { Order, OrderId }
 
 // An applied order. `end` is the first day that isn't served under it.
 pub data Term { order: Order, start: Day, end: Day }
 
 pub data Replay {
-  terms: List<Term>,  // by case, and then by date
+  terms: List<Term>,              // by case, and then by date
+  voided_by: Map<OrderId, Text>,  // the number of the earliest order that supersedes it
+  disputed: Set<OrderId>,         // the numbers that two different orders have
+}
+
+pub spec fn is_voided(orders: [Order], id: OrderId) -> Bool {
+  any other in orders {
+    other.case_number == id.case_number and other.supersedes.has(id.number)
+  }
+}
+
+pub spec fn is_disputed(orders: [Order], id: OrderId) -> Bool {
+  any a in orders {
+    any b in orders { a != b and a.id() == id and b.id() == id }
+  }
 }
 
 // Whether each term starts as soon as its order is in effect and its case's last term has ended.
@@ -21,10 +36,36 @@ pub spec fn starts_on_time(terms: [Term]) -> Bool {
 }
 
 pub fn replay(orders: [Order]) -> Replay {
+  claim every id: OrderId { result.voided_by.has(id) == is_voided(orders, id) }
+  claim every id: OrderId { result.disputed.has(id) == is_disputed(orders, id) }
+
+  // The terms are those of the orders that are neither voided nor disputed.
+  claim every term in result.terms {
+    orders.has(term.order)
+      and not is_voided(orders, term.order.id())
+      and not is_disputed(orders, term.order.id())
+  }
+
+  claim every order in orders {
+    is_voided(orders, order.id())
+      or is_disputed(orders, order.id())
+      or any term in result.terms { term.order == order }
+  }
+
+  // They run in order of effective date, and no order is served twice.
+  claim result.terms.strictly_sorted((a, b) => a.order < b.order)
+  claim every i, a in result.terms {
+    every j, b in result.terms { i == j or a.order.id() != b.order.id() }
+  }
+
   claim every term in result.terms { term.end == term.start + term.order.days }
   claim starts_on_time(result.terms)
 
-  Replay { terms: schedule(in_replay_order(orders)) }
+  sorted = in_replay_order(orders)
+  voided_by = find_voided(sorted)
+  disputed = find_disputed(sorted)
+  standing = sorted.filter(order => not voided_by.has(order.id()) and not disputed.has(order.id()))
+  Replay { terms: schedule(standing), voided_by, disputed }
 }
 
 pub proof fn arrival_is_ignored(first: [Order], second: [Order]) {
@@ -42,8 +83,65 @@ fn in_replay_order(orders: [Order]) -> List<Order> {
   claim every order in orders { result.has(order) }
 
   var sorted = orders.sorted()
+  prove sorted.sorted((a, b) => a < b)
   sorted.dedup()
+  prove sorted.sorted((a, b) => a < b)
+  prove every i in 1..sorted.size { sorted[i - 1] < sorted[i] }
+  proof rises_throughout(sorted)
   sorted
+}
+
+proof fn rises_throughout(orders: [Order]) {
+  require orders.sorted((a, b) => a < b), every i in 1..orders.size { orders[i - 1] != orders[i] }
+  claim orders.strictly_sorted((a, b) => a < b)
+
+  prove every j in 0..orders.size {
+    every i in 0..j { orders[i] < orders[j] }
+  } by {
+    is_before(orders[i], orders[j - 1], orders[j])
+  }
+}
+
+proof fn is_before(a: Order, b: Order, c: Order) {
+  claim if not (b < a) and not (c < b) and b != c { a < c }
+}
+
+// An order voids those that it names even if it's voided itself, so nothing ever comes back.
+fn find_voided(orders: [Order]) -> Map<OrderId, Text> {
+  claim every id: OrderId { result.has(id) == is_voided(orders, id) }
+
+  var voided_by = Map<OrderId, Text>()
+  for order in orders {
+    for number in order.supersedes {
+      id = OrderId { case_number: order.case_number, number }
+      if not voided_by.has(id) { voided_by[id] = order.number }
+    }
+  }
+
+  voided_by
+}
+
+fn find_disputed(orders: [Order]) -> Set<OrderId> {
+  claim every id: OrderId { result.has(id) == is_disputed(orders, id) }
+
+  var first_with = Map<OrderId, Order>(), disputed = Set<OrderId>()
+  for at, order in orders {
+    invariant every id, first in first_with { first.id() == id and orders.has(first) }
+    invariant every id in disputed { is_disputed(orders, id) }
+    invariant every i in 0..at {
+      first_with.get(orders[i].id()) is some(first)
+        and (first == orders[i] or disputed.has(orders[i].id()))
+    }
+
+    id = order.id()
+    if first_with.get(id) is some(first) {
+      if first != order { disputed.add(id) }
+    } else {
+      first_with[id] = order
+    }
+  }
+
+  disputed
 }
 
 // Lays each case's terms end to end.

@@ -2,6 +2,10 @@ fn order(number: Str, effective: Day, days: u32) -> Order {
   Order { case_number: "A", effective, number, days }
 }
 
+fn correction(number: Str, effective: Day, days: u32, supersedes: Str) -> Order {
+  Order { ..order(number, effective, days), supersedes: [supersedes] }
+}
+
 // Each applied order's number, start and end.
 fn timeline(orders: [Order]) -> List<(Text, Int, Int)> {
   replay(orders).terms.map(term => (copy term.order.number, Int(term.start), Int(term.end)))
@@ -27,6 +31,30 @@ test "one case doesn't delay another" {
 
 test "an order that's sent twice is served once" {
   expect timeline([order("1", 0, 10), order("1", 0, 10)]) == [("1", 0, 10)]
+}
+
+test "a correction voids an order, whether it's dated before it or after" {
+  for effective in [90, 150] {
+    orders = [order("1", 100, 365), order("2", 200, 10), correction("3", effective, 30, "1")]
+    expect timeline(orders) == [("3", effective, effective + 30), ("2", 200, 210)]
+    expect replay(orders).voided_by == Map.of_pairs([(orders[0].id(), "3")])
+  }
+}
+
+test "superseding a correction doesn't bring back what it voided" {
+  orders = [order("1", 0, 100), correction("2", 0, 50, "1"), correction("3", 0, 20, "2")]
+  expect timeline(orders) == [("3", 0, 20)]
+}
+
+test "a correction only reaches its own case" {
+  other = Order { ..correction("2", 0, 5, "1"), case_number: "B" }
+  expect timeline([order("1", 0, 10), other]) == [("1", 0, 10), ("2", 0, 5)]
+}
+
+test "neither of two different orders with one number is applied" {
+  orders = [order("1", 0, 10), order("2", 5, 1), order("1", 9, 20)]
+  expect timeline(orders) == [("2", 5, 6)]
+  expect replay(orders).disputed == Set.of([orders[0].id()])
 }
 
 expect timeline([]).is_empty()
