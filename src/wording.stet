@@ -1,0 +1,115 @@
+// Reads an order from the labeled lines in a message's text.
+import unicode
+import ./calendar
+import ./order { Order }
+
+pub table Field | label: Str   | expected: Str {
+  case_number   | "Case"       | "a case number"
+  number        | "Order"      | "an order number"
+  effective     | "Effective"  | "a date as YYYY-MM-DD"
+  term          | "Term"       | "a whole number of days"
+  supersedes    | "Supersedes" | "order numbers with commas between them"
+}
+
+// Each way to write a label, in lower case.
+table field_labeled(label: Str) -> Field? {
+  "case" or "case number"         => :case_number
+  "order" or "order number"       => :number
+  "effective" or "effective date" => :effective
+  "term"                          => :term
+  "supersedes" or "supercedes"    => :supersedes
+  else                            => none
+}
+
+pub type Problem =
+  | missing(Field)
+  | repeated(Field)
+  | invalid(Field)
+  | supersedes_itself
+  | unlabeled_correction
+
+pub fn Problem.explain(self) -> Text {
+  match self {
+    :missing(field) => "it has no \"{field.label}:\" line"
+    :repeated(field) => "it has more than one \"{field.label}:\" line"
+    :invalid(field) => "its \"{field.label}:\" line should give {field.expected}"
+    :supersedes_itself => "it supersedes its own order number"
+    :unlabeled_correction => "it speaks of superseding, but has no \"Supersedes:\" line"
+  }
+}
+
+pub fn read_order(text: Str) -> Order {
+  lines = labeled_lines(text)
+  case_number = identifier(required(lines, :case_number)) else fail Problem.invalid(:case_number)
+  number = identifier(required(lines, :number)) else fail Problem.invalid(:number)
+  effective = calendar.parse(required(lines, :effective)) else fail Problem.invalid(:effective)
+  days = parse_days(required(lines, :term)) else fail Problem.invalid(:term)
+
+  // Reading a correction as a new order would add its term to the one that it's meant to replace.
+  listed = optional(lines, :supersedes)
+  if listed is none and speaks_of_superseding(text) { fail Problem.unlabeled_correction }
+  supersedes = parse_numbers(listed else "") else fail Problem.invalid(:supersedes)
+  if supersedes.has(number) { fail Problem.supersedes_itself }
+
+  Order { case_number, effective, number, days, supersedes }
+}
+
+type Line { field: Field, value: Str }
+
+// Lines that a reply quotes with ">" have no label that's known, so they're left out too.
+fn labeled_lines(text: Str) -> List<Line> {
+  text.lines().filter_map(line => {
+    (label, value) = line.cut(':')
+    field = try field_labeled(unicode.trim(label).lower_ascii())
+    Line { field, value: unicode.trim(try value) }
+  })
+}
+
+fn optional(lines: [Line], field: Field) -> Str? {
+  if lines.count(line => line.field == field) > 1 { fail Problem.repeated(field) }
+  lines.first_where(line => line.field == field)?.value
+}
+
+fn required(lines: [Line], field: Field) -> Str {
+  optional(lines, field) else fail Problem.missing(field)
+}
+
+// "Superseding" isn't one of these, since ordinary orders cite superseding indictments.
+const superseding_words: List<Text> = ["supersedes", "superseded", "supercedes", "superceded"]
+
+fn speaks_of_superseding(text: Str) -> Bool {
+  text.lower_ascii().lines().any(line => {
+    not line.trim().starts_with(">") and superseding_words.any(word => line.contains(word))
+  })
+}
+
+// Returns a case or order number in the one spelling by which it's compared. The rules are strict
+// because a stray period or a look-alike dash would otherwise start a case of its own.
+fn identifier(written: Str) -> Text? {
+  text = written.upper_ascii().words().list().join(" ")
+  is_valid = is_alphanumeric(try text.bytes.first())
+    and is_alphanumeric(try text.bytes.last())
+    and text.bytes.all(byte => is_alphanumeric(byte) or " -./:_".has(byte))
+    and text != "NONE"
+  if is_valid { text } else { none }
+}
+
+fn is_alphanumeric(byte: u8) -> Bool { byte.is_letter() or byte.is_digit() }
+
+// Reads "90" or "90 days".
+fn parse_days(written: Str) -> u32? {
+  lower = written.lower_ascii()
+  digits = lower.strip_suffix("days") else lower.trim_suffix("day")
+  u32.of(try unicode.trim(digits).parse_digits(10))
+}
+
+// The result is sorted, so that listing the same numbers another way doesn't make a different
+// order.
+fn parse_numbers(written: Str) -> List<Text>? {
+  var numbers = List<Text>()
+  if written.is_empty() or written.equals_no_case_ascii("none") { return numbers }
+  for item in written.split(',') { numbers.push(try identifier(unicode.trim(item))) }
+  numbers.sort()
+  numbers.dedup()
+  numbers
+}

@@ -1,0 +1,72 @@
+import time
+
+const plain = "Case: CR-7\nOrder: 2\nEffective: 1970-01-11\nTerm: 90 days\n"
+const expected = Order { case_number: "CR-7", effective: 10, number: "2", days: 90 }
+
+expect read_order(plain) == expected
+
+test "an order reads back as it was written" (
+  date: time.Date,
+  days: u32,
+  case_number: u16,
+  old_numbers: List<u8>,
+) {
+  supersedes = Set.of(old_numbers.map(number => "{number}")).keys().sorted()
+  text = "Term: {days}\nSupersedes: {old_numbers.map(number => "{number}").join(", ")}\n"
+    + "Order: new\nEffective: {date}\nCase: {case_number}"
+  expect read_order(text) == Order {
+    case_number: "{case_number}",
+    effective: date.day_number(),
+    number: "NEW",
+    days,
+    supersedes,
+  }
+}
+
+test "letter case, spacing, prose and quoted lines make no difference" {
+  text = "Dear clerk:\r\n\r\n CASE NUMBER :\u{a0}cr-7 \r\norder number:2\r\n"
+    + "Effective date:\t1970-01-11\r\nterm: 90 Days\r\n> Term: 5\r\n> Supersedes: 1\r\nCase\r\n"
+  expect read_order(text) == expected
+  expect read_order(plain.replace("CR-7", "2026  cf 12")).case_number == "2026 CF 12"
+}
+
+test "each of the first four fields is needed, just once" {
+  at = each(0..4)
+  field = Field.all[at]
+  line = plain.lines()[at]
+  expect read_order(plain.replace(line, "")) fails Problem.missing(field)
+  expect read_order("{plain}{line}") fails Problem.repeated(field)
+}
+
+test "a term is a whole number of days" {
+  expect read_order(plain.replace("90 days", "1 day")).days == 1
+  expect read_order(plain.replace("90 days", "0")).days == 0
+  term = each("", "days", "-5", "1.5", "1,000", "3 years", "90 days suspended", "4294967296")
+  expect read_order(plain.replace("90 days", term)) fails Problem.invalid(:term)
+}
+
+test "a date that's ambiguous or doesn't exist is refused" {
+  date = each("", "03/04/2026", "2026-02-30", "2026-3-4")
+  expect read_order(plain.replace("1970-01-11", date)) fails Problem.invalid(:effective)
+}
+
+test "a case number that might be another's misspelling is refused" {
+  number = each("", "CR-7.", "CR\u{2013}7", "CR-7 (amended)", "CR-7, CR-8", "CR\u{1b}7", "none")
+  expect read_order(plain.replace("CR-7", number)) fails Problem.invalid(:case_number)
+}
+
+test "what an order supersedes" {
+  expect read_order("{plain}Supersedes: None") == expected
+  expect read_order("{plain}Supersedes:") == expected
+  expect read_order("{plain}Supercedes: 3, 1a,3").supersedes == ["1A", "3"]
+  expect read_order("{plain}Supersedes: 1,\n 3") fails Problem.invalid(:supersedes)
+  expect read_order("{plain}Supersedes: 1\nSupersedes: 3") fails Problem.repeated(:supersedes)
+  expect read_order("{plain}Supersedes: 1, 2") fails Problem.supersedes_itself
+}
+
+test "a correction in prose isn't taken for a new order" {
+  expect read_order("{plain}This supersedes order 1.") fails Problem.unlabeled_correction
+  expect read_order("{plain}On count 1 of the superseding indictment.") == expected
+  expect read_order("{plain}Supersedes order: 1") fails Problem.unlabeled_correction
+  expect read_order("{plain}Supersedes: 1\nThis supersedes order 1.").supersedes == ["1"]
+}
