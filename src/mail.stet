@@ -1,0 +1,67 @@
+// Reads a mailbox, keeping only the order and a few headers from each message.
+import io
+import system
+import time
+import zone
+import extra/mbox
+import extra/mime
+import ./order { Order }
+import ./wording
+
+// The subject and the date only help a person to find the message. No rule depends on them.
+pub data Message { subject: Text = "", sent: time.Date? = none, content: Content }
+
+pub type Content = order(Order) | unreadable(reason: Text)
+
+type Unreadable { reason: Text }
+
+// Returns every message, in the mailbox's order. `source` gives the next piece of the file.
+pub fn read_mailbox(source: fn() -> List<u8>? fails io.Error) -> List<Message> {
+  var reader = mbox.Reader.new(), messages = List<Message>()
+  reader.max_message_bytes = system.no_limit
+
+  // A sender's wrong Content-Length could otherwise swallow the next message without a trace.
+  reader.trusts_content_length = false
+  while reader.next(() => source()) is some(stored) { messages.push(read_message(stored.bytes)) }
+
+  messages
+}
+
+fn read_message(bytes: [u8]) -> Message {
+  (root, flaws) = mime.parse(bytes, mime.Limits {})
+  content = {
+    // In an export that stopped early, "Term: 365" may have become "Term: 36".
+    if not bytes.ends_with("\n") { fail Unreadable { reason: "it's cut off" } }
+    if flaws.first() is some(flaw) { fail Unreadable { reason: "it's damaged: {flaw}" } }
+    Content.order(wording.read_order(plain_text(root)))
+  } catch e {
+    match e {
+      Unreadable(unreadable) => Content.unreadable(unreadable.reason)
+      wording.Problem(problem) => Content.unreadable(problem.explain())
+    }
+  }
+
+  Message {
+    subject: root.headers.get_text("subject") else "",
+    sent: sent_date(root.headers),
+    content,
+  }
+}
+
+fn plain_text(root: mime.Part) -> Text {
+  var texts = List<Text>()
+  for part in root.body_parts("text/plain") {
+    if part.headers.content_type() != "text/plain" { continue }
+    texts.push(part.text_strict() catch e {
+      fail Unreadable { reason: "its text can't be decoded: {e}" }
+    })
+  }
+
+  if texts.is_empty() { fail Unreadable { reason: "it has no plain-text body" } }
+  texts.join("\n")
+}
+
+// The date is the one on the sender's own calendar.
+fn sent_date(headers: mime.Headers) -> time.Date? {
+  (try zone.parse_email_date(try headers.get_text("date"))).local_time().date
+}

@@ -1,0 +1,79 @@
+import codec
+import tasks
+
+const separator = "From court@example.org Mon Mar  2 09:00:00 2026\n"
+const body = "Case: CR-7\nOrder: 2\nEffective: 1970-01-11\nTerm: 365\n"
+const expected = Content.order(Order { case_number: "CR-7", effective: 10, number: "2", days: 365 })
+const html = "Content-Type: text/html\n\n<p>\n{body}</p>\n"
+
+const alternatives = "Content-Type: multipart/alternative; boundary=b\n\n"
+  + "--b\nContent-Type: text/plain\n\n{body}--b\n{html}--b--\n"
+
+fn read_all(file: [u8]) -> List<Message> {
+  var pieces = file.chunks(7).map(piece => copy piece).reversed()
+  read_mailbox(() => pieces.pop())
+}
+
+fn contents(file: Str) -> List<Content> { read_all(file).map(message => copy message.content) }
+
+test "a message gives its subject, its date and its order" {
+  headers = "Subject: =?utf-8?Q?Pe=C3=B1a?=\nDate: Mon, 2 Mar 2026 23:30:00 -0800\n"
+  message = Message { subject: "Peña", sent: time.Date.of(2026, 3, 2), content: expected }
+  file = "{separator}{headers}\n{body}"
+  expect read_all(file) == [message]
+  expect read_all(file.replace("\n", "\r\n")) == [message]
+}
+
+test "an order needs no subject or date" {
+  expect read_all("{separator}Date: soon\n\n{body}") == [Message { content: expected }]
+}
+
+test "the text may be encoded, or have an HTML version beside it" {
+  message = each(
+    "Content-Transfer-Encoding: base64\n\n{codec.base64(body)}\n",
+    "Content-Transfer-Encoding: quoted-printable\n\n{body.replace("365", "3=\n65")}",
+    copy alternatives,
+  )
+  expect contents("{separator}{message}") == [expected]
+}
+
+test "a message that can't be read keeps its place, and says why" {
+  (message, reason) = each(
+    ("Subject: Lunch\n\nNoon?\n", "it has no \"Case:\" line"),
+    (html, "it has no plain-text body"),
+    ("Content-Transfer-Encoding: rot13\n\n{body}", "its text can't be decoded: "),
+    (alternatives.replace("--b--\n", ""), "it's damaged: "),
+    ("", "it's cut off"),
+  )
+  good = "{separator}To: clerk\n\n{body}\n"
+  [first, :unreadable(given), last] = contents("{good}{separator}{message}\n{good}") else {
+    panic("the second of three is unreadable")
+  }
+
+  expect first == expected and last == expected
+  expect given.starts_with(reason)
+}
+
+test "an export that stops inside a term doesn't shorten it" {
+  expect contents("{separator}To: clerk\n\n{body.trim_suffix("5\n")}")
+    == [:unreadable("it's cut off")]
+}
+
+test "a Content-Length can't hide the next message" {
+  rest = "Hello\n\n{separator}To: clerk\n\n{body}"
+  expect contents("{separator}Content-Length: {rest.size}\n\n{rest}\n").get(1) == expected
+}
+
+expect read_all("").is_empty()
+expect read_all(body) fails mbox.FormatError {}
+
+test "a damaged message is still one message" (position: u16, new_byte: u8?) {
+  var message = copy alternatives.bytes
+  index = Int(position) % message.size
+  if new_byte is some(byte) { message[index] = byte } else { message.truncate(index) }
+  count = tasks.isolated(
+    limits: tasks.Limits { cpu: :total(1s), memory: 1 << 28 },
+    () => read_all(concat([separator, message])).size,
+  )
+  expect count == 1
+}
