@@ -6,6 +6,7 @@ Case CR-2026-0142: 270 days, from 2026-02-15 to 2026-11-12
   2026-08-14  2026-11-12    90  2026-03-10  2 (message 2, sent 2026-03-10)
 
 Case CR-2026-0177: 30 days, from 2026-03-12 to 2026-04-11
+  CHECK: message 4 is about this case, but is unreadable
   Start       End         Days  Effective   Order
   2026-03-12  2026-04-11    30  2026-03-12  1 (message 3, sent 2026-03-12)
 

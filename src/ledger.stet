@@ -49,7 +49,7 @@ pub spec fn is_accounted_for(
       and messages[first].content == content
       and ledger.outcomes[first] is :applied
     :disputed(order) => content == :order(order) and is_disputed(orders, order.id())
-    :unreadable(reason) => content == :unreadable(reason)
+    :unreadable(reason) => content is :unreadable(given, _) and given == reason
   }
 }
 
@@ -99,7 +99,7 @@ fn outcome_of(
   first_message: Map<OrderId, Size>,
 ) -> Outcome {
   match message.content {
-    :unreadable(reason) => :unreadable(reason)
+    :unreadable(reason, _) => :unreadable(reason)
     :order(order) => {
       id = order.id()
       if replayed.voided_by.get(id) is some(number) { return :voided(order, number) }

@@ -11,7 +11,8 @@ import ./wording
 // The subject and the date only help a person to find the message. No rule depends on them.
 pub data Message { subject: Text = "", sent: time.Date? = none, content: Content }
 
-pub type Content = order(Order) | unreadable(reason: Text)
+// `case_numbers` are the cases that an unreadable message seems to be about.
+pub type Content = order(Order) | unreadable(reason: Text, case_numbers: List<Text>)
 
 type Unreadable { reason: Text }
 
@@ -35,10 +36,13 @@ fn read_message(bytes: [u8]) -> Message {
     if flaws.first() is some(flaw) { fail Unreadable { reason: "it's damaged: {flaw}" } }
     Content.order(wording.read_order(plain_text(root)))
   } catch e {
-    match e {
-      Unreadable(unreadable) => Content.unreadable(unreadable.reason)
-      wording.Problem(problem) => Content.unreadable(problem.explain())
+    reason = match e {
+      Unreadable(unreadable) => copy unreadable.reason
+      wording.Problem(problem) => problem.explain()
     }
+
+    salvaged = root.body_parts("text/plain").map(part => part.text_lossy()).join("\n")
+    Content.unreadable(reason, wording.case_numbers(salvaged))
   }
 
   Message {

@@ -46,7 +46,7 @@ test "a message that can't be read keeps its place, and says why" {
     ("", "it's cut off"),
   )
   good = "{separator}To: clerk\n\n{body}\n"
-  [first, :unreadable(given), last] = contents("{good}{separator}{message}\n{good}") else {
+  [first, :unreadable(given, _), last] = contents("{good}{separator}{message}\n{good}") else {
     panic("the second of three is unreadable")
   }
 
@@ -56,7 +56,7 @@ test "a message that can't be read keeps its place, and says why" {
 
 test "an export that stops inside a term doesn't shorten it" {
   expect contents("{separator}To: clerk\n\n{body.trim_suffix("5\n")}")
-    == [:unreadable("it's cut off")]
+    == [:unreadable("it's cut off", ["CR-7"])]
 }
 
 test "a Content-Length can't hide the next message" {

@@ -2,6 +2,7 @@
 import printf
 import unicode
 import ./calendar
+import ./doubts { Doubt }
 import ./ledger { Ledger }
 import ./mail { Message }
 import ./order { Order }
@@ -11,6 +12,7 @@ pub data Report { text: Text, needs_review: Bool }
 
 pub fn write(messages: [Message]) -> Report {
   accounts = ledger.account_for(messages)
+  doubts_found = doubts.find(messages, accounts)
   var applied = 0, superseded = List<Text>(), unreadable = List<Text>()
   for at, outcome in accounts.outcomes {
     message = messages[at]
@@ -31,26 +33,27 @@ pub fn write(messages: [Message]) -> Report {
     }
   }
 
-  text = section("SENTENCES", sentences(messages, accounts))
+  text = section("SENTENCES", sentences(messages, accounts, doubts_found))
     + section("SUPERSEDED", superseded)
     + section("UNREADABLE", unreadable)
     + "{messages.size.with_noun("message", "messages")}: {applied} applied, "
     + "{superseded.size} superseded, {unreadable.size} unreadable\n"
-  Report { text, needs_review: not unreadable.is_empty() }
+  Report { text, needs_review: not unreadable.is_empty() or not doubts_found.is_empty() }
 }
 
 fn section(title: Str, entries: [Text]) -> Text {
   if entries.is_empty() { "" } else { "{title}\n\n{entries.join("\n")}\n" }
 }
 
-// Lists every case that has an order, even if none of its orders was applied.
-fn sentences(messages: [Message], accounts: Ledger) -> List<Text> {
-  var terms_by_case = accounts.terms.group_by(term => copy term.order.case_number)
-  for id, _ in accounts.first_message { _ = terms_by_case.get_or_insert(id.case_number, []) }
-
-  terms_by_case.keys().sorted().map(case_number => {
-    terms = terms_by_case[case_number]
-    "Case {case_number}: {sentence(terms)}\n{term_table(terms, accounts, messages)}"
+// A case in which no order was applied always has a doubt, so it's listed too.
+fn sentences(messages: [Message], accounts: Ledger, doubts_found: [Doubt]) -> List<Text> {
+  terms_by_case = accounts.terms.group_by(term => copy term.order.case_number)
+  doubts_by_case = doubts_found.group_by(doubt => copy doubt.case_number)
+  case_numbers = Set.of(terms_by_case.keys() + doubts_by_case.keys()).keys().sorted()
+  case_numbers.map(case_number => {
+    terms = terms_by_case.get(case_number) else []
+    checks = (doubts_by_case.get(case_number) else []).map(doubt => "  CHECK: {doubt.reason}\n")
+    "Case {case_number}: {sentence(terms)}\n{checks.join("")}{term_table(terms, accounts, messages)}"
   })
 }
 

@@ -63,6 +63,12 @@ test "a copy is listed as superseded" {
 }
 
 test "a sender's text can't add lines or terminal codes" {
-  forged = Message { subject: "x\nCase B: 1 day", content: :unreadable("y\u{1b}[2J") }
+  forged = Message { subject: "x\nCase B: 1 day", content: :unreadable("y\u{1b}[2J", []) }
   expect write([forged]).text.contains("Message 1: x\u{fffd}Case B: 1 day\n  y\u{fffd}[2J\n")
+}
+
+test "a doubt calls for review even if every message was read" {
+  report = write([message("2", "2026-01-01", 1, ["1"])])
+  expect report.needs_review
+  expect report.text.lines()[3] == "  CHECK: order 2 supersedes order 1, which wasn't found"
 }

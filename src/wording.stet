@@ -54,6 +54,12 @@ pub fn read_order(text: Str) -> Order {
   Order { case_number, effective, number, days, supersedes }
 }
 
+// Returns the cases that a text names, even if it isn't a whole order.
+pub fn case_numbers(text: Str) -> List<Text> {
+  lines = labeled_lines(text).filter(line => line.field == :case_number)
+  Set.of(lines.filter_map(line => identifier(line.value))).keys()
+}
+
 type Line { field: Field, value: Str }
 
 // Lines that a reply quotes with ">" have no label that's known, so they're left out too.

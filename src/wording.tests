@@ -70,3 +70,5 @@ test "a correction in prose isn't taken for a new order" {
   expect read_order("{plain}Supersedes order: 1") fails Problem.unlabeled_correction
   expect read_order("{plain}Supersedes: 1\nThis supersedes order 1.").supersedes == ["1"]
 }
+
+expect case_numbers("Case: b\nOrder: 1\nCase: ?\nCase: A\nCase: B") == ["B", "A"]

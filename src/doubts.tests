@@ -1,0 +1,46 @@
+import ./order { Order }
+
+fn message(number: Str, supersedes: List<Text> = [], days: u32 = 1) -> Message {
+  order = Order { case_number: "A", effective: 0, number, days, supersedes }
+  Message { content: :order(order) }
+}
+
+fn reasons(messages: [Message]) -> List<Text> {
+  find(messages, ledger.account_for(messages)).map(found => copy found.reason)
+}
+
+test "ordinary corrections raise no doubt" {
+  expect reasons([message("1"), message("2", ["1"]), message("2", ["1"])]).is_empty()
+  expect reasons([message("1"), message("2", ["1"]), message("3", ["1", "2"])]).is_empty()
+}
+
+test "an unreadable message casts doubt on the case that it names" {
+  messages = [message("1"), Message { content: :unreadable("why", ["B"]) }]
+  expect find(messages, ledger.account_for(messages))
+    == [Doubt { case_number: "B", reason: "message 2 is about this case, but is unreadable" }]
+}
+
+test "so does a disputed order, until it's superseded" {
+  expect reasons([message("1"), message("1", days: 2)]).size == 2
+  expect reasons([message("1"), message("1", days: 2), message("2", ["1"])]).is_empty()
+}
+
+test "a correction of an order that isn't there" {
+  expect reasons([message("1"), message("2", ["01"])])
+    == ["order 2 supersedes order 01, which wasn't found"]
+}
+
+test "two corrections of one order, directly or through another" {
+  forked = [message("1"), message("2", ["1"]), message("3", ["1"])]
+  expect reasons(forked) == ["orders 2 and 3 both replace order 1, and both are applied"]
+  expect reasons([message("1"), message("2", ["1"]), message("3", ["1"]), message("4", ["2"])])
+    == ["orders 3 and 4 both replace order 1, and both are applied"]
+}
+
+test "orders that supersede each other, until a third replaces them" {
+  expect reasons([message("1", ["2"]), message("2", ["1"])]) == [
+    "order 1 is voided, but no applied order replaces it",
+    "order 2 is voided, but no applied order replaces it",
+  ]
+  expect reasons([message("1", ["2"]), message("2", ["1"]), message("3", ["1"])]).is_empty()
+}
