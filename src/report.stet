@@ -36,8 +36,8 @@ pub fn write(messages: [Message]) -> Report {
   text = section("SENTENCES", sentences(messages, accounts, doubts_found))
     + section("SUPERSEDED", superseded)
     + section("UNREADABLE", unreadable)
-    + "{messages.size.with_noun("message", "messages")}: {applied} applied, "
-    + "{superseded.size} superseded, {unreadable.size} unreadable\n"
+    + "{messages.size.with_noun("message", "messages")}: {applied.with_commas()} applied, "
+    + "{superseded.size.with_commas()} superseded, {unreadable.size.with_commas()} unreadable\n"
   Report { text, needs_review: not unreadable.is_empty() or not doubts_found.is_empty() }
 }
 

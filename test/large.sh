@@ -1,0 +1,44 @@
+#!/bin/sh
+# Runs the built program, $PROGRAM, on mailboxes that are far larger than a real one.
+set -eu
+
+# Writes a mailbox of 200,000 orders, whose case, number and Supersedes line are the given awk
+# expressions of i. They arrive newest first.
+mailbox() {
+  awk "BEGIN {
+    for (i = 199999; i >= 0; i--) {
+      print \"From court@example.org Mon Mar  2 09:00:00 2026\nSubject: Order\n\"
+      print \"Case: \" ($1) \"\nOrder: \" ($2) \"\nSupersedes: \" ($3)
+      print \"Effective: 2000-01-01\nTerm: 1 day\n\"
+    }
+  }"
+}
+
+expect_line() {
+  grep -qxF -- "$1" out || { echo "expected the line '$1', in a report that ends: $(tail -n 1 out)"; exit 1; }
+}
+
+# Many cases, each with a correction.
+mailbox 'int(i / 4)' 'i % 4' 'i % 4 == 3 ? 0 : "none"' | "$PROGRAM" - > out
+expect_line 'Case 49999: 3 days, from 2000-01-01 to 2000-01-04'
+expect_line '200,000 messages: 150,000 applied, 50,000 superseded, 0 unreadable'
+
+# One case, with every term served.
+mailbox 1 i '"none"' | "$PROGRAM" - > out
+expect_line 'Case 1: 200,000 days, from 2000-01-01 to 2547-08-01'
+
+# One case, in which each order corrects the one before.
+mailbox 1 i 'i - 1 < 0 ? "none" : i - 1' | "$PROGRAM" - > out
+expect_line 'Case 1: 1 day, from 2000-01-01 to 2000-01-02'
+expect_line '200,000 messages: 1 applied, 199,999 superseded, 0 unreadable'
+
+# An order with an attachment of 300 MB.
+{
+  printf 'From court@example.org Mon Mar  2 09:00:00 2026\n'
+  printf 'Content-Type: multipart/mixed; boundary=b\n\n--b\nContent-Type: text/plain\n\n'
+  printf 'Case: 1\nOrder: 1\nEffective: 2000-01-01\nTerm: 31\n'
+  printf -- '--b\nContent-Type: application/pdf\nContent-Transfer-Encoding: base64\n\n'
+  head -c 225000000 /dev/zero | base64
+  printf -- '--b--\n'
+} | "$PROGRAM" - > out
+expect_line 'Case 1: 31 days, from 2000-01-01 to 2000-02-01'
