@@ -73,6 +73,25 @@ pub fn account_for(messages: [Message]) -> Ledger {
   Ledger { terms: replayed.terms, outcomes, first_message }
 }
 
+// Neither the order of the messages, nor their headers, nor what else is in the mailbox matters.
+pub proof fn same_orders_give_same_terms(first: [Message], second: [Message]) {
+  require every message in first {
+    if message.content is :order(_) {
+      any other in second { other.content == message.content }
+    }
+  }
+
+  require every message in second {
+    if message.content is :order(_) {
+      any other in first { other.content == message.content }
+    }
+  }
+
+  claim account_for(first).terms == account_for(second).terms
+
+  replay.arrival_is_ignored(orders_in(first), orders_in(second))
+}
+
 fn find_first_messages(messages: [Message]) -> Map<OrderId, Size> {
   claim every id, at in result {
     at < messages.size and messages[at].content is :order(order) and order.id() == id

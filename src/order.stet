@@ -16,4 +16,8 @@ Order is Ordered
 // An order's number only identifies it within its case.
 pub data OrderId { case_number: Text, number: Text }
 
-pub fn Order.id(self) -> OrderId { OrderId { case_number: @case_number, number: @number } }
+pub fn Order.id(self) -> OrderId {
+  claim result.case_number == @case_number and result.number == @number
+
+  OrderId { case_number: @case_number, number: @number }
+}

@@ -52,14 +52,25 @@ pub fn replay(orders: [Order]) -> Replay {
       or any term in result.terms { term.order == order }
   }
 
-  // They run in order of effective date, and no order is served twice.
+  // Each case's terms come together, by effective date, and no order is served twice.
   claim result.terms.strictly_sorted((a, b) => a.order < b.order)
+  claim result.terms.sorted((a, b) => {
+    (a.order.case_number, a.order.effective) < (b.order.case_number, b.order.effective)
+  })
+
   claim every i, a in result.terms {
     every j, b in result.terms { i == j or a.order.id() != b.order.id() }
   }
 
   claim every term in result.terms { term.end == term.start + term.order.days }
   claim starts_on_time(result.terms)
+
+  // No day is counted toward two terms of one case.
+  claim every j, later in result.terms {
+    every earlier in result.terms[..j] {
+      earlier.order.case_number != later.order.case_number or earlier.end <= later.start
+    }
+  }
 
   sorted = in_replay_order(orders)
   voided_by = find_voided(sorted)
