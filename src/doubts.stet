@@ -35,6 +35,12 @@ fn unread_messages(messages: [Message], accounts: Ledger) -> List<Doubt> {
     if message.content is :unreadable(_, case_numbers) {
       for case_number in case_numbers { doubts.push(Doubt { case_number, reason }) }
     }
+
+    if message.has_attached_message and message.content is :order(order) {
+      doubts.push(
+        doubt(order.id(), "message {at + 1} has another message attached, which wasn't read")
+      )
+    }
   }
 
   doubts

@@ -25,6 +25,11 @@ test "so does a disputed order, until it's superseded" {
   expect reasons([message("1"), message("1", days: 2), message("2", ["1"])]).is_empty()
 }
 
+test "an attached message may hold another order" {
+  expect reasons([Message { ..message("1"), has_attached_message: true }])
+    == ["message 1 has another message attached, which wasn't read"]
+}
+
 test "a correction of an order that isn't there" {
   expect reasons([message("1"), message("2", ["01"])])
     == ["order 2 supersedes order 01, which wasn't found"]

@@ -9,7 +9,12 @@ import ./order { Order }
 import ./wording
 
 // The subject and the date only help a person to find the message. No rule depends on them.
-pub data Message { subject: Text = "", sent: time.Date? = none, content: Content }
+pub data Message {
+  subject: Text = "",
+  sent: time.Date? = none,
+  has_attached_message: Bool = false,
+  content: Content,
+}
 
 // `case_numbers` are the cases that an unreadable message seems to be about.
 pub type Content = order(Order) | unreadable(reason: Text, case_numbers: List<Text>)
@@ -48,6 +53,8 @@ fn read_message(bytes: [u8]) -> Message {
   Message {
     subject: root.headers.get_text("subject") else "",
     sent: sent_date(root.headers),
+    has_attached_message: root.attachments()
+      .any(part => { part.headers.content_type().starts_with("message/") }),
     content,
   }
 }

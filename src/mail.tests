@@ -37,6 +37,14 @@ test "the text may be encoded, or have an HTML version beside it" {
   expect contents("{separator}{message}") == [expected]
 }
 
+test "an attached message is noticed, but isn't read" {
+  mixed = alternatives
+    .replace("alternative", "mixed")
+    .replace(html, "Content-Type: message/rfc822\n\nTo: clerk\n\n{body}")
+  expect read_all("{separator}{mixed}")
+    == [Message { has_attached_message: true, content: expected }]
+}
+
 test "a message that can't be read keeps its place, and says why" {
   (message, reason) = each(
     ("Subject: Lunch\n\nNoon?\n", "it has no \"Case:\" line"),
