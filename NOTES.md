@@ -22,3 +22,27 @@
 5. Nobody serves an order twice because it was sent twice.
 6. A term starts as soon as its order is in effect and the case's earlier terms have ended, and
    never before.
+
+## Other rules that a user would notice
+- A case's orders with the same effective date go by order number, compared as text, so 10 comes
+  before 9. That never changes when the sentence ends.
+- A correction voids what it names whichever has the earlier effective date, and voids it whole: no
+  credit is given for days served under it.
+- A sentence is the whole of a case's applied terms, whatever today's date is. Days between terms
+  are stated, and aren't counted in it.
+- A term is from 0 to 4,294,967,295 days, in digits, and "days" is optional. An order of 0 days
+  can vacate another, and doesn't move the first or last date of the case's sentence.
+- Of several copies of an order, the first is applied and the rest are listed as superseded.
+- Labels ignore letter case. "Case number", "Order number", "Effective date" and "Supercedes" are
+  accepted too. A label that appears twice makes the message unreadable.
+- Case and order numbers ignore letter case and repeated spaces. They hold ASCII letters, digits,
+  spaces and `-./:_`, begin and end with a letter or a digit, and can't be "none".
+- A `Supersedes` line that's blank or says "none" supersedes nothing. A message with no such line
+  whose text says "supersedes" or "superseded" is unreadable, and so is one that supersedes itself.
+- A message is unreadable if it's only HTML, its MIME structure or its text's encoding is damaged,
+  or the mailbox ends in the middle of one of its lines.
+- The subject and the sent date are only shown, and may be missing. The sender isn't checked, and a
+  message that's flagged as deleted is read like any other.
+- A case gets a `CHECK` line if an unreadable message names it, one of its orders has a message
+  attached, a correction names an order that wasn't found, two applied orders replace the same one,
+  or an order is voided with no applied order in its place. A `CHECK` line changes no dates.
