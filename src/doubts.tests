@@ -49,3 +49,13 @@ test "orders that supersede each other, until a third replaces them" {
   ]
   expect reasons([message("1", ["2"]), message("2", ["1"]), message("3", ["1"])]).is_empty()
 }
+
+test "doubts about corrections go by order, and not by arrival" {
+  messages = [message("1", ["8"]), message("2", ["9"]), message("3", ["4"]), message("4", ["3"])]
+  expect reasons(each(copy messages[..], messages.reversed())) == [
+    "order 1 supersedes order 8, which wasn't found",
+    "order 2 supersedes order 9, which wasn't found",
+    "order 3 is voided, but no applied order replaces it",
+    "order 4 is voided, but no applied order replaces it",
+  ]
+}

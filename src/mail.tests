@@ -62,6 +62,10 @@ test "a message that can't be read keeps its place, and says why" {
   expect given.starts_with(reason)
 }
 
+test "a message that's only HTML still names its case" {
+  expect contents("{separator}{html}") == [:unreadable("it has no plain-text body", ["CR-7"])]
+}
+
 test "an export that stops inside a term doesn't shorten it" {
   expect contents("{separator}To: clerk\n\n{body.trim_suffix("5\n")}")
     == [:unreadable("it's cut off", ["CR-7"])]

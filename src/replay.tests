@@ -41,6 +41,12 @@ test "a correction voids an order, whether it's dated before it or after" {
   }
 }
 
+test "of several corrections, the one that takes effect first is named, and then the lowest" {
+  wrong = order("1", 0, 100)
+  orders = [correction("2", 9, 1, "1"), correction("4", 5, 1, "1"), correction("3", 5, 1, "1")]
+  expect replay([wrong] + orders).voided_by == Map.of_pairs([(wrong.id(), "3")])
+}
+
 test "superseding a correction doesn't bring back what it voided" {
   orders = [order("1", 0, 100), correction("2", 0, 50, "1"), correction("3", 0, 20, "2")]
   expect timeline(orders) == [("3", 0, 20)]

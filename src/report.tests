@@ -72,3 +72,9 @@ test "a doubt calls for review even if every message was read" {
   expect report.needs_review
   expect report.text.lines()[3] == "  CHECK: order 2 supersedes order 1, which wasn't found"
 }
+
+test "an unreadable message calls for review even if it names no case" {
+  report = write([message("1", "2026-01-01", 1), Message { content: :unreadable("why", []) }])
+  expect report.needs_review
+  expect not report.text.contains("CHECK")
+}
