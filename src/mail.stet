@@ -5,6 +5,7 @@ import time
 import zone
 import extra/mbox
 import extra/mime
+import ./markup
 import ./order { Order }
 import ./wording
 
@@ -46,8 +47,7 @@ fn read_message(bytes: [u8]) -> Message {
       wording.Problem(problem) => problem.explain()
     }
 
-    salvaged = root.body_parts("text/plain").map(part => part.text_lossy()).join("\n")
-    Content.unreadable(reason, wording.case_numbers(salvaged))
+    Content.unreadable(reason, wording.case_numbers(salvage_text(root)))
   }
 
   Message {
@@ -70,6 +70,16 @@ fn plain_text(root: mime.Part) -> Text {
 
   if texts.is_empty() { fail Unreadable { reason: "it has no plain-text body" } }
   texts.join("\n")
+}
+
+// Both versions count, since the plain one may only say to look at the HTML.
+fn salvage_text(root: mime.Part) -> Text {
+  (root.body_parts("text/plain") + root.body_parts("text/html"))
+    .map(part => {
+      text = part.text_lossy()
+      if part.headers.content_type() == "text/html" { markup.to_text(text) } else { text }
+    })
+    .join("\n")
 }
 
 // The date is the one on the sender's own calendar.

@@ -63,7 +63,20 @@ test "a message that can't be read keeps its place, and says why" {
 }
 
 test "a message that's only HTML still names its case" {
-  expect contents("{separator}{html}") == [:unreadable("it has no plain-text body", ["CR-7"])]
+  page = each(
+    "<p>\n{body}</p>",
+    "<html><body><div>Case: CR-7<br>Order: 2</div></body></html>",
+    "<style>p \{ margin: 0 }</style><P><b>Case:</b>&nbsp;CR&#45;7<!-- x --></P><P>Order: 2</P>",
+    "<table><tr><th>Case:</th><td>CR-7</td></tr><tr><th>Order:</th><td>2</td></tr></table>",
+    "<p><span>Case:\r\nCR-7</span></p>",
+  )
+  expect contents("{separator}Content-Type: text/html\n\n{page}\n")
+    == [:unreadable("it has no plain-text body", ["CR-7"])]
+}
+
+test "so does one whose plain text only points to its HTML" {
+  message = alternatives.replace("plain\n\n{body}", "plain\n\nSee the HTML.\n")
+  expect contents("{separator}{message}") == [:unreadable("it has no \"Case:\" line", ["CR-7"])]
 }
 
 test "an export that stops inside a term doesn't shorten it" {
