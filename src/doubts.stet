@@ -65,14 +65,14 @@ fn missing_orders(graph: Graph) -> List<Doubt> {
 // replaced twice over. One that none leads to was voided with nothing in its place, as happens when
 // two orders supersede each other.
 fn tangled_corrections(graph: Graph, accounts: Ledger) -> List<Doubt> {
-  var doubts = List<Doubt>(), replaced_by = Map<OrderId, Text>()
+  var doubts = Set<Doubt>(), replaced_by = Map<OrderId, Text>()
   for term in accounts.terms {
     number = term.order.number
     var pending = graph[term.order.id()].keys()
     while pending.pop() is some(id) {
       if replaced_by.get(id) is some(other) {
         if other != number {
-          doubts.push(
+          doubts.add(
             doubt(
               id,
               "orders {other} and {number} both replace order {id.number}, and both are applied",
@@ -88,11 +88,11 @@ fn tangled_corrections(graph: Graph, accounts: Ledger) -> List<Doubt> {
 
   for id, _ in graph {
     if accounts.outcomes[accounts.first_message[id]] is :voided(_, _) and not replaced_by.has(id) {
-      doubts.push(doubt(id, "order {id.number} is voided, but no applied order replaces it"))
+      doubts.add(doubt(id, "order {id.number} is voided, but no applied order replaces it"))
     }
   }
 
-  doubts
+  doubts.keys()
 }
 
 fn doubt(id: OrderId, reason: Str) -> Doubt { Doubt { case_number: id.case_number, reason } }

@@ -42,6 +42,12 @@ test "two corrections of one order, directly or through another" {
     == ["orders 3 and 4 both replace order 1, and both are applied"]
 }
 
+test "a doubt is given once, even if two chains of corrections lead to it" {
+  forked = [message("1"), message("2", ["1"]), message("3", ["1"]), message("4", ["1"])]
+  expect reasons(forked + [message("5", ["2", "3"])])
+    == ["orders 4 and 5 both replace order 1, and both are applied"]
+}
+
 test "orders that supersede each other, until a third replaces them" {
   expect reasons([message("1", ["2"]), message("2", ["1"])]) == [
     "order 1 is voided, but no applied order replaces it",
