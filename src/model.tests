@@ -3,106 +3,147 @@
 import random
 import time
 import ./mail
-import ./report
+import ./report { Report }
 
-// The ranges are small so that orders often share a number, a date or a case.
+// The ranges are small so that orders often share a number, a date or a case. Order numbers cross
+// from one digit to two, where comparing them as text gives another order.
 type CaseNumber = Int where 1 <= it <= 2
-type Number = Int where 1 <= it <= 6
+type Number = Int where 7 <= it <= 12
 type Offset = Int where 0 <= it <= 12
+type Numbers = List<Number> where it.size <= 3
 
 data Draft {
   case_number: CaseNumber,
   number: Number,
   effective: Offset,
   days: Offset,
-  supersedes: Number?,
+  supersedes: Numbers,
 }
 
-type Sent = order(Draft) | resent | chatter
+// `forwarding` is an order with another message attached, and `html` is a case's unreadable one.
+type Letter = plain(Draft) | forwarding(Draft) | html(CaseNumber) | chatter
+type Sent = new(Letter) | resent(earlier: u8)
 
 // The days from here cross February 29.
 fn date(offset: Int) -> Text {
   "{time.Date.of(2028, 2, 20)?.plus_days(offset) else panic("it's a date")}"
 }
 
-// Returns what each message holds.
-fn drafts_of(sent: [Sent]) -> List<Draft?> {
-  var drafts = List<Draft?>()
+fn letters_of(sent: [Sent]) -> List<Letter> {
+  var letters = List<Letter>()
   for item in sent {
-    drafts.push(match item {
-      :order(draft) => draft
-      :resent => drafts.first() else none
-      :chatter => none
-    })
+    match item {
+      :new(letter) => letters.push(letter)
+      :resent(earlier) => if not letters.is_empty() {
+        letters.push(letters[Int(earlier) % letters.size])
+      }
+    }
   }
 
-  drafts
+  letters
 }
 
-fn mailbox(drafts: [Draft?]) -> Text {
+fn mailbox(letters: [Letter]) -> Text {
   var text = ""
-  for draft in drafts {
-    text.add("From court@example.org Mon Mar  2 09:00:00 2026\nSubject: Hello\n\n")
-    if draft is some(order) {
-      text.add("Case: {order.case_number}\nOrder: {order.number}\n")
-      text.add("Effective: {date(order.effective)}\nTerm: {order.days}\n")
-      if order.supersedes is some(number) { text.add("Supersedes: {number}\n") }
-    }
-
-    text.add("Regards\n\n")
+  for letter in letters {
+    text.add("From court@example.org Mon Mar  2 09:00:00 2026\nSubject: Hello\n")
+    text.add(match letter {
+      :plain(draft) => "\n{body(draft)}"
+      :forwarding(draft) => "Content-Type: multipart/mixed; boundary=b\n\n--b\n\n{body(draft)}"
+        + "--b\nContent-Type: message/rfc822\n\nTo: clerk\n\nHello\n--b--\n\n"
+      :html(case_number) => "Content-Type: text/html\n\n<p>Case: {case_number}<br>Regards</p>\n\n"
+      :chatter => "\nRegards\n\n"
+    })
   }
 
   text
 }
 
-type Fate = applied | superseded | unreadable
-
-fn fate(drafts: [Draft?], at: Int) -> Fate {
-  order = drafts[at] else return :unreadable
-  if order.supersedes == order.number { return :unreadable }
-  peers = drafts.filter_map(draft => draft).filter(other => {
-    other.case_number == order.case_number and other.supersedes != other.number
-  })
-
-  if peers.any(other => other.supersedes == order.number) { return :superseded }
-  if peers.any(other => other.number == order.number and other != order) { return :unreadable }
-  if drafts[..at].has(order) { :superseded } else { :applied }
+fn body(draft: Draft) -> Text {
+  listed = draft.supersedes.map(number => "{number}").join(", ")
+  "Case: {draft.case_number}\nOrder: {draft.number}\n"
+    + "Effective: {date(draft.effective)}\nTerm: {draft.days}\n"
+    + (if listed.is_empty() { "" } else { "Supersedes: {listed}\n" })
+    + "Regards\n\n"
 }
 
-// Returns each case's headline and the rows of its table, with single spaces.
-fn expected_sentences(drafts: [Draft?]) -> List<Text> {
-  var lines = List<Text>()
-  for case_number in 1..=2 {
-    var waiting = List<(Draft, Int)>()
-    for at, draft in drafts {
-      if draft is some(order)
-          and order.case_number == case_number
-          and fate(drafts, at) is :applied {
-        waiting.push((order, at + 1))
-      }
-    }
+// Returns the order that a letter holds, if it can be read.
+fn Letter.order(self) -> Draft? {
+  (:plain(draft) | :forwarding(draft)) = self else return none
+  if draft.supersedes.has(draft.number) { return none }
+  Draft { ..draft, supersedes: Set.of(draft.supersedes).keys().sorted() }
+}
 
-    if waiting.is_empty() { continue }
+fn Letter.case_number(self) -> Int? {
+  match self {
+    :plain(draft) | :forwarding(draft) => draft.case_number
+    :html(case_number) => case_number
+    :chatter => none
+  }
+}
 
-    var today = 0, served = List<Int>(), rows = List<Text>()
-    for (order, position) in waiting.sorted_by(((draft, _)) => (draft.effective, draft.number)) {
-      while today < order.effective { today += 1 }
-      start = today
-      for _ in 0..order.days {
-        served.push(today)
-        today += 1
-      }
+fn Draft.rank(self) -> (Int, Text) { (@effective, "{@number}") }
 
-      rows.push(
-        "{date(start)} {date(today)} {order.days} {date(order.effective)} {order.number} (message {position})"
-      )
-    }
+fn orders_of(letters: [Letter], case_number: Int) -> List<Draft> {
+  letters.filter_map(letter => letter.order()).filter(order => order.case_number == case_number)
+}
 
-    lines.push("Case {case_number}: {expected_headline(served)}")
-    lines.append(rows)
+type Fate = applied | superseded | unreadable
+
+// Returns the message's fate, and the report's explanation of it.
+fn fate(letters: [Letter], at: Int) -> (Fate, Text) {
+  if letters[at] is :chatter { return (:unreadable, "it has no \"Case:\" line") }
+  if letters[at] is :html(_) { return (:unreadable, "it has no plain-text body") }
+  order = letters[at].order() else return (:unreadable, "it supersedes its own order number")
+  it = "case {order.case_number}, order {order.number} "
+    + "({order.days.with_noun("day", "days")}, effective {date(order.effective)})"
+  peers = orders_of(letters, order.case_number)
+  corrections = peers.filter(other => other.supersedes.has(order.number))
+  if corrections.min_by(other => other.rank()) is some(earliest) {
+    return (:superseded, "{it} was voided by order {earliest.number}")
   }
 
-  lines
+  if peers.any(other => other.number == order.number and other != order) {
+    return (:unreadable, "{it} has the same number as a different order")
+  }
+
+  first = letters[..at].find_where(letter => letter.order() == order) else return (:applied, "")
+  (:superseded, "{it} is a copy of message {first + 1}")
+}
+
+// Returns a case's applied orders and their positions, in the order in which they're served.
+fn applied_in(letters: [Letter], case_number: Int) -> List<(Draft, Int)> {
+  var applied = List<(Draft, Int)>()
+  for at, letter in letters {
+    if letter.order() is some(order)
+        and order.case_number == case_number
+        and fate(letters, at).0 is :applied {
+      applied.push((order, at + 1))
+    }
+  }
+
+  applied.sorted_by(((order, _)) => order.rank())
+}
+
+// Returns a case's headline and its table.
+fn expected_sentence(applied: [(Draft, Int)]) -> (Text, List<Text>) {
+  if applied.is_empty() { return ("no order is applied", []) }
+
+  var today = 0, served = List<Int>(), rows: List<Text> = ["Start End Days Effective Order"]
+  for (order, position) in applied {
+    while today < order.effective { today += 1 }
+    start = today
+    for _ in 0..order.days {
+      served.push(today)
+      today += 1
+    }
+
+    rows.push(
+      "{date(start)} {date(today)} {order.days} {date(order.effective)} {order.number} (message {position})"
+    )
+  }
+
+  (expected_headline(served), rows)
 }
 
 fn expected_headline(served: [Int]) -> Text {
@@ -121,54 +162,151 @@ fn expected_headline(served: [Int]) -> Text {
     }
 }
 
-fn run(drafts: [Draft?]) -> Text {
-  var unread: List<u8>? = mailbox(drafts).into_bytes()
-  report.write(mail.read_mailbox(() => unread.take())).text
-}
-
-fn printed_sentences(text: Str) -> List<Text> {
-  text.lines()
-    .filter(line => line.starts_with("Case ") or line.starts_with("  20"))
-    .filter(line => not line.ends_with("no order is applied"))
-    .map(line => line.words().list().join(" "))
-}
-
-// Returns the fate under which the report lists each message, as often as it does.
-fn printed_fates(text: Str) -> List<(Int, Fate)> {
-  var fates = List<(Int, Fate)>(), heading = Fate.applied
-  for line in text.lines() {
-    if Fate.from_name(line.lower_ascii()) is some(named) { heading = named }
-    mention = line.strip_prefix("Message ") else line.cut_text("(message ").1
-    if mention is some(rest) {
-      fates.push((rest.cut(':').0.trim_suffix(")").to_int() else panic("it's a position"), heading))
+// Returns the numbers that an order supersedes, those that they supersede, and so on.
+fn replaced_by(order: Draft, peers: [Draft]) -> List<Number> {
+  var numbers = Set.of(order.supersedes)
+  for _ in peers {
+    for peer in peers {
+      if numbers.has(peer.number) { numbers.extend(peer.supersedes) }
     }
   }
 
-  fates.sorted_by(((position, _)) => position)
+  numbers.keys()
 }
 
-test "the report agrees with the model" (sent: List<Sent>) {
-  drafts = drafts_of(sent)
-  text = run(drafts)
-  expect printed_sentences(text) == expected_sentences(drafts)
+// Returns the CHECK lines that a case must have, and one for every way that it has an order that's
+// replaced twice. The report needn't give all of the second kind.
+fn expected_checks(letters: [Letter], case_number: Int) -> (List<Text>, List<Text>) {
+  var checks = Set<Text>(), forks = List<Text>()
+  for at, letter in letters {
+    if letter.case_number() != case_number { continue }
+    if fate(letters, at).0 is :unreadable {
+      checks.add("CHECK: message {at + 1} is about this case, but is unreadable")
+    }
 
-  fates = List.filled_by(drafts.size, at => fate(drafts, at))
-  expect printed_fates(text) == List.filled_by(drafts.size, at => (at + 1, fates[at]))
-  counts = Fate.all.map(kind => "{fates.count(other => other == kind)} {kind.name}")
-  expect text.ends_with(": {counts.join(", ")}\n")
+    if letter is :forwarding(_) and letter.order() is not none {
+      checks.add("CHECK: message {at + 1} has another message attached, which wasn't read")
+    }
+  }
+
+  peers = orders_of(letters, case_number)
+  applied =
+    applied_in(letters, case_number).map(((order, _)) => (order.number, replaced_by(order, peers)))
+  for order in peers {
+    for number in order.supersedes {
+      if not peers.any(other => other.number == number) {
+        checks.add("CHECK: order {order.number} supersedes order {number}, which wasn't found")
+      } else if not applied.any(((_, replaced)) => replaced.has(number)) {
+        checks.add("CHECK: order {number} is voided, but no applied order replaces it")
+      }
+    }
+  }
+
+  for at, (second, replaced) in applied {
+    for (first, also_replaced) in applied[..at] {
+      for number in replaced.filter(number => also_replaced.has(number)) {
+        forks.push(
+          "CHECK: orders {first} and {second} both replace order {number}, and both are applied"
+        )
+      }
+    }
+  }
+
+  (checks.keys().sorted(), forks)
 }
 
-test "shuffling the mailbox changes no sentence, and every case is listed" (
+// Returns the report's lines, apart from its blank and CHECK lines.
+fn expected_lines(letters: [Letter]) -> List<Text> {
+  var lines = List<Text>()
+  for case_number in 1..=2 {
+    if not letters.any(letter => letter.case_number() == case_number) { continue }
+    if lines.is_empty() { lines.push("SENTENCES") }
+    (headline, rows) = expected_sentence(applied_in(letters, case_number))
+    lines.push("Case {case_number}: {headline}")
+    lines.append(rows)
+  }
+
+  fates = List.filled_by(letters.size, at => fate(letters, at))
+  for kind in [Fate.superseded, :unreadable] {
+    if fates.any(((other, _)) => other == kind) { lines.push(kind.name.upper_ascii()) }
+    for at, (other, why) in fates {
+      if other == kind { lines.append(["Message {at + 1}: Hello", why]) }
+    }
+  }
+
+  counts = Fate.all.map(kind => "{fates.count(((other, _)) => other == kind)} {kind.name}")
+  lines + ["{letters.size.with_noun("message", "messages")}: {counts.join(", ")}"]
+}
+
+fn run(letters: [Letter]) -> Report {
+  var unread: List<u8>? = mailbox(letters).into_bytes()
+  report.write(mail.read_mailbox(() => unread.take()))
+}
+
+// Returns the lines that aren't blank, with single spaces.
+fn printed_lines(text: Str) -> List<Text> {
+  text.lines().filter(line => not line.is_blank()).map(line => line.words().list().join(" "))
+}
+
+fn printed_checks(lines: [Text], case_number: Int) -> List<Text> {
+  at = lines.find_where(line => line.starts_with("Case {case_number}: ")) else return []
+  rest = lines[at + 1..]
+  rest[..rest.find_where(line => not line.starts_with("CHECK")) else rest.size].sorted()
+}
+
+fn compare_with_model(letters: [Letter]) {
+  written = run(letters)
+  lines = printed_lines(written.text)
+  expect lines.filter(line => not line.starts_with("CHECK")) == expected_lines(letters)
+
+  var needs_review = letters.has(:chatter), check_count = 0
+  for case_number in 1..=2 {
+    (checks, forks) = expected_checks(letters, case_number)
+    printed = printed_checks(lines, case_number)
+    expect printed.filter(line => not forks.has(line)) == checks
+    expect printed.any(line => forks.has(line)) == not forks.is_empty()
+    expect Set.of(printed).size == printed.size
+    if not printed.is_empty() { needs_review = true }
+    check_count += printed.size
+  }
+
+  expect lines.count(line => line.starts_with("CHECK")) == check_count
+  expect written.needs_review == needs_review
+}
+
+test "the report agrees with the model" (sent: List<Sent>) { compare_with_model(letters_of(sent)) }
+
+// Generated mailboxes seldom have a long chain of corrections and nothing else wrong.
+test "so does every way for four orders to supersede each other" {
+  set_time_limit(120s)
+  numbers: List<Number> = [8, 9, 10, 11]
+  for choices in 0..4096 {
+    compare_with_model(List.filled_by(4, at => {
+      others = numbers.filter(number => number != numbers[at])
+      supersedes = [0, 1, 2].filter(i => ((choices >> (3 * at + i)) & 1) == 1).map(i => others[i])
+      Letter.plain(Draft { case_number: 1, number: numbers[at], effective: 0, days: 1, supersedes })
+    }))
+  }
+}
+
+// Returns the sentences and their CHECK lines, leaving out the positions of messages.
+fn without_positions(text: Str) -> List<Text> {
+  printed_lines(text)
+    .filter(line => ["Case ", "20", "CHECK: order"].any(start => line.starts_with(start)))
+    .map(line => copy line.cut('(').0)
+}
+
+test "shuffling the mailbox changes no sentence or doubt, and every case is listed" (
   sent: List<Sent>,
   seed: u32,
 ) {
-  drafts = drafts_of(sent)
-  var shuffled = copy drafts, rng = random.new(seed)
+  letters = letters_of(sent)
+  var shuffled = copy letters, rng = random.new(seed)
   rng.shuffle(edit shuffled)
-  (before, after) = (run(drafts), run(shuffled))
-  expect printed_sentences(before).map(line => copy line.cut('(').0)
-    == printed_sentences(after).map(line => copy line.cut('(').0)
-  for draft in drafts {
-    if draft is some(order) { expect after.contains("\nCase {order.case_number}: ") }
+  (before, after) = (run(letters), run(shuffled))
+  expect without_positions(before.text) == without_positions(after.text)
+  expect before.needs_review == after.needs_review
+  for letter in letters {
+    if letter.case_number() is some(number) { expect after.text.contains("\nCase {number}: ") }
   }
 }
