@@ -1,7 +1,7 @@
 // Accounts for every message in the mailbox.
 import ./mail { Message }
 import ./order { Order, OrderId }
-import ./replay { Replay, Term, is_disputed, is_voided }
+import ./replay { Replay, Term, is_disputed, is_first_voided_by, is_voided }
 
 // The report lists voided orders and copies as superseded, and disputed orders as unreadable.
 pub type Outcome =
@@ -42,13 +42,16 @@ pub spec fn is_accounted_for(
   match ledger.outcomes[at] {
     :applied => content is :order(order)
       and ledger.first_message.get(order.id()) == at
+      and messages[..at].all(earlier => earlier.content != content)
       and any term in ledger.terms { term.order == order }
-    :voided(order, _) => content == :order(order) and is_voided(orders, order.id())
+    :voided(order, by) => content == :order(order) and is_first_voided_by(orders, order.id(), by)
     :duplicate(order, first) => content == :order(order)
       and first < at
       and messages[first].content == content
       and ledger.outcomes[first] is :applied
-    :disputed(order) => content == :order(order) and is_disputed(orders, order.id())
+    :disputed(order) => content == :order(order)
+      and is_disputed(orders, order.id())
+      and not is_voided(orders, order.id())
     :unreadable(reason) => content is :unreadable(given, _) and given == reason
   }
 }

@@ -12,9 +12,22 @@ pub data Replay {
   disputed: Set<OrderId>,         // the numbers that two different orders have
 }
 
+pub spec fn voids(correction: Order, id: OrderId) -> Bool {
+  correction.case_number == id.case_number and correction.supersedes.has(id.number)
+}
+
 pub spec fn is_voided(orders: [Order], id: OrderId) -> Bool {
-  any other in orders {
-    other.case_number == id.case_number and other.supersedes.has(id.number)
+  any other in orders { voids(other, id) }
+}
+
+// Whether this is the number of the first correction to void the order, by date and then by number.
+pub spec fn is_first_voided_by(orders: [Order], id: OrderId, number: Str) -> Bool {
+  any first in orders {
+    first.number == number and voids(first, id) and every other in orders {
+      if voids(other, id) {
+        (first.effective, first.number) <= (other.effective, other.number)
+      }
+    }
   }
 }
 
@@ -37,6 +50,7 @@ pub spec fn starts_on_time(terms: [Term]) -> Bool {
 
 pub fn replay(orders: [Order]) -> Replay {
   claim every id: OrderId { result.voided_by.has(id) == is_voided(orders, id) }
+  claim every id, number in result.voided_by { is_first_voided_by(orders, id, number) }
   claim every id: OrderId { result.disputed.has(id) == is_disputed(orders, id) }
 
   // The terms are those of the orders that are neither voided nor disputed.
@@ -119,7 +133,9 @@ proof fn is_before(a: Order, b: Order, c: Order) {
 
 // An order voids those that it names even if it's voided itself, so nothing ever comes back.
 fn find_voided(orders: [Order]) -> Map<OrderId, Text> {
+  proved require orders.strictly_sorted((a, b) => a < b)
   claim every id: OrderId { result.has(id) == is_voided(orders, id) }
+  claim every id, number in result { is_first_voided_by(orders, id, number) }
 
   var voided_by = Map<OrderId, Text>()
   for order in orders {
