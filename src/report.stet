@@ -2,11 +2,13 @@
 import printf
 import unicode
 import ./calendar
-import ./doubts { Doubt }
+import ./cases { Case }
+import ./doubts
 import ./ledger { Ledger }
 import ./mail { Message }
 import ./order { Order }
 import ./replay { Term }
+import ./sentence { Sentence }
 
 pub data Report { text: Text, needs_review: Bool }
 
@@ -33,7 +35,8 @@ pub fn write(messages: [Message]) -> Report {
     }
   }
 
-  text = section("SENTENCES", sentences(messages, accounts, doubts_found))
+  listed = cases.gather(accounts.terms, doubts_found)
+  text = section("SENTENCES", listed.map(case => case_entry(case, accounts, messages)))
     + section("SUPERSEDED", superseded)
     + section("UNREADABLE", unreadable)
     + "{messages.size.with_noun("message", "messages")}: {applied.with_commas()} applied, "
@@ -45,28 +48,18 @@ fn section(title: Str, entries: [Text]) -> Text {
   if entries.is_empty() { "" } else { "{title}\n\n{entries.join("\n")}\n" }
 }
 
-// A case in which no order was applied always has a doubt, so it's listed too.
-fn sentences(messages: [Message], accounts: Ledger, doubts_found: [Doubt]) -> List<Text> {
-  terms_by_case = accounts.terms.group_by(term => copy term.order.case_number)
-  doubts_by_case = doubts_found.group_by(doubt => copy doubt.case_number)
-  case_numbers = Set.of(terms_by_case.keys() + doubts_by_case.keys()).keys().sorted()
-  case_numbers.map(case_number => {
-    terms = terms_by_case.get(case_number) else []
-    checks = (doubts_by_case.get(case_number) else []).map(doubt => "  CHECK: {doubt.reason}\n")
-    "Case {case_number}: {sentence(terms)}\n{checks.join("")}{term_table(terms, accounts, messages)}"
-  })
+fn case_entry(case: Case, accounts: Ledger, messages: [Message]) -> Text {
+  "Case {case.number}: {summary(case)}\n"
+    + case.doubts.map(doubt => "  CHECK: {doubt.reason}\n").join("")
+    + term_table(case.terms, accounts, messages)
 }
 
-fn sentence(terms: [Term]) -> Text {
-  if terms.is_empty() { return "no order is applied" }
+fn summary(case: Case) -> Text {
+  if case.terms.is_empty() { return "no order is applied" }
 
-  // An order of 0 days mustn't make the sentence seem to start sooner or end later.
-  served = terms.filter(term => term.order.days > 0)
-  first = served.first() else return "no days to serve"
-  end = served[served.size - 1].end
-  days = served.sum(term => Int(term.order.days))
-  between = end - first.start - days
-  span = "{day_count(days)}, from {calendar.format(first.start)} to {calendar.format(end)}"
+  Sentence { days, start, end } = case.sentence else return "no days to serve"
+  between = end - start - days
+  span = "{day_count(days)}, from {calendar.format(start)} to {calendar.format(end)}"
   if between == 0 { span } else { "{span}, not counting {day_count(between)} between terms" }
 }
 
