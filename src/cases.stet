@@ -45,18 +45,24 @@ pub fn gather(terms: [Term], doubts_found: [Doubt]) -> List<Case> {
   var cases = List<Case>()
   for at, number in numbers {
     invariant cases.size == at and every i in 0..at { cases[i].number == numbers[i] }
+    invariant every case in cases { is_complete(case, terms, doubts_found) }
     invariant every case in cases { not case.terms.is_empty() or not case.doubts.is_empty() }
 
     own_terms = terms_by_case.get(number) else []
-    cases.push(Case {
-      number,
-      sentence: sentence.add_up(own_terms),
-      terms: own_terms,
-      doubts: doubts_by_case.get(number) else [],
-    })
+    own_doubts = doubts_by_case.get(number) else []
+    prove own_terms == terms.filter(term => term.order.case_number == number)
+    prove own_doubts == doubts_found.filter(doubt => doubt.case_number == number)
+    proof one_case_runs_in_turn(terms, number)
+    total = sentence.add_up(own_terms)
+    cases.push(Case { number, sentence: total, terms: own_terms, doubts: own_doubts })
   }
 
   cases
+}
+
+proof fn one_case_runs_in_turn(terms: [Term], number: Text) {
+  require never_overlap(terms)
+  claim run_in_turn(terms.filter(term => term.order.case_number == number))
 }
 
 fn sorted_once_each(take numbers: List<Text>) -> List<Text> {

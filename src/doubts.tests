@@ -6,7 +6,7 @@ fn message(number: Str, supersedes: List<Text> = [], days: u32 = 1) -> Message {
 }
 
 fn reasons(messages: [Message]) -> List<Text> {
-  find(messages, ledger.account_for(messages)).map(found => copy found.reason)
+  find(messages, ledger.account_for(messages)).map(found => found.reason.explain())
 }
 
 test "ordinary corrections raise no doubt" {
@@ -17,7 +17,8 @@ test "ordinary corrections raise no doubt" {
 test "an unreadable message casts doubt on the case that it names" {
   messages = [message("1"), Message { content: :unreadable("why", ["B"]) }]
   expect find(messages, ledger.account_for(messages))
-    == [Doubt { case_number: "B", reason: "message 2 is about this case, but is unreadable" }]
+    == [Doubt { case_number: "B", reason: :unreadable(1) }]
+  expect reasons(messages) == ["message 2 is about this case, but is unreadable"]
 }
 
 test "so does a disputed order, until it's superseded" {

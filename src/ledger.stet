@@ -14,6 +14,7 @@ pub type Outcome =
 // Messages are named by their index, from 0.
 pub data Ledger {
   terms: List<Term>,
+  voided_by: Map<OrderId, Text>,
   outcomes: List<Outcome>,            // one for each message
   first_message: Map<OrderId, Size>,  // where each order first appears
 }
@@ -58,6 +59,7 @@ pub spec fn is_accounted_for(
 
 pub fn account_for(messages: [Message]) -> Ledger {
   claim result.terms == replay.replay(orders_in(messages)).terms
+  claim identical(result.voided_by, replay.replay(orders_in(messages)).voided_by)
   claim result.outcomes.size == messages.size
   claim every at in 0..messages.size { is_accounted_for(messages, orders_in(messages), result, at) }
 
@@ -73,23 +75,24 @@ pub fn account_for(messages: [Message]) -> Ledger {
   first_message = find_first_messages(messages)
   outcomes =
     List.filled_by(messages.size, at => outcome_of(messages[at], at, replayed, first_message))
-  Ledger { terms: replayed.terms, outcomes, first_message }
+  Ledger { terms: replayed.terms, voided_by: replayed.voided_by, outcomes, first_message }
+}
+
+pub spec fn have_same_orders(first: [Message], second: [Message]) -> Bool {
+  has_orders_of(first, second) and has_orders_of(second, first)
+}
+
+spec fn has_orders_of(messages: [Message], others: [Message]) -> Bool {
+  every other in others {
+    if other.content is :order(_) {
+      any message in messages { message.content == other.content }
+    }
+  }
 }
 
 // Neither the order of the messages, nor their headers, nor what else is in the mailbox matters.
 pub proof fn same_orders_give_same_terms(first: [Message], second: [Message]) {
-  require every message in first {
-    if message.content is :order(_) {
-      any other in second { other.content == message.content }
-    }
-  }
-
-  require every message in second {
-    if message.content is :order(_) {
-      any other in first { other.content == message.content }
-    }
-  }
-
+  require have_same_orders(first, second)
   claim account_for(first).terms == account_for(second).terms
 
   replay.arrival_is_ignored(orders_in(first), orders_in(second))

@@ -102,7 +102,7 @@ pub proof fn arrival_is_ignored(first: [Order], second: [Order]) {
 }
 
 // Sorts the orders and drops copies, which leaves no trace of how they arrived.
-fn in_replay_order(orders: [Order]) -> List<Order> {
+pub fn in_replay_order(orders: [Order]) -> List<Order> {
   claim result.strictly_sorted((a, b) => a < b)
   claim every order in result { orders.has(order) }
   claim every order in orders { result.has(order) }

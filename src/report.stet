@@ -50,7 +50,7 @@ fn section(title: Str, entries: [Text]) -> Text {
 
 fn case_entry(case: Case, accounts: Ledger, messages: [Message]) -> Text {
   "Case {case.number}: {summary(case)}\n"
-    + case.doubts.map(doubt => "  CHECK: {doubt.reason}\n").join("")
+    + case.doubts.map(doubt => "  CHECK: {doubt.reason.explain()}\n").join("")
     + term_table(case.terms, accounts, messages)
 }
 
