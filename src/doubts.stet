@@ -1,8 +1,10 @@
 // Finds reasons for a person to check a case before relying on its sentence. They change no dates.
-import ./ledger { Ledger, account_for, have_same_orders, orders_in }
+part corrections
+
+import ./ledger { Ledger, account_for, have_same_orders, is_ledger_of, orders_in }
 import ./mail { Message }
 import ./order { Order, OrderId }
-import ./replay { Term, in_replay_order }
+import ./replay { Term, in_replay_order, is_disputed, is_voided, voids }
 
 // Messages are named by their index, from 0, and orders by their number in the doubt's case.
 pub type Reason =
@@ -25,7 +27,35 @@ pub fn Reason.explain(self) -> Text {
   }
 }
 
+spec fn is_true_of_message(messages: [Message], orders: [Order], doubt: Doubt) -> Bool {
+  match doubt.reason {
+    :unreadable(at) => at < messages.size and match messages[at].content {
+      :unreadable(_, case_numbers) => case_numbers.has(doubt.case_number)
+      :order(order) => order.case_number == doubt.case_number
+        and is_disputed(orders, order.id())
+        and not is_voided(orders, order.id())
+    }
+    :attachment(at) => at < messages.size
+      and messages[at].has_attached_message
+      and messages[at].content is :order(order)
+      and order.case_number == doubt.case_number
+    else => false
+  }
+}
+
+// Whether what a doubt says is true of the mailbox, whose orders these are.
+pub spec fn is_warranted(messages: [Message], orders: [Order], doubt: Doubt) -> Bool {
+  is_true_of_message(messages, orders, doubt) or is_true_of_orders(orders, doubt)
+}
+
 pub fn find(messages: [Message], accounts: Ledger) -> List<Doubt> {
+  proved require is_ledger_of(accounts, messages, orders_in(messages))
+  claim every doubt: Doubt {
+    if doubt.reason is not :replaced_twice(_, _, _) | :unreplaced(_) {
+      result.has(doubt) == is_warranted(messages, orders_in(messages), doubt)
+    }
+  }
+
   claim result.filter(doubt => doubt.is_about_orders())
     == check_corrections(in_replay_order(orders_in(messages)), accounts.terms, accounts.voided_by)
 
@@ -55,41 +85,30 @@ pub proof fn same_orders_give_same_doubts(first: [Message], second: [Message]) {
   prove identical(in_replay_order(a), in_replay_order(b))
 }
 
-fn check_corrections(orders: [Order], terms: [Term], voided_by: Map<OrderId, Text>) -> List<Doubt> {
-  claim every doubt in result { doubt.is_about_orders() }
-
-  graph = supersessions(orders)
-  missing_orders(graph) + tangled_corrections(graph, terms, voided_by)
-}
-
-// Each order in the mailbox, with those that any version of it supersedes.
-type Graph = Map<OrderId, Set<OrderId>>
-
-fn supersessions(orders: [Order]) -> Graph {
-  var graph = Map<OrderId, Set<OrderId>>()
-  for order in orders {
-    edit targets = graph.get_or_insert(order.id(), Set())
-    for number in order.supersedes {
-      targets.add(OrderId { case_number: order.case_number, number })
-    }
-  }
-
-  graph
-}
-
 fn unread_messages(messages: [Message], accounts: Ledger) -> List<Doubt> {
-  claim every doubt in result { not doubt.is_about_orders() }
+  proved require is_ledger_of(accounts, messages, orders_in(messages))
+  claim every doubt in result { is_true_of_message(messages, orders_in(messages), doubt) }
+  claim every doubt: Doubt {
+    if is_true_of_message(messages, orders_in(messages), doubt) { result.has(doubt) }
+  }
 
   var doubts = List<Doubt>()
   for at, message in messages {
+    invariant every doubt in doubts { is_true_of_message(messages, orders_in(messages), doubt) }
+    invariant every doubt: Doubt {
+      if doubt.reason is :unreadable(i) | :attachment(i)
+          and i < at
+          and is_true_of_message(messages, orders_in(messages), doubt) {
+        doubts.has(doubt)
+      }
+    }
+
     if accounts.outcomes[at] is :disputed(order) {
       doubts.push(doubt_about(order.id(), :unreadable(at)))
     }
 
     if message.content is :unreadable(_, case_numbers) {
-      for case_number in case_numbers {
-        doubts.push(Doubt { case_number, reason: :unreadable(at) })
-      }
+      doubts.append(case_numbers.map(case_number => Doubt { case_number, reason: :unreadable(at) }))
     }
 
     if message.has_attached_message and message.content is :order(order) {
@@ -98,53 +117,6 @@ fn unread_messages(messages: [Message], accounts: Ledger) -> List<Doubt> {
   }
 
   doubts
-}
-
-// If the number is a typing mistake, the order that was meant is still being counted.
-fn missing_orders(graph: Graph) -> List<Doubt> {
-  claim every doubt in result { doubt.is_about_orders() }
-
-  var doubts = List<Doubt>()
-  for id, targets in graph {
-    for target in targets {
-      if not graph.has(target) {
-        doubts.push(doubt_about(id, :missing(target.number, id.number)))
-      }
-    }
-  }
-
-  doubts
-}
-
-// Follows the corrections back from each applied order. An order that two of them lead to has been
-// replaced twice over. One that none leads to was voided with nothing in its place, as happens when
-// two orders supersede each other.
-fn tangled_corrections(graph: Graph, terms: [Term], voided_by: Map<OrderId, Text>) -> List<Doubt> {
-  claim every doubt in result { doubt.is_about_orders() }
-
-  var doubts = Set<Doubt>(), replaced_by = Map<OrderId, Text>()
-  for term in terms {
-    number = term.order.number
-    var pending = graph[term.order.id()].keys()
-    while pending.pop() is some(id) {
-      if replaced_by.get(id) is some(other) {
-        if other != number {
-          doubts.add(doubt_about(id, :replaced_twice(id.number, other, number)))
-        }
-      } else {
-        replaced_by[id] = number
-        if graph.get(id) is some(targets) { pending.append(targets.keys()) }
-      }
-    }
-  }
-
-  for id, _ in graph {
-    if voided_by.has(id) and not replaced_by.has(id) {
-      doubts.add(doubt_about(id, :unreplaced(id.number)))
-    }
-  }
-
-  doubts.keys()
 }
 
 fn doubt_about(id: OrderId, take reason: Reason) -> Doubt {

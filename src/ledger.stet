@@ -1,7 +1,7 @@
 // Accounts for every message in the mailbox.
 import ./mail { Message }
 import ./order { Order, OrderId }
-import ./replay { Replay, Term, is_disputed, is_first_voided_by, is_voided }
+import ./replay { Replay, Term, has_standing_orders, is_disputed, is_first_voided_by, is_voided }
 
 // The report lists voided orders and copies as superseded, and disputed orders as unreadable.
 pub type Outcome =
@@ -57,11 +57,18 @@ pub spec fn is_accounted_for(
   }
 }
 
+// Whether the ledger tells the truth about every message, and about the orders that they hold.
+pub spec fn is_ledger_of(ledger: Ledger, messages: [Message], orders: [Order]) -> Bool {
+  ledger.outcomes.size == messages.size
+    and (every at in 0..messages.size { is_accounted_for(messages, orders, ledger, at) })
+    and (every id: OrderId { ledger.voided_by.has(id) == is_voided(orders, id) })
+    and has_standing_orders(ledger.terms, orders)
+}
+
 pub fn account_for(messages: [Message]) -> Ledger {
   claim result.terms == replay.replay(orders_in(messages)).terms
   claim identical(result.voided_by, replay.replay(orders_in(messages)).voided_by)
-  claim result.outcomes.size == messages.size
-  claim every at in 0..messages.size { is_accounted_for(messages, orders_in(messages), result, at) }
+  claim is_ledger_of(result, messages, orders_in(messages))
 
   // Every term comes from a message that's counted as applied.
   claim every term in result.terms {

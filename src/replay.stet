@@ -37,6 +37,19 @@ pub spec fn is_disputed(orders: [Order], id: OrderId) -> Bool {
   }
 }
 
+pub spec fn stands(orders: [Order], order: Order) -> Bool {
+  orders.has(order) and not is_voided(orders, order.id()) and not is_disputed(orders, order.id())
+}
+
+// Whether the terms are those of the orders that are neither voided nor disputed.
+pub spec fn has_standing_orders(terms: [Term], orders: [Order]) -> Bool {
+  (every term in terms { stands(orders, term.order) }) and every order in orders {
+    if stands(orders, order) {
+      any term in terms { term.order == order }
+    }
+  }
+}
+
 // Whether each term starts as soon as its order is in effect and its case's last term has ended.
 pub spec fn starts_on_time(terms: [Term]) -> Bool {
   every at, term in terms {
@@ -53,18 +66,7 @@ pub fn replay(orders: [Order]) -> Replay {
   claim every id, number in result.voided_by { is_first_voided_by(orders, id, number) }
   claim every id: OrderId { result.disputed.has(id) == is_disputed(orders, id) }
 
-  // The terms are those of the orders that are neither voided nor disputed.
-  claim every term in result.terms {
-    orders.has(term.order)
-      and not is_voided(orders, term.order.id())
-      and not is_disputed(orders, term.order.id())
-  }
-
-  claim every order in orders {
-    is_voided(orders, order.id())
-      or is_disputed(orders, order.id())
-      or any term in result.terms { term.order == order }
-  }
+  claim has_standing_orders(result.terms, orders)
 
   // Each case's terms come together, by effective date, and no order is served twice.
   claim result.terms.strictly_sorted((a, b) => a.order < b.order)
