@@ -10,11 +10,44 @@ spec fn supersedes(orders: [Order], id: OrderId, target: OrderId) -> Bool {
   any order in orders { order.id() == id and voids(order, target) }
 }
 
+spec fn is_applied(orders: [Order], id: OrderId) -> Bool {
+  is_present(orders, id) and not is_voided(orders, id) and not is_disputed(orders, id)
+}
+
+// Whether a chain of this many corrections leads from one order to the other.
+spec fn leads_to(orders: [Order], id: OrderId, target: OrderId, links: Int) -> Bool {
+  decreases links
+
+  if links <= 0 { return id == target }
+  any order in orders {
+    voids(order, target) and leads_to(orders, id, order.id(), links - 1)
+  }
+}
+
+spec data Chain { links: Int }
+
+// Whether the first order is applied, and stands in the target's place.
+spec fn replaces(orders: [Order], id: OrderId, target: OrderId) -> Bool {
+  is_applied(orders, id) and any chain: Chain {
+    chain.links > 0 and leads_to(orders, id, target, chain.links)
+  }
+}
+
+spec fn is_replaced(orders: [Order], target: OrderId) -> Bool {
+  any id: OrderId { replaces(orders, id, target) }
+}
+
 spec fn is_true_of_orders(orders: [Order], doubt: Doubt) -> Bool {
   match doubt.reason {
     :missing(number, named_by) => supersedes(orders, doubt.order(named_by), doubt.order(number))
       and not is_present(orders, doubt.order(number))
-    else => false
+    :replaced_twice(number, first, second) => first != second
+      and replaces(orders, doubt.order(first), doubt.order(number))
+      and replaces(orders, doubt.order(second), doubt.order(number))
+    :unreplaced(number) => is_present(orders, doubt.order(number))
+      and is_voided(orders, doubt.order(number))
+      and not is_replaced(orders, doubt.order(number))
+    :unreadable(_) | :attachment(_) => false
   }
 }
 
@@ -28,13 +61,24 @@ type Graph { orders: [Order], targets: Map<OrderId, Set<OrderId>> }
   }
 
 fn check_corrections(orders: [Order], terms: [Term], voided_by: Map<OrderId, Text>) -> List<Doubt> {
-  claim every doubt in result { doubt.is_about_orders() }
+  proved require has_standing_orders(terms, orders)
+  proved require every id: OrderId { voided_by.has(id) == is_voided(orders, id) }
+  claim every doubt in result { is_true_of_orders(orders, doubt) }
   claim every doubt: Doubt {
-    if doubt.reason is :missing(_, _) { result.has(doubt) == is_true_of_orders(orders, doubt) }
+    if is_true_of_orders(orders, doubt) { is_raised(result, doubt) }
   }
 
   graph = supersessions(orders)
-  missing_orders(graph) + tangled_corrections(graph, terms, voided_by)
+  Trace { replaced_by, forks } = trace_corrections(graph, terms)
+  missing = missing_orders(graph)
+  unreplaced = unreplaced_orders(graph, replaced_by, voided_by)
+  prove every doubt: Doubt {
+    if doubt.reason is :replaced_twice(_, _, _) and is_true_of_orders(orders, doubt) {
+      has_fork(forks.keys(), doubt.case_number)
+    }
+  }
+
+  missing + forks.keys() + unreplaced
 }
 
 fn supersessions(orders: [Order]) -> Graph {
@@ -69,9 +113,14 @@ fn missing_orders(graph: Graph) -> List<Doubt> {
     doubt.reason is :missing(_, _) and is_true_of_orders(graph.orders, doubt)
   }
 
-  claim every id, named in graph.targets {
-    every target in named {
-      graph.targets.has(target) or result.has(doubt_about(id, :missing(target.number, id.number)))
+  claim every doubt: Doubt {
+    if doubt.reason is :missing(_, _) and is_true_of_orders(graph.orders, doubt) {
+      result.has(doubt)
+    }
+  } by {
+    if doubt.reason is :missing(number, named_by) {
+      prove graph.targets.get(doubt.order(named_by)) is some(named)
+        and named.has(doubt.order(number))
     }
   }
 
@@ -84,36 +133,48 @@ fn missing_orders(graph: Graph) -> List<Doubt> {
     }
   }
 
+  prove every id, named in graph.targets {
+    every target in named {
+      graph.targets.has(target) or doubts.has(doubt_about(id, :missing(target.number, id.number)))
+    }
+  }
+
   doubts
 }
 
-// Follows the corrections back from each applied order. An order that two of them lead to has been
-// replaced twice over. One that none leads to was voided with nothing in its place, as happens when
-// two orders supersede each other.
-fn tangled_corrections(graph: Graph, terms: [Term], voided_by: Map<OrderId, Text>) -> List<Doubt> {
-  claim every doubt in result { doubt.reason is :replaced_twice(_, _, _) | :unreplaced(_) }
-
-  var doubts = Set<Doubt>(), replaced_by = Map<OrderId, Text>()
-  for term in terms {
-    number = term.order.number
-    var pending = graph.targets[term.order.id()].keys()
-    while pending.pop() is some(id) {
-      if replaced_by.get(id) is some(other) {
-        if other != number {
-          doubts.add(doubt_about(id, :replaced_twice(id.number, other, number)))
-        }
-      } else {
-        replaced_by[id] = number
-        if graph.targets.get(id) is some(targets) { pending.append(targets.keys()) }
-      }
-    }
+// An order that no applied one leads to was voided with nothing in its place, as happens when two
+// orders supersede each other.
+fn unreplaced_orders(
+  graph: Graph,
+  replaced_by: Map<OrderId, Text>,
+  voided_by: Map<OrderId, Text>,
+) -> List<Doubt> {
+  proved require every id: OrderId { voided_by.has(id) == is_voided(graph.orders, id) }
+  proved require every id: OrderId { replaced_by.has(id) == is_replaced(graph.orders, id) }
+  claim every doubt in result {
+    doubt.reason is :unreplaced(_) and is_true_of_orders(graph.orders, doubt)
   }
 
+  claim every doubt: Doubt {
+    if doubt.reason is :unreplaced(_) and is_true_of_orders(graph.orders, doubt) {
+      result.has(doubt)
+    }
+  } by {
+    if doubt.reason is :unreplaced(number) { prove graph.targets.has(doubt.order(number)) }
+  }
+
+  var doubts = List<Doubt>()
   for id, _ in graph.targets {
     if voided_by.has(id) and not replaced_by.has(id) {
-      doubts.add(doubt_about(id, :unreplaced(id.number)))
+      doubts.push(doubt_about(id, :unreplaced(id.number)))
     }
   }
 
-  doubts.keys()
+  prove every id, _ in graph.targets {
+    if voided_by.has(id) and not replaced_by.has(id) {
+      doubts.has(doubt_about(id, :unreplaced(id.number)))
+    }
+  }
+
+  doubts
 }

@@ -1,10 +1,10 @@
 // Finds reasons for a person to check a case before relying on its sentence. They change no dates.
-part corrections
+part corrections, trace, chains
 
 import ./ledger { Ledger, account_for, have_same_orders, is_ledger_of, orders_in }
 import ./mail { Message }
 import ./order { Order, OrderId }
-import ./replay { Term, in_replay_order, is_disputed, is_voided, voids }
+import ./replay { Term, has_standing_orders, in_replay_order, is_disputed, is_voided, voids }
 
 // Messages are named by their index, from 0, and orders by their number in the doubt's case.
 pub type Reason =
@@ -48,17 +48,32 @@ pub spec fn is_warranted(messages: [Message], orders: [Order], doubt: Doubt) -> 
   is_true_of_message(messages, orders, doubt) or is_true_of_orders(orders, doubt)
 }
 
+spec fn has_fork(doubts: [Doubt], case_number: Text) -> Bool {
+  any doubt in doubts {
+    doubt.case_number == case_number and doubt.reason is :replaced_twice(_, _, _)
+  }
+}
+
+// Once a case is known to have an order that's replaced twice, the rest needn't all be listed.
+pub spec fn is_raised(doubts: [Doubt], doubt: Doubt) -> Bool {
+  if doubt.reason is :replaced_twice(_, _, _) {
+    has_fork(doubts, doubt.case_number)
+  } else {
+    doubts.has(doubt)
+  }
+}
+
 pub fn find(messages: [Message], accounts: Ledger) -> List<Doubt> {
   proved require is_ledger_of(accounts, messages, orders_in(messages))
+  claim every doubt in result { is_warranted(messages, orders_in(messages), doubt) }
   claim every doubt: Doubt {
-    if doubt.reason is not :replaced_twice(_, _, _) | :unreplaced(_) {
-      result.has(doubt) == is_warranted(messages, orders_in(messages), doubt)
-    }
+    if is_warranted(messages, orders_in(messages), doubt) { is_raised(result, doubt) }
   }
 
   claim result.filter(doubt => doubt.is_about_orders())
     == check_corrections(in_replay_order(orders_in(messages)), accounts.terms, accounts.voided_by)
 
+  proof only_members_matter(orders_in(messages), in_replay_order(orders_in(messages)))
   unread = unread_messages(messages, accounts)
   about_orders =
     check_corrections(in_replay_order(orders_in(messages)), accounts.terms, accounts.voided_by)
