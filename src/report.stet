@@ -3,8 +3,8 @@ import printf
 import unicode
 import ./calendar
 import ./cases { Case }
-import ./doubts
-import ./ledger { Ledger }
+import ./findings
+import ./ledger { Ledger, Outcome }
 import ./mail { Message }
 import ./order { Order }
 import ./replay { Term }
@@ -13,35 +13,22 @@ import ./sentence { Sentence }
 pub data Report { text: Text, needs_review: Bool }
 
 pub fn write(messages: [Message]) -> Report {
-  accounts = ledger.account_for(messages)
-  doubts_found = doubts.find(messages, accounts)
-  var applied = 0, superseded = List<Text>(), unreadable = List<Text>()
-  for at, outcome in accounts.outcomes {
-    message = messages[at]
-    match outcome {
-      :applied => applied += 1
-      :voided(order, by) => {
-        superseded.push(entry(at, message, "{describe(order)} was voided by order {by}"))
-      }
-      :duplicate(order, first) => {
-        superseded.push(entry(at, message, "{describe(order)} is a copy of message {first + 1}"))
-      }
-      :disputed(order) => {
-        unreadable.push(
-          entry(at, message, "{describe(order)} has the same number as a different order")
-        )
-      }
-      :unreadable(reason) => unreadable.push(entry(at, message, reason))
-    }
-  }
-
-  listed = cases.gather(accounts.terms, doubts_found)
-  text = section("SENTENCES", listed.map(case => case_entry(case, accounts, messages)))
-    + section("SUPERSEDED", superseded)
-    + section("UNREADABLE", unreadable)
-    + "{messages.size.with_noun("message", "messages")}: {applied.with_commas()} applied, "
-    + "{superseded.size.with_commas()} superseded, {unreadable.size.with_commas()} unreadable\n"
-  Report { text, needs_review: not unreadable.is_empty() or not doubts_found.is_empty() }
+  found = findings.examine(messages)
+  accounts = found.accounts
+  text = section("SENTENCES", found.cases.map(case => case_entry(case, accounts, messages)))
+    + section(
+      "SUPERSEDED",
+      found.superseded.map(at => entry(at, messages[at], accounts.outcomes[at])),
+    )
+    + section(
+      "UNREADABLE",
+      found.unreadable.map(at => entry(at, messages[at], accounts.outcomes[at])),
+    )
+    + "{messages.size.with_noun("message", "messages")}: "
+    + "{found.applied_count.with_commas()} applied, "
+    + "{found.superseded.size.with_commas()} superseded, "
+    + "{found.unreadable.size.with_commas()} unreadable\n"
+  Report { text, needs_review: found.needs_review() }
 }
 
 fn section(title: Str, entries: [Text]) -> Text {
@@ -82,10 +69,20 @@ fn term_table(terms: [Term], accounts: Ledger, messages: [Message]) -> Text {
 }
 
 // The subject and the explanation hold a sender's text, which mustn't forge lines of the report.
-fn entry(at: Size, message: Message, explanation: Str) -> Text {
+fn entry(at: Size, message: Message, outcome: Outcome) -> Text {
   subject = if message.subject.is_empty() { "(no subject)" } else { message.subject[..] }
   "Message {position(at, message)}: {printf.replace_control_chars(subject)}\n"
-    + "  {printf.replace_control_chars(explanation)}\n"
+    + "  {printf.replace_control_chars(explain(outcome))}\n"
+}
+
+fn explain(outcome: Outcome) -> Text {
+  match outcome {
+    :applied => panic("an applied order is only listed under its case")
+    :voided(order, by) => "{describe(order)} was voided by order {by}"
+    :duplicate(order, first) => "{describe(order)} is a copy of message {first + 1}"
+    :disputed(order) => "{describe(order)} has the same number as a different order"
+    :unreadable(reason) => reason
+  }
 }
 
 fn position(at: Size, message: Message) -> Text {
