@@ -1,8 +1,9 @@
 // Decides all that the report says, which leaves only the wording to report.stet.
 import ./cases { Case }
 import ./doubts { Doubt, is_raised, is_warranted }
-import ./ledger { Ledger, orders_in }
+import ./ledger { Ledger, is_ledger_of, orders_in }
 import ./mail { Message }
+import ./order { Order }
 import ./replay { Term }
 import ./sentence { is_total_of }
 
@@ -13,6 +14,13 @@ pub data Findings {
   applied_count: Int,
   superseded: List<Size>,
   unreadable: List<Size>,
+  needs_review: Bool,
+}
+
+// Whether a message holds no order, or some case deserves a CHECK line.
+pub spec fn calls_for_review(messages: [Message], orders: [Order]) -> Bool {
+  (any message in messages { message.content is :unreadable(_, _) })
+    or any doubt: Doubt { is_warranted(messages, orders, doubt) }
 }
 
 // Whether a row of some case's table names the message.
@@ -68,8 +76,11 @@ pub fn examine(messages: [Message]) -> Findings {
   claim result.applied_count == result.accounts.outcomes.count(outcome => outcome is :applied)
   claim result.applied_count + result.superseded.size + result.unreadable.size == messages.size
 
+  claim result.needs_review == calls_for_review(messages, orders_in(messages))
+
   accounts = ledger.account_for(messages)
-  listed = cases.gather(accounts.terms, doubts.find(messages, accounts))
+  doubts_found = doubts.find(messages, accounts)
+  listed = cases.gather(accounts.terms, doubts_found)
   prove accounts.terms.strictly_sorted((a, b) => a.order < b.order)
   prove every case in listed { case.terms.strictly_sorted((a, b) => a.order < b.order) } by {
     filtering_keeps_order(accounts.terms, case.number)
@@ -97,7 +108,13 @@ pub fn examine(messages: [Message]) -> Findings {
     }
   }
 
-  Findings { accounts, cases: listed, applied_count, superseded, unreadable }
+  needs_review = not unreadable.is_empty() or not doubts_found.is_empty()
+  proof review_matches(messages, orders_in(messages), accounts)
+  prove (not unreadable.is_empty())
+    == any outcome in accounts.outcomes { outcome is :disputed(_) | :unreadable(_) }
+  prove (not doubts_found.is_empty())
+    == any doubt: Doubt { is_warranted(messages, orders_in(messages), doubt) }
+  Findings { accounts, cases: listed, applied_count, superseded, unreadable, needs_review }
 }
 
 proof fn filtering_keeps_order(terms: [Term], number: Text) {
@@ -107,6 +124,20 @@ proof fn filtering_keeps_order(terms: [Term], number: Text) {
     .strictly_sorted((a, b) => a.order < b.order)
 }
 
-pub fn Findings.needs_review(self) -> Bool {
-  not @unreadable.is_empty() or @cases.any(case => not case.doubts.is_empty())
+proof fn review_matches(messages: [Message], orders: [Order], accounts: Ledger) {
+  require is_ledger_of(accounts, messages, orders)
+  claim if any message in messages { message.content is :unreadable(_, _) } {
+    any outcome in accounts.outcomes { outcome is :unreadable(_) }
+  }
+
+  claim every at, outcome in accounts.outcomes {
+    if outcome is :disputed(_) | :unreadable(_) { calls_for_review(messages, orders) }
+  } by {
+    if outcome is :disputed(order) and Size.of(at) is some(index) {
+      prove is_warranted(messages, orders, Doubt {
+        case_number: order.case_number,
+        reason: :unreadable(index),
+      })
+    }
+  }
 }

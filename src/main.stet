@@ -2,6 +2,8 @@
 import cli
 import io
 import extra/mbox
+import ./findings { calls_for_review }
+import ./ledger { orders_in }
 import ./mail
 import ./report
 
@@ -18,6 +20,18 @@ fn read_mailbox(path: Path?) -> List<mail.Message> {
 }
 
 fn main() -> u8 {
+  // The only report is that of a whole mailbox, and 0 means that none of it needs review.
+  claim before io.write_stdout(_) { read_mailbox returned _ }
+  claim if read_mailbox failed _ { result == 2 }
+  claim (result == 3) == io.write_stdout failed _
+  claim every read_mailbox(_) returned messages {
+    result == 3 or result == if calls_for_review(messages, orders_in(messages)) { 1 } else { 0 }
+  }
+
+  claim every read_mailbox(_) returned messages {
+    result == 3 or io.printed() == report.write(messages).text.bytes
+  }
+
   options = cli.read<Options>("replay-orders") catch e { return cli.report(e) }
 
   // Part of a mailbox could lack a correction, so nothing is printed unless all of it was read.

@@ -3,7 +3,7 @@ import printf
 import unicode
 import ./calendar
 import ./cases { Case }
-import ./findings
+import ./findings { calls_for_review }
 import ./ledger { Ledger, Outcome }
 import ./mail { Message }
 import ./order { Order }
@@ -13,6 +13,8 @@ import ./sentence { Sentence }
 pub data Report { text: Text, needs_review: Bool }
 
 pub fn write(messages: [Message]) -> Report {
+  claim result.needs_review == calls_for_review(messages, ledger.orders_in(messages))
+
   found = findings.examine(messages)
   accounts = found.accounts
   text = section("SENTENCES", found.cases.map(case => case_entry(case, accounts, messages)))
@@ -28,7 +30,7 @@ pub fn write(messages: [Message]) -> Report {
     + "{found.applied_count.with_commas()} applied, "
     + "{found.superseded.size.with_commas()} superseded, "
     + "{found.unreadable.size.with_commas()} unreadable\n"
-  Report { text, needs_review: found.needs_review() }
+  Report { text, needs_review: found.needs_review }
 }
 
 fn section(title: Str, entries: [Text]) -> Text {
