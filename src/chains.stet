@@ -85,3 +85,32 @@ proof fn same_chains(a: [Order], b: [Order], id: OrderId, target: OrderId, links
     }
   }
 }
+
+pub proof fn replacement_is_in_same_case(orders: [Order], target: OrderId) {
+  claim if is_replaced(orders, target) {
+    any other in orders {
+      stands(orders, other) and other.case_number == target.case_number
+    }
+  }
+
+  prove every id: OrderId {
+    every chain: Chain {
+      if leads_to(orders, id, target, chain.links) { id.case_number == target.case_number }
+    }
+  } by {
+    chain_stays_in_case(orders, id, target, chain.links)
+  }
+}
+
+proof fn chain_stays_in_case(orders: [Order], id: OrderId, target: OrderId, links: Int) {
+  claim if leads_to(orders, id, target, links) { id.case_number == target.case_number }
+  decreases links
+
+  if links > 0 {
+    prove every order in orders {
+      if leads_to(orders, id, order.id(), links - 1) { id.case_number == order.case_number }
+    } by {
+      chain_stays_in_case(orders, id, order.id(), links - 1)
+    }
+  }
+}

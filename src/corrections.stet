@@ -33,7 +33,7 @@ spec fn replaces(orders: [Order], id: OrderId, target: OrderId) -> Bool {
   }
 }
 
-spec fn is_replaced(orders: [Order], target: OrderId) -> Bool {
+pub spec fn is_replaced(orders: [Order], target: OrderId) -> Bool {
   any id: OrderId { replaces(orders, id, target) }
 }
 

@@ -4,7 +4,9 @@ part corrections, trace, chains
 import ./ledger { Ledger, account_for, have_same_orders, is_ledger_of, orders_in }
 import ./mail { Message }
 import ./order { Order, OrderId }
-import ./replay { Term, has_standing_orders, in_replay_order, is_disputed, is_voided, voids }
+import ./replay {
+  Term, has_standing_orders, in_replay_order, is_disputed, is_voided, stands, voids,
+}
 
 // Messages are named by their index, from 0, and orders by their number in the doubt's case.
 pub type Reason =

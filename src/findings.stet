@@ -31,6 +31,7 @@ spec fn Findings.has_row(self, at: Int) -> Bool {
 }
 
 pub fn examine(messages: [Message]) -> Findings {
+  claim ledger.account_for(messages) returns _
   claim identical(result.accounts, ledger.account_for(messages))
 
   // Each case is listed once, with all of its own terms and the sentence that they add up to.

@@ -1,0 +1,128 @@
+// What an officer relies on, from the mailbox straight to the findings.
+import ./cases { Case }
+import ./doubts { Doubt, is_replaced, is_warranted }
+import ./findings { examine }
+import ./ledger { have_same_orders, orders_in }
+import ./mail { Message }
+import ./order { Order }
+import ./replay { Term, has_standing_orders, stands }
+import ./sentence { Sentence, is_total_of }
+
+pub proof fn same_orders_give_same_sentences(first: [Message], second: [Message]) {
+  require have_same_orders(first, second)
+  claim if examine(first) returns these and examine(second) returns those {
+    every case in these.cases {
+      case.terms.is_empty() or has_same_sentence(those.cases, case)
+    }
+  }
+
+  ledger.same_orders_give_same_terms(first, second)
+  if examine(first) returns these and examine(second) returns those {
+    prove these.accounts.terms == those.accounts.terms
+    prove every case in these.cases {
+      if not case.terms.is_empty() { has_same_sentence(those.cases, case) }
+    } by {
+      prove those.accounts.terms.has(case.terms[0])
+        and case.terms[0].order.case_number == case.number
+      if those.cases.first_where(other => other.number == case.number) is some(other) {
+        prove other.terms == case.terms
+        total_is_unique(case.sentence, other.sentence, case.terms)
+      }
+    }
+  }
+}
+
+spec fn has_same_sentence(cases: [Case], case: Case) -> Bool {
+  any other in cases {
+    other.number == case.number and other.terms == case.terms and other.sentence == case.sentence
+  }
+}
+
+proof fn total_is_unique(a: Sentence?, b: Sentence?, terms: [Term]) {
+  claim if is_total_of(a, terms) and is_total_of(b, terms) { a == b }
+}
+
+// A case never vanishes from the report, even if all of its orders are voided or disputed.
+pub proof fn every_case_is_listed(messages: [Message]) {
+  claim if examine(messages) returns found {
+    every order in orders_in(messages) {
+      any case in found.cases { case.number == order.case_number }
+    }
+  }
+
+  if examine(messages) returns found {
+    orders = orders_in(messages)
+    prove has_standing_orders(found.accounts.terms, orders)
+    prove every order in orders {
+      if stands(orders, order) {
+        any case in found.cases { case.number == order.case_number }
+      }
+    }
+
+    prove every doubt: Doubt {
+      if is_warranted(messages, orders, doubt) {
+        any case in found.cases { case.number == doubt.case_number }
+      }
+    }
+
+    prove every order in orders { is_noticed(messages, orders, order) } by {
+      nothing_goes_unnoticed(messages, orders, order)
+    }
+  }
+}
+
+// If nobody is told to look, then every message is an order that's being served, or that an order
+// being served has replaced.
+pub proof fn silence_means_no_order_is_lost(messages: [Message]) {
+  claim if examine(messages) returns found and not found.needs_review {
+    every message in messages {
+      message.content is :order(order)
+        and (is_served(found.cases, order) or is_replaced(orders_in(messages), order.id()))
+    }
+  }
+
+  if examine(messages) returns found and not found.needs_review {
+    orders = orders_in(messages)
+    prove has_standing_orders(found.accounts.terms, orders)
+    prove every term in found.accounts.terms { is_served(found.cases, term.order) }
+    prove every order in orders { stands(orders, order) or is_replaced(orders, order.id()) } by {
+      nothing_goes_unnoticed(messages, orders, order)
+    }
+
+    prove every order in orders {
+      is_served(found.cases, order) or is_replaced(orders, order.id())
+    }
+  }
+}
+
+spec fn is_served(cases: [Case], order: Order) -> Bool {
+  any case in cases {
+    any term in case.terms { term.order == order }
+  }
+}
+
+spec fn is_noticed(messages: [Message], orders: [Order], order: Order) -> Bool {
+  stands(orders, order)
+    or (is_replaced(orders, order.id()) and any other in orders {
+      stands(orders, other) and other.case_number == order.case_number
+    })
+    or any doubt: Doubt {
+      doubt.case_number == order.case_number and is_warranted(messages, orders, doubt)
+    }
+}
+
+proof fn nothing_goes_unnoticed(messages: [Message], orders: [Order], order: Order) {
+  require orders.has(order), any message in messages { message.content == :order(order) }
+  claim is_noticed(messages, orders, order)
+
+  doubts.replacement_is_in_same_case(orders, order.id())
+  if messages.find_where(message => message.content == :order(order)) is some(index)
+      and Size.of(index) is some(at) {
+    disputed = Doubt { case_number: order.case_number, reason: :unreadable(at) }
+    unreplaced = Doubt { case_number: order.case_number, reason: :unreplaced(order.number) }
+    prove stands(orders, order)
+      or is_replaced(orders, order.id())
+      or is_warranted(messages, orders, disputed)
+      or is_warranted(messages, orders, unreplaced)
+  }
+}
