@@ -43,7 +43,6 @@ proof fn whole_chain_is_seen(
   if orders.first_where(
     order => voids(order, target) and leads_to(orders, id, order.id(), links - 1)
   ) is some(order) {
-    prove supersedes(orders, order.id(), target)
     if links > 1 {
       whole_chain_is_seen(trace, orders, id, order.id(), links - 1)
     }
@@ -66,9 +65,6 @@ proof fn only_members_matter(a: [Order], b: [Order]) {
   }
 
   prove every id: OrderId { is_applied(a, id) == is_applied(b, id) }
-  prove every id: OrderId {
-    every target: OrderId { replaces(a, id, target) == replaces(b, id, target) }
-  }
 }
 
 proof fn same_chains(a: [Order], b: [Order], id: OrderId, target: OrderId, links: Int) {

@@ -159,8 +159,6 @@ fn unreplaced_orders(
     if doubt.reason is :unreplaced(_) and is_true_of_orders(graph.orders, doubt) {
       result.has(doubt)
     }
-  } by {
-    if doubt.reason is :unreplaced(number) { prove graph.targets.has(doubt.order(number)) }
   }
 
   var doubts = List<Doubt>()

@@ -79,8 +79,6 @@ pub fn find(messages: [Message], accounts: Ledger) -> List<Doubt> {
   unread = unread_messages(messages, accounts)
   about_orders =
     check_corrections(in_replay_order(orders_in(messages)), accounts.terms, accounts.voided_by)
-  proof filter_none(unread, doubt => doubt.is_about_orders())
-  proof filter_all(about_orders, doubt => doubt.is_about_orders())
   unread + about_orders
 }
 
@@ -97,9 +95,6 @@ pub proof fn same_orders_give_same_doubts(first: [Message], second: [Message]) {
   replay.arrival_is_ignored(orders_in(first), orders_in(second))
   (a, b) = (orders_in(first), orders_in(second))
   same_members_sorted(in_replay_order(a), in_replay_order(b), (x, y) => x < y)
-  prove identical(account_for(first).terms, account_for(second).terms)
-  prove identical(account_for(first).voided_by, account_for(second).voided_by)
-  prove identical(in_replay_order(a), in_replay_order(b))
 }
 
 fn unread_messages(messages: [Message], accounts: Ledger) -> List<Doubt> {

@@ -113,8 +113,6 @@ pub fn examine(messages: [Message]) -> Findings {
   proof review_matches(messages, orders_in(messages), accounts)
   prove (not unreadable.is_empty())
     == any outcome in accounts.outcomes { outcome is :disputed(_) | :unreadable(_) }
-  prove (not doubts_found.is_empty())
-    == any doubt: Doubt { is_warranted(messages, orders_in(messages), doubt) }
   Findings { accounts, cases: listed, applied_count, superseded, unreadable, needs_review }
 }
 

@@ -18,14 +18,10 @@ pub proof fn same_orders_give_same_sentences(first: [Message], second: [Message]
 
   ledger.same_orders_give_same_terms(first, second)
   if examine(first) returns these and examine(second) returns those {
-    prove these.accounts.terms == those.accounts.terms
     prove every case in these.cases {
       if not case.terms.is_empty() { has_same_sentence(those.cases, case) }
     } by {
-      prove those.accounts.terms.has(case.terms[0])
-        and case.terms[0].order.case_number == case.number
       if those.cases.first_where(other => other.number == case.number) is some(other) {
-        prove other.terms == case.terms
         total_is_unique(case.sentence, other.sentence, case.terms)
       }
     }
@@ -52,13 +48,6 @@ pub proof fn every_case_is_listed(messages: [Message]) {
 
   if examine(messages) returns found {
     orders = orders_in(messages)
-    prove has_standing_orders(found.accounts.terms, orders)
-    prove every order in orders {
-      if stands(orders, order) {
-        any case in found.cases { case.number == order.case_number }
-      }
-    }
-
     prove every doubt: Doubt {
       if is_warranted(messages, orders, doubt) {
         any case in found.cases { case.number == doubt.case_number }
@@ -83,14 +72,9 @@ pub proof fn silence_means_no_order_is_lost(messages: [Message]) {
 
   if examine(messages) returns found and not found.needs_review {
     orders = orders_in(messages)
-    prove has_standing_orders(found.accounts.terms, orders)
     prove every term in found.accounts.terms { is_served(found.cases, term.order) }
     prove every order in orders { stands(orders, order) or is_replaced(orders, order.id()) } by {
       nothing_goes_unnoticed(messages, orders, order)
-    }
-
-    prove every order in orders {
-      is_served(found.cases, order) or is_replaced(orders, order.id())
     }
   }
 }

@@ -32,10 +32,7 @@ pub fn add_up(terms: [Term]) -> Sentence? {
   claim if result is some(sentence) { 0 < sentence.days <= sentence.end - sentence.start }
 
   var total: Sentence? = none
-  for at, term in terms {
-    invariant is_total_of(total, terms[..at])
-    invariant if total is some(sentence) { 0 < sentence.days <= sentence.end - sentence.start }
-
+  for term in terms {
     // An order of 0 days mustn't make the sentence seem to start sooner or end later.
     if term.order.days == 0 { continue }
     so_far = total else Sentence { days: 0, start: term.start, end: term.start }

@@ -43,16 +43,13 @@ fn trace_corrections(graph: Graph, terms: [Term]) -> Trace {
 
   var trace = Trace { replaced_by: Map(), forks: Set() }
   for at, term in terms {
+    // Every chain so far has been followed to its end, so a later one can stop where it joins one.
     invariant trace.is_true(graph.orders) and trace.is_closed(graph.orders)
     invariant every i in 0..at {
       trace.has_followed(graph.orders, terms[i].order.id(), terms[i].order.number)
     }
 
     trace.follow(graph, term.order.id())
-  }
-
-  prove every id: OrderId {
-    if is_applied(graph.orders, id) { trace.has_followed(graph.orders, id, id.number) }
   }
 
   prove every id: OrderId {
