@@ -14,6 +14,13 @@ fn read_all(file: [u8]) -> List<Message> {
   read_mailbox(() => pieces.pop())
 }
 
+// Returns a mailbox of one message, which has these parts one after another.
+fn with_parts(parts: [Text]) -> Text {
+  "{separator}Content-Type: multipart/mixed; boundary=m\n\n"
+    + parts.map(part => "--m\n{part}\n").join("")
+    + "--m--\n"
+}
+
 fn contents(file: Str) -> List<Content> { read_all(file).map(message => copy message.content) }
 
 test "a message gives its subject, its date and its order" {
@@ -43,6 +50,22 @@ test "an attached message is noticed, but isn't read" {
     .replace(html, "Content-Type: message/rfc822\n\nTo: clerk\n\n{body}")
   expect read_all("{separator}{mixed}")
     == [Message { has_attached_message: true, content: expected }]
+}
+
+test "any kind of attached message is noticed, and no other attachment is" {
+  (kind, is_message) = each(("message/global", true), ("application/pdf", false))
+  file = with_parts(["\n{body}", "Content-Type: {kind}\n\nTo: clerk\n\nTerm: 1"])
+  expect read_all(file) == [Message { has_attached_message: is_message, content: expected }]
+}
+
+test "an order's lines may be in several parts of the text" {
+  expect contents(with_parts(body.lines().map(line => "\n{line}"))) == [expected]
+  expect contents(with_parts(["\nCase: CR-7", "\nOrder: 2"]))
+    == [:unreadable("it has no \"Effective:\" line", ["CR-7"])]
+}
+
+test "a message that's flagged as deleted is read like any other" {
+  expect contents("{separator}X-Status: D\n\n{body}") == [expected]
 }
 
 test "a message that can't be read keeps its place, and says why" {
@@ -79,6 +102,11 @@ test "so does one whose plain text only points to its HTML" {
   expect contents("{separator}{message}") == [:unreadable("it has no \"Case:\" line", ["CR-7"])]
 }
 
+test "so does one that's only named in its plain text" {
+  message = alternatives.replace(html, "Content-Type: text/html\n\nHello\n").replace("365", "long")
+  expect contents("{separator}{message}") is [:unreadable(_, ["CR-7"])]
+}
+
 test "an export that stops inside a term doesn't shorten it" {
   expect contents("{separator}To: clerk\n\n{body.trim_suffix("5\n")}")
     == [:unreadable("it's cut off", ["CR-7"])]
@@ -91,6 +119,21 @@ test "a Content-Length can't hide the next message" {
 
 expect read_all("").is_empty()
 expect read_all(body) fails mbox.FormatError {}
+
+test "every message is found, whatever it holds and however the file is cut into pieces" (
+  texts: List<(Text, Bool)>,
+  piece_size: u8,
+) {
+  var file = List<u8>()
+  for at, (text, quotes_separator) in texts {
+    rest = if quotes_separator { "{separator}{text}" } else { text }
+    mbox.write(mbox.Message { bytes: concat(["Subject: {at}\n\n{rest}\n"]) }, edit file)
+  }
+
+  var pieces = file.chunks(Int(piece_size) + 1).map(piece => copy piece).reversed()
+  expect read_mailbox(() => pieces.pop()).map(message => copy message.subject)
+    == List.filled_by(texts.size, at => "{at}")
+}
 
 test "a damaged message is still one message" (position: u16, new_byte: u8?) {
   var message = copy alternatives.bytes

@@ -30,6 +30,11 @@ test "the longest terms from the last date" {
     == "Case A: 8,589,934,590 days, from 9999-12-31 to 23528442-02-06"
 }
 
+test "a long term's row has all of its days" {
+  expect write([message("1", "2000-01-01", 146_097)]).text.lines()[4]
+    == "  2000-01-01  2400-01-01  146,097  2000-01-01  1 (message 1)"
+}
+
 test "a case is listed even if its only order is disputed" {
   report = write([message("1", "2026-01-01", 30), message("1", "2026-01-01", 60)])
   expect report.needs_review

@@ -71,4 +71,20 @@ test "a correction in prose isn't taken for a new order" {
   expect read_order("{plain}Supersedes: 1\nThis supersedes order 1.").supersedes == ["1"]
 }
 
+test "each spelling of superseding counts, unless it's quoted" {
+  word = each("supersedes", "Superseded", "supercedes", "SUPERCEDED")
+  expect read_order("{plain}Order 1: {word}.") fails Problem.unlabeled_correction
+  expect read_order("{plain}  > Order 1: {word}.") == expected
+}
+
+expect Problem.unlabeled_correction.explain()
+  == "it speaks of superseding, but has no \"Supersedes:\" line"
+
+test "a number may have punctuation inside it, but not at either end" {
+  mark = each("-", ".", "/", ":", "_")
+  expect read_order(plain.replace("CR-7", "1{mark}7")).case_number == "1{mark}7"
+  number = each("{mark}7", "7{mark}")
+  expect read_order(plain.replace("CR-7", number)) fails Problem.invalid(:case_number)
+}
+
 expect case_numbers("Case: b\nOrder: 1\nCase: ?\nCase: A\nCase: B") == ["B", "A"]
