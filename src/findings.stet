@@ -45,7 +45,12 @@ pub fn examine(messages: [Message]) -> Findings {
       and is_total_of(case.sentence, case.terms)
   }
 
-  // A case's doubts are true, and none is left out.
+  // A case's doubts are those that were found for it. They're true, and none is left out.
+  claim every case in result.cases {
+    case.doubts
+      == doubts.find(messages, result.accounts).filter(doubt => doubt.case_number == case.number)
+  }
+
   claim every case in result.cases {
     every doubt in case.doubts {
       doubt.case_number == case.number and is_warranted(messages, orders_in(messages), doubt)

@@ -117,6 +117,14 @@ test "a Content-Length can't hide the next message" {
   expect contents("{separator}Content-Length: {rest.size}\n\n{rest}\n").get(1) == expected
 }
 
+test "a file that fails partway gives no messages, since a correction could be among the rest" {
+  var unread: List<u8>? = "{separator}To: clerk\n\n{body}\n".repeat(2).into_bytes()
+  expect read_mailbox(() => unread.take() else fail io.error("in", :denied)) fails io.Error {
+    reason: :denied,
+    ..,
+  }
+}
+
 expect read_all("").is_empty()
 expect read_all(body) fails mbox.FormatError {}
 

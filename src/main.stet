@@ -22,7 +22,7 @@ fn read_mailbox(path: Path?) -> List<mail.Message> {
 fn main() -> u8 {
   // The only report is that of a whole mailbox, and 0 means that none of it needs review.
   claim before io.write_stdout(_) { read_mailbox returned _ }
-  claim if read_mailbox failed _ { result == 2 }
+  claim if read_mailbox failed _ { result == 2 and io.printed() == [] }
   claim (result == 3) == io.write_stdout failed _
   claim every read_mailbox(_) returned messages {
     result == 3 or result == if calls_for_review(messages, orders_in(messages)) { 1 } else { 0 }

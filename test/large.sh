@@ -32,6 +32,13 @@ mailbox 1 i 'i - 1 < 0 ? "none" : i - 1' | "$PROGRAM" - > out
 expect_line 'Case 1: 1 day, from 2000-01-01 to 2000-01-02'
 expect_line '200,000 messages: 1 applied, 199,999 superseded, 0 unreadable'
 
+# One case, in which 100,000 orders all correct the last of a chain of 100,000.
+code=0
+mailbox 1 i 'i == 0 ? "none" : i < 100000 ? i - 1 : 99999' | "$PROGRAM" - > out || code=$?
+[ "$code" = 1 ] || { echo "expected exit code 1, but got $code"; exit 1; }
+expect_line '  CHECK: orders 100000 and 199999 both replace order 99999, and both are applied'
+expect_line '200,000 messages: 100,000 applied, 100,000 superseded, 0 unreadable'
+
 # An order with an attachment of 300 MB.
 {
   printf 'From court@example.org Mon Mar  2 09:00:00 2026\n'
