@@ -22,6 +22,7 @@
 5. Nobody serves an order twice because it was sent twice.
 6. A term starts as soon as its order is in effect and the case's earlier terms have ended, and
    never before.
+7. A run never exits with 0 if a message is unreadable or a case has a `CHECK` line.
 
 ## Other rules that a user would notice
 - A case's orders with the same effective date go by order number, compared as text, so 10 comes
@@ -32,6 +33,7 @@
   are stated, and aren't counted in it.
 - A term is from 0 to 4,294,967,295 days, in digits, and "days" is optional. An order of 0 days
   can vacate another, and doesn't move the first or last date of the case's sentence.
+- Of several corrections of an order, the report names the first by effective date, then by number.
 - Of several copies of an order, the first is applied and the rest are listed as superseded.
 - Labels ignore letter case. "Case number", "Order number", "Effective date" and "Supercedes" are
   accepted too. A label that appears twice makes the message unreadable.
@@ -48,3 +50,5 @@
 - A case gets a `CHECK` line if an unreadable message names it, one of its orders has a message
   attached, a correction names an order that wasn't found, two applied orders replace the same one,
   or an order is voided with no applied order in its place. A `CHECK` line changes no dates.
+- An order replaces those that it supersedes, and all that they replace. If several pairs of applied
+  orders replace the same order, the `CHECK` lines may name only some of the pairs.

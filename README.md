@@ -60,18 +60,42 @@ choices, and the finer rules.
 
 ## What's proved, and what's tested
 
-Once the messages have been read, these are proved for every mailbox:
+The proofs start at the messages as they were read, and stop at the findings that the report puts
+into words. They hold for every mailbox, but don't rule out a crash, such as running out of memory.
 
-- The same set of orders gives the same terms, whatever order they arrived in.
+**Sentences**
+- The same set of orders gives the same terms and sentences, whatever order they arrived in.
 - An order gets exactly one term, however often it was sent, unless it's voided or a different
   order has its number. Then it gets none, and there are no other terms.
 - A term's end is its start plus its days.
 - A case's terms run by effective date and never overlap. Each starts as soon as its order is in
   effect and the term before it has ended.
-- Every message has one outcome, which is true of it: applied, superseded (voided, or a copy) or
-  unreadable (it holds no order, or shares its number with a different one).
+- A case's sentence has the days of all of its terms and no others. It runs from the first day
+  served to the end of the last, which always leaves time to serve them all.
+- Every case that has an order is listed once, even if none of its orders is applied.
 
-The rest is only tested: splitting the mailbox into messages, reading an order's text, converting
-dates to and from day numbers, adding up a case's terms, the `CHECK` lines, and printing the
-report, including which correction it names. The tests compare the report with a day-by-day model
-on generated mailboxes, and run the built program on 200,000 orders.
+**Messages**
+- Every message has one outcome, which is true of it: applied, superseded (voided, or a copy) or
+  unreadable (it holds no order, or shares its number with a different one and isn't voided).
+- It's listed once, in the section for that outcome, and is counted once in the totals.
+- A voided order is put down to the earliest correction that names it.
+
+**Review**
+- Every `CHECK` is true, and a case gets one for each reason that NOTES.md lists. Where orders are
+  replaced twice, that's at least one for the case, and not one for each pair.
+- The checks that name no message don't depend on arrival.
+- If reading fails, nothing is printed and the exit code is 2. If writing fails, it's 3. Otherwise
+  it's 1 when there's an unreadable message or a `CHECK`, and 0 when there's neither.
+- When there's neither, every message holds an order that's applied, or that an applied order has
+  replaced, directly or through other corrections.
+
+**Only tested**
+- Reading: splitting the mailbox into messages, failing if part of it can't be read, reading an
+  order's text, noticing an attached message, and finding the cases that an unreadable one names.
+- Converting dates to and from day numbers.
+- Wording: turning the findings into text, which includes the count of days between terms.
+- That ties go by order number, that no `CHECK` line is repeated, and that a wrong command exits
+  with 2.
+
+The tests compare the whole report with a day-by-day model, on generated mailboxes and on every way
+for four orders to supersede each other. They also run the built program on 200,000 orders.
