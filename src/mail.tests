@@ -117,6 +117,11 @@ test "a Content-Length can't hide the next message" {
   expect contents("{separator}Content-Length: {rest.size}\n\n{rest}\n").get(1) == expected
 }
 
+test "a separator without a time doesn't hide its message in the one before" {
+  file = "{separator}{alternatives}\nFrom MAILER-DAEMON\nFrom: court@example.org\n\n{body}"
+  expect contents(file) == [expected, expected]
+}
+
 test "a file that fails partway gives no messages, since a correction could be among the rest" {
   var unread: List<u8>? = "{separator}To: clerk\n\n{body}\n".repeat(2).into_bytes()
   expect read_mailbox(() => unread.take() else fail io.error("in", :denied)) fails io.Error {
