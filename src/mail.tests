@@ -148,6 +148,41 @@ test "every message is found, whatever it holds and however the file is cut into
     == List.filled_by(texts.size, at => "{at}")
 }
 
+table Exporter | separator: Str {
+  dated        | "From court@example.org Mon Mar  2 09:00:00 2026"
+  no_time      | "From court@example.org Mon Mar  2 2026"
+  no_year      | "From court@example.org Mon Mar  2 09:00"
+  local_user   | "From root"
+  marked       | "\u{feff}From court@example.org Mon Mar  2 09:00:00 2026"
+}
+
+type Layout = plain | multipart | chatter | quoting_a_mailbox | unquoted_prose
+
+fn Layout.message(self) -> Text {
+  match self {
+    :plain => "\n{body}"
+    :multipart => alternatives
+    :chatter => "\nNoon?\n"
+    :quoting_a_mailbox => "\n{body}\n>From root\nFrom: judge@example.org\n\nHello\n"
+    :unquoted_prose => "\nFrom the bench\nDate: today\n{body}\nFrom: the clerk\n"
+  }
+}
+
+test "each message reads as it would alone, whatever wrote its separator" (
+  stored: List<(Exporter, Layout, Bool)>,
+  uses_crlf: Bool,
+) {
+  var file = "{separator}To: clerk\n\n{body}", alone = read_all(file)
+  for at, (exporter, layout, has_blank_line) in stored {
+    message = "Subject: {at}\nFrom: court@example.org\n{layout.message()}"
+    file.add("{if has_blank_line { "\n" } else { "" }}{exporter.separator}\n{message}")
+    [only] = read_all("{separator}{message}") else panic("it's one message")
+    alone.push(only)
+  }
+
+  expect read_all(if uses_crlf { file.replace("\n", "\r\n") } else { file }) == alone
+}
+
 test "a damaged message is still one message" (position: u16, new_byte: u8?) {
   var message = copy alternatives.bytes
   index = Int(position) % message.size
