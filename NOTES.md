@@ -41,6 +41,8 @@
   spaces and `-./:_`, begin and end with a letter or a digit, and can't be "none".
 - A `Supersedes` line that's blank or says "none" supersedes nothing. A message with no such line
   whose text says "supersedes" or "superseded" is unreadable, and so is one that supersedes itself.
+- A message begins at an unquoted `From ` line that has a time and a year or only an address, or
+  that's followed by a header with a `From:` field. The mailbox must begin with one of the first two.
 - A message is unreadable if it's only HTML, its MIME structure or its text's encoding is damaged,
   or the mailbox ends in the middle of one of its lines.
 - An unreadable message names a case by a `Case` line in its plain text or its HTML. Attachments

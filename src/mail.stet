@@ -7,6 +7,7 @@ import extra/mbox
 import extra/mime
 import ./markup
 import ./order { Order }
+import ./separators
 import ./wording
 
 // The subject and the date only help a person to find the message. No rule depends on them.
@@ -29,9 +30,19 @@ pub fn read_mailbox(source: fn() -> List<u8>? fails io.Error) -> List<Message> {
 
   // A sender's wrong Content-Length could otherwise swallow the next message without a trace.
   reader.trusts_content_length = false
-  while reader.next(() => source()) is some(stored) { messages.push(read_message(stored.bytes)) }
+  reader.keeps_quoting = true
+  while reader.next(() => source()) is some(stored) {
+    messages.append(separators.messages_in(stored.bytes).map(read_quoted_message))
+  }
 
   messages
+}
+
+// Undoes the mailbox's quoting. A line with more than one ">" is a reply's quotation either way.
+fn read_quoted_message(bytes: [u8]) -> Message {
+  // This saves copying a large message for nothing.
+  if not bytes.contains("\n>From ") { return read_message(bytes) }
+  read_message(bytes.replace("\n>From ", "\nFrom "))
 }
 
 fn read_message(bytes: [u8]) -> Message {

@@ -122,6 +122,11 @@ test "a separator without a time doesn't hide its message in the one before" {
   expect contents(file) == [expected, expected]
 }
 
+test "the mailbox's own quoting doesn't make a line a reply's quotation" {
+  expect contents("{separator}To: clerk\n\n{body}>From today, this supersedes order 1.\n")
+    is [:unreadable(_, ["CR-7"])]
+}
+
 test "a file that fails partway gives no messages, since a correction could be among the rest" {
   var unread: List<u8>? = "{separator}To: clerk\n\n{body}\n".repeat(2).into_bytes()
   expect read_mailbox(() => unread.take() else fail io.error("in", :denied)) fails io.Error {
