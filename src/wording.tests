@@ -71,6 +71,21 @@ test "a correction in prose isn't taken for a new order" {
   expect read_order("{plain}Supersedes: 1\nThis supersedes order 1.").supersedes == ["1"]
 }
 
+test "nor is one that says \"supersede\", or that leaves a form's Supersedes line unfilled" {
+  ending = each(
+    "This order shall supersede order 1.",
+    "Superseding: 1",
+    "Supersedes: none\nThis order supersedes order 1.",
+    "Supersedes:\n\nThis order supersedes the first.",
+  )
+  expect read_order("{plain}{ending}") fails Problem.unlabeled_correction
+}
+
+test "a list that goes on below the Supersedes line isn't cut short" {
+  list = each("\n  - 1\n  - 3", " 1\n  and 3")
+  expect read_order("{plain}Supersedes:{list}") fails Problem.invalid(:supersedes)
+}
+
 test "each spelling of superseding counts, unless it's quoted" {
   word = each("supersedes", "Superseded", "supercedes", "SUPERCEDED")
   expect read_order("{plain}Order 1: {word}.") fails Problem.unlabeled_correction
