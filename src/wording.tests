@@ -95,6 +95,51 @@ test "each spelling of superseding counts, unless it's quoted" {
 expect Problem.unlabeled_correction.explain()
   == "it speaks of superseding, but has no \"Supersedes:\" line"
 
+// Ways for a court to say that an order takes the place of order 1.
+table Phrase      | text: Str {
+  on_its_line     | "Supersedes: 1"
+  last_of_a_list  | "Supersedes: 3, 1"
+  below_its_label | "Supersedes:\n1"
+  after_a_gap     | "Supersedes:\n\n  Order 1, of March 2"
+  in_bullets      | "Supersedes:\n- 3\n- 1"
+  wrapped         | "Supersedes: 3\nand order 1"
+  other_label     | "Superseding: 1"
+  active          | "This order supersedes order 1."
+  passive         | "Order 1 is hereby\nsuperseded."
+  future          | "It shall supersede order 1."
+  participle      | "This is entered superseding\norder 1."
+  noun            | "Entered in supersession of order 1."
+  hyphenated      | "This super\u{ad}sedes order 1."
+}
+
+// Lines that say nothing about another order.
+table Filler | text: Str {
+  nothing    | ""
+  greeting   | "Dear clerk:"
+  address    | "12 Court Street"
+  indictment | "On count 1 of the second superseding\nfelony information."
+  bond       | "A supersedeas bond is denied."
+  quotation  | "> This supersedes order 9."
+}
+
+test "an order that says it supersedes another either voids it or is refused" {
+  phrase = each(Phrase.all).text
+  form_line = each("", "Supersedes:\n", "Supersedes: None\n")
+  filler = each(Filler.all).text
+  text = each("{plain}{form_line}{filler}\n{phrase}\n", "{phrase}\n{filler}\n{plain}{form_line}")
+  spelled = each(copy text, text.upper_ascii(), text.replace("sed", "ced").replace("\n", "\r\n"))
+  is_safe = read_order(spelled).supersedes.has("1") catch _ { true }
+  expect is_safe
+}
+
+test "and text that says nothing of the kind gets no order refused" {
+  filler = each(Filler.all).text
+  expect read_order("{filler}\n{plain}{filler}") == expected
+  expect read_order("{plain}Supersedes: none\n{filler}") == expected
+  expect read_order("{filler}\nSupersedes:\n{plain}") == expected
+  expect read_order("{plain}Supersedes: 1\n{filler}").supersedes == ["1"]
+}
+
 test "a number may have punctuation inside it, but not at either end" {
   mark = each("-", ".", "/", ":", "_")
   expect read_order(plain.replace("CR-7", "1{mark}7")).case_number == "1{mark}7"
