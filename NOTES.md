@@ -39,8 +39,11 @@
   accepted too. A label that appears twice makes the message unreadable.
 - Case and order numbers ignore letter case and repeated spaces. They hold ASCII letters, digits,
   spaces and `-./:_`, begin and end with a letter or a digit, and can't be "none".
-- A `Supersedes` line that's blank or says "none" supersedes nothing. A message with no such line
-  whose text says "supersedes" or "superseded" is unreadable, and so is one that supersedes itself.
+- A `Supersedes` line that's blank or says "none" supersedes nothing. An order that supersedes
+  nothing is unreadable if its other text has any form of "supersede", apart from a supersedeas or
+  a superseding indictment, information or complaint. So is one that supersedes itself.
+- A message is unreadable if its `Supersedes` line seems to go on below: the next text is just
+  order numbers, or has a digit when the line is blank. A labeled line there doesn't count.
 - A message begins at an unquoted `From ` line that has a time and a year or only an address, or
   that's followed by a header with a `From:` field. The mailbox must begin with one of the first two.
 - A message is unreadable if it's only HTML, its MIME structure or its text's encoding is damaged,

@@ -2,13 +2,14 @@
 import unicode
 import ./calendar
 import ./order { Order }
+import ./prose
 
 pub table Field | label: Str   | expected: Str {
   case_number   | "Case"       | "a case number"
   number        | "Order"      | "an order number"
   effective     | "Effective"  | "a date as YYYY-MM-DD"
   term          | "Term"       | "a whole number of days"
-  supersedes    | "Supersedes" | "order numbers with commas between them"
+  supersedes    | "Supersedes" | "order numbers on that line, with commas between them"
 }
 
 // Each way to write a label, in lower case.
@@ -34,7 +35,7 @@ pub fn Problem.explain(self) -> Text {
     :repeated(field) => "it has more than one \"{field.label}:\" line"
     :invalid(field) => "its \"{field.label}:\" line should give {field.expected}"
     :supersedes_itself => "it supersedes its own order number"
-    :unlabeled_correction => "it speaks of superseding, but has no \"Supersedes:\" line"
+    :unlabeled_correction => "it speaks of superseding, but no \"Supersedes:\" line names an order"
   }
 }
 
@@ -46,9 +47,10 @@ pub fn read_order(text: Str) -> Order {
   days = parse_days(required(lines, :term)) else fail Problem.invalid(:term)
 
   // Reading a correction as a new order would add its term to the one that it's meant to replace.
-  listed = optional(lines, :supersedes)
-  if listed is none and speaks_of_superseding(text) { fail Problem.unlabeled_correction }
-  supersedes = parse_numbers(listed else "") else fail Problem.invalid(:supersedes)
+  listed = optional(lines, :supersedes) else ""
+  supersedes = parse_numbers(listed) else fail Problem.invalid(:supersedes)
+  if supersedes.is_empty() and speaks_of_superseding(text) { fail Problem.unlabeled_correction }
+  if list_goes_on(text, listed) { fail Problem.invalid(:supersedes) }
   if supersedes.has(number) { fail Problem.supersedes_itself }
 
   Order { case_number, effective, number, days, supersedes }
@@ -62,13 +64,17 @@ pub fn case_numbers(text: Str) -> List<Text> {
 
 type Line { field: Field, value: Str }
 
-// Lines that a reply quotes with ">" have no label that's known, so they're left out too.
-fn labeled_lines(text: Str) -> List<Line> {
-  text.lines().filter_map(line => {
-    (label, value) = line.cut(':')
-    field = try field_labeled(unicode.trim(label).lower_ascii())
-    Line { field, value: unicode.trim(try value) }
-  })
+fn labeled_lines(text: Str) -> List<Line> { own_lines(text).filter_map(labeled) }
+
+// Leaves out blank lines, and those that a reply quotes.
+fn own_lines(text: Str) -> List<Str> {
+  text.lines().map(unicode.trim).filter(line => not line.is_empty() and not line.starts_with(">"))
+}
+
+fn labeled(line: Str) -> Line? {
+  (label, value) = line.cut(':')
+  field = try field_labeled(unicode.trim(label).lower_ascii())
+  Line { field, value: unicode.trim(try value) }
 }
 
 fn optional(lines: [Line], field: Field) -> Str? {
@@ -80,13 +86,16 @@ fn required(lines: [Line], field: Field) -> Str {
   optional(lines, field) else fail Problem.missing(field)
 }
 
-// "Superseding" isn't one of these, since ordinary orders cite superseding indictments.
-const superseding_words: List<Text> = ["supersedes", "superseded", "supercedes", "superceded"]
+fn is_supersedes_line(line: Str) -> Bool { labeled(line)?.field == :supersedes }
 
 fn speaks_of_superseding(text: Str) -> Bool {
-  text.lower_ascii().lines().any(line => {
-    not line.trim().starts_with(">") and superseding_words.any(word => line.contains(word))
-  })
+  prose.speaks_of_superseding(own_lines(text).filter(line => not is_supersedes_line(line)))
+}
+
+fn list_goes_on(text: Str, listed: Str) -> Bool {
+  lines = own_lines(text)
+  at = lines.find_where(is_supersedes_line) else return false
+  lines.get(at + 1) is some(next) and labeled(next) is none and prose.continues_list(next, listed)
 }
 
 // Returns a case or order number in the one spelling by which it's compared. The rules are strict

@@ -93,7 +93,7 @@ test "each spelling of superseding counts, unless it's quoted" {
 }
 
 expect Problem.unlabeled_correction.explain()
-  == "it speaks of superseding, but has no \"Supersedes:\" line"
+  == "it speaks of superseding, but no \"Supersedes:\" line names an order"
 
 // Ways for a court to say that an order takes the place of order 1.
 table Phrase      | text: Str {
