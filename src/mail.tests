@@ -44,6 +44,12 @@ test "the text may be encoded, or have an HTML version beside it" {
   expect contents("{separator}{message}") == [expected]
 }
 
+test "a line that the sender's mail program wrapped is read whole" {
+  wrapped = body.replace("365", "365 \nmonths")
+  expect contents("{separator}Content-Type: text/plain; format=flowed\n\n{wrapped}")
+    == [:unreadable("its \"Term:\" line should give a whole number of days", ["CR-7"])]
+}
+
 test "an attached message is noticed, but isn't read" {
   mixed = alternatives
     .replace("alternative", "mixed")
