@@ -50,6 +50,34 @@ test "a line that the sender's mail program wrapped is read whole" {
     == [:unreadable("its \"Term:\" line should give a whole number of days", ["CR-7"])]
 }
 
+test "where flowed text is wrapped makes no difference" (wraps: [Bool; 64], deletes_space: Bool) {
+  text = "In this case: see below.\n> Term: 1 \nCase: CR 7\nOrder: 4\nEffective: 1970-01-11\n"
+    + "Term: 365 days\nSupersedes: 1, 2, 3\n-- \nThe Court\n"
+  var sent = ""
+  for line in text.lines() {
+    is_fixed = line.ends_with(" ")
+    for at, byte in line.bytes {
+      sent.push_char(Char(byte))
+      if is_fixed or not wraps[(sent.size + at) % 64] { continue }
+
+      // A space is put before a line that begins with one.
+      stuffing = if line.bytes.get(at + 1) == ' ' { " " } else { "" }
+      if deletes_space { sent.add(" \n{stuffing}") } else if byte == ' ' { sent.add("\n") }
+    }
+
+    sent.add("\n")
+  }
+
+  header = "Content-Type: text/plain; format=Flowed{if deletes_space { "; DelSp=Yes" } else { "" }}"
+  supersedes: List<Text> = ["1", "2", "3"]
+  order = Order { case_number: "CR 7", effective: 10, number: "4", days: 365, supersedes }
+  expect contents("{separator}{header}\n\n{sent}") == [:order(order)]
+}
+
+test "other text isn't joined at a space" {
+  expect contents("{separator}To: clerk\n\n{body.replace("\n", " \n")}") == [expected]
+}
+
 test "an attached message is noticed, but isn't read" {
   mixed = alternatives
     .replace("alternative", "mixed")
