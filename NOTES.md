@@ -35,6 +35,7 @@
   can vacate another, and doesn't move the first or last date of the case's sentence.
 - Of several corrections of an order, the report names the first by effective date, then by number.
 - Of several copies of an order, the first is applied and the rest are listed as superseded.
+- Lines that a mail program wrapped as `format=flowed` are joined before they're read.
 - Labels ignore letter case. "Case number", "Order number", "Effective date" and "Supercedes" are
   accepted too. A label that appears twice makes the message unreadable.
 - Case and order numbers ignore letter case and repeated spaces. They hold ASCII letters, digits,

@@ -5,6 +5,7 @@ import time
 import zone
 import extra/mbox
 import extra/mime
+import ./flowed
 import ./markup
 import ./order { Order }
 import ./separators
@@ -74,9 +75,11 @@ fn plain_text(root: mime.Part) -> Text {
   var texts = List<Text>()
   for part in root.body_parts("text/plain") {
     if part.headers.content_type() != "text/plain" { continue }
-    texts.push(part.text_strict() catch e {
+    text = part.text_strict() catch e {
       fail Unreadable { reason: "its text can't be decoded: {e}" }
-    })
+    }
+
+    texts.push(flowed.unwrap(text, part.headers))
   }
 
   if texts.is_empty() { fail Unreadable { reason: "it has no plain-text body" } }
@@ -85,12 +88,13 @@ fn plain_text(root: mime.Part) -> Text {
 
 // Both versions count, since the plain one may only say to look at the HTML.
 fn salvage_text(root: mime.Part) -> Text {
-  (root.body_parts("text/plain") + root.body_parts("text/html"))
-    .map(part => {
-      text = part.text_lossy()
-      if part.headers.content_type() == "text/html" { markup.to_text(text) } else { text }
-    })
-    .join("\n")
+  (root.body_parts("text/plain") + root.body_parts("text/html")).map(rough_text).join("\n")
+}
+
+fn rough_text(part: mime.Part) -> Text {
+  text = part.text_lossy()
+  if part.headers.content_type() == "text/html" { return markup.to_text(text) }
+  flowed.unwrap(text, part.headers)
 }
 
 // The date is the one on the sender's own calendar.
