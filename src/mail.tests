@@ -98,6 +98,11 @@ test "an order's lines may be in several parts of the text" {
     == [:unreadable("it has no \"Effective:\" line", ["CR-7"])]
 }
 
+test "an order isn't applied without the part of it that's in HTML" {
+  file = with_parts(["\n{body}", "Content-Type: text/html\n\n<p>Supersedes: 1</p>"])
+  expect contents(file) == [:unreadable("part of its order is only in HTML", ["CR-7"])]
+}
+
 test "a message that's flagged as deleted is read like any other" {
   expect contents("{separator}X-Status: D\n\n{body}") == [expected]
 }
