@@ -103,6 +103,23 @@ test "an order isn't applied without the part of it that's in HTML" {
   expect contents(file) == [:unreadable("part of its order is only in HTML", ["CR-7"])]
 }
 
+test "whichever lines are in HTML, a correction is read whole or is unreadable" (
+  is_html: [Bool; 6],
+  is_prose: Bool,
+) {
+  correction = if is_prose { "This supersedes order 1." } else { "Supersedes: 1" }
+  lines = "{body}{correction}\nThis message is confidential.".lines()
+  parts = List.filled_by(lines.size, at => {
+    if is_html[at] { "Content-Type: text/html\n\n<p>{lines[at]}</p>" } else { "\n{lines[at]}" }
+  })
+
+  if is_prose or is_html[..5].has(true) {
+    expect contents(with_parts(parts)) is [:unreadable(_, ["CR-7"])]
+  } else {
+    expect contents(with_parts(parts)) is [:order(Order { supersedes: ["1"], .. })]
+  }
+}
+
 test "a message that's flagged as deleted is read like any other" {
   expect contents("{separator}X-Status: D\n\n{body}") == [expected]
 }
