@@ -48,7 +48,8 @@
 - A message begins at an unquoted `From ` line that has a time and a year or only an address, or
   that's followed by a header with a `From:` field. The mailbox must begin with one of the first two.
 - A message is unreadable if it's only HTML, its MIME structure or its text's encoding is damaged,
-  or the mailbox ends in the middle of one of its lines.
+  or the mailbox ends in the middle of one of its lines. So is one with a stretch of HTML that has
+  no plain version, and has a labeled line or speaks of superseding.
 - An unreadable message names a case by a `Case` line in its plain text or its HTML. Attachments
   aren't searched for one.
 - The subject and the sent date are only shown, and may be missing. The sender isn't checked, and a

@@ -72,9 +72,17 @@ fn read_message(bytes: [u8]) -> Message {
 }
 
 fn plain_text(root: mime.Part) -> Text {
+  parts = root.body_parts("text/plain")
+  if parts.all(is_html) { fail Unreadable { reason: "it has no plain-text body" } }
+
+  // HTML that's among these has no plain version. Often it's only a footer.
+  if parts.any(part => is_html(part) and wording.has_part_of_order(rough_text(part))) {
+    fail Unreadable { reason: "part of its order is only in HTML" }
+  }
+
   var texts = List<Text>()
-  for part in root.body_parts("text/plain") {
-    if part.headers.content_type() != "text/plain" { continue }
+  for part in parts {
+    if is_html(part) { continue }
     text = part.text_strict() catch e {
       fail Unreadable { reason: "its text can't be decoded: {e}" }
     }
@@ -82,7 +90,6 @@ fn plain_text(root: mime.Part) -> Text {
     texts.push(flowed.unwrap(text, part.headers))
   }
 
-  if texts.is_empty() { fail Unreadable { reason: "it has no plain-text body" } }
   texts.join("\n")
 }
 
@@ -93,9 +100,10 @@ fn salvage_text(root: mime.Part) -> Text {
 
 fn rough_text(part: mime.Part) -> Text {
   text = part.text_lossy()
-  if part.headers.content_type() == "text/html" { return markup.to_text(text) }
-  flowed.unwrap(text, part.headers)
+  if is_html(part) { markup.to_text(text) } else { flowed.unwrap(text, part.headers) }
 }
+
+fn is_html(part: mime.Part) -> Bool { part.headers.content_type() == "text/html" }
 
 // The date is the one on the sender's own calendar.
 fn sent_date(headers: mime.Headers) -> time.Date? {

@@ -56,6 +56,11 @@ pub fn read_order(text: Str) -> Order {
   Order { case_number, effective, number, days, supersedes }
 }
 
+// Whether leaving this text out of a message could change what its order is taken to say.
+pub fn has_part_of_order(text: Str) -> Bool {
+  not labeled_lines(text).is_empty() or speaks_of_superseding(text)
+}
+
 // Returns the cases that a text names, even if it isn't a whole order.
 pub fn case_numbers(text: Str) -> List<Text> {
   lines = labeled_lines(text).filter(line => line.field == :case_number)
