@@ -163,6 +163,16 @@ test "so does one that's only named in its plain text" {
   expect contents("{separator}{message}") is [:unreadable(_, ["CR-7"])]
 }
 
+test "a case is still found if its line is wrapped, mistyped or quoted" {
+  message = each(
+    "Content-Type: text/html\n\n<p>Case: 2026 CF\n12<br>Order: 2</p>",
+    "Content-Type: text/html\n\n<tr>\n<td>Case:</td>\n<td><p>2026&nbsp;CF 12</p></td></tr>",
+    "To: clerk\n\n{body.replace("CR-7", "2026 CF 12 (amended)")}",
+    "To: clerk\n\nThat should be 30 days.\n> Case: 2026 CF 12",
+  )
+  expect contents("{separator}{message}\n") is [:unreadable(_, ["2026 CF 12"])]
+}
+
 test "an export that stops inside a term doesn't shorten it" {
   expect contents("{separator}To: clerk\n\n{body.trim_suffix("5\n")}")
     == [:unreadable("it's cut off", ["CR-7"])]
