@@ -173,6 +173,30 @@ test "a case is still found if its line is wrapped, mistyped or quoted" {
   expect contents("{separator}{message}\n") is [:unreadable(_, ["2026 CF 12"])]
 }
 
+table Rendering | kind: Str | before: Str         | between: Str       | after: Str {
+  typed         | "plain"   | "Dear clerk:\n"     | " "                | "\nRegards"
+  quoted        | "plain"   | "> > "              | " "                | "\n> > Regards"
+  bulleted      | "plain"   | " * "               | "\t"               | "\n * Regards"
+  stacked       | "plain"   | ""                  | "\n\n"             | "\n\nRegards"
+  paragraphs    | "html"    | "<p>Dear clerk:<p>" | "\n"               | "</p>\n<p>Regards"
+  breaks        | "html"    | "Hello<br>\n<b>"    | "</b>&nbsp;"       | "<br>\nOrder: 2"
+  cells         | "html"    | "<tr>\n<td>"        | "</td>\n<td>"      | "</td>\n</tr>Regards"
+  boxed_cells   | "html"    | "<tr><td><p>"       | "</p></td><td><p>" | "</p></td></tr>Regards"
+}
+
+test "however a Case line is written and laid out, an unreadable message names that case" {
+  label = each("Case:", "CASE\u{a0}NUMBER :", "*Case No.:*", "Case #:")
+  number = each("2026 CF-12", "2026\u{a0}cf\u{2013}12", "2026 CF-\u{200b}12")
+  note = each("", ".", " (amended)", ", Peña")
+  rendering = each(Rendering.all)
+  line = "{label}{rendering.between}{number}{note}"
+
+  // HTML may be wrapped at any space.
+  sent = if rendering.kind == "html" { line.replace(" ", each(" ", "\n")) } else { line }
+  message = "Content-Type: text/{rendering.kind}\n\n{rendering.before}{sent}{rendering.after}\n"
+  expect contents("{separator}{message}") is [:unreadable(_, ["2026 CF-12"])]
+}
+
 test "an export that stops inside a term doesn't shorten it" {
   expect contents("{separator}To: clerk\n\n{body.trim_suffix("5\n")}")
     == [:unreadable("it's cut off", ["CR-7"])]
