@@ -50,8 +50,8 @@
 - A message is unreadable if it's only HTML, its MIME structure or its text's encoding is damaged,
   or the mailbox ends in the middle of one of its lines. So is one with a stretch of HTML that has
   no plain version, and has a labeled line or speaks of superseding.
-- An unreadable message names a case by a `Case` line in its plain text or its HTML. Attachments
-  aren't searched for one.
+- An unreadable message names a case by a `Case` line in its plain text or its HTML, even one that's
+  quoted, labeled "Case No." or has a note beside the number. Attachments aren't searched for one.
 - The subject and the sent date are only shown, and may be missing. The sender isn't checked, and a
   message that's flagged as deleted is read like any other.
 - A case gets a `CHECK` line if an unreadable message names it, one of its orders has a message

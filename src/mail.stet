@@ -7,6 +7,7 @@ import extra/mbox
 import extra/mime
 import ./flowed
 import ./markup
+import ./mentions
 import ./order { Order }
 import ./separators
 import ./wording
@@ -59,7 +60,7 @@ fn read_message(bytes: [u8]) -> Message {
       wording.Problem(problem) => problem.explain()
     }
 
-    Content.unreadable(reason, wording.case_numbers(salvage_text(root)))
+    Content.unreadable(reason, mentions.case_numbers(salvage_text(root)))
   }
 
   Message {

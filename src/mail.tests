@@ -148,6 +148,7 @@ test "a message that's only HTML still names its case" {
     "<style>p \{ margin: 0 }</style><P><b>Case:</b>&nbsp;CR&#45;7<!-- x --></P><P>Order: 2</P>",
     "<table><tr><th>Case:</th><td>CR-7</td></tr><tr><th>Order:</th><td>2</td></tr></table>",
     "<p><span>Case:\r\nCR-7</span></p>",
+    "<pre>Hello\nCase: CR-7\nRegards</pre>",
   )
   expect contents("{separator}Content-Type: text/html\n\n{page}\n")
     == [:unreadable("it has no plain-text body", ["CR-7"])]

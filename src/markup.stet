@@ -2,19 +2,32 @@
 import html
 
 pub fn to_text(source: Str) -> Text {
-  var text = ""
+  var lines = List<Text>(), block = "", is_preformatted = false
   for token in html.tokenizer(source) {
-    match token {
-      :start(tag) => text.add(separator(tag.name))
-      :end(name) => text.add(separator(name))
-
-      // Mail programs wrap their HTML at any space, which mustn't part a label from its value.
-      :text(words) => text.add(words.replace("\r\n", "\n").replace(":\n", ": "))
-      :comment(_) => {}
+    (name, is_start) = match token {
+      :start(tag) => (tag.name[..], true)
+      :end(name) => (name[..], false)
+      :text(words) => {
+        block.add(words)
+        continue
+      }
+      :comment(_) => continue
     }
+
+    block.add(separator(name))
+    if separator(name) == "\n" { lines.push(unwrap(replace(edit block, ""), is_preformatted)) }
+    if name == "pre" { is_preformatted = is_start }
   }
 
-  text
+  lines.push(unwrap(block, is_preformatted))
+  lines.join("\n")
+}
+
+// Mail programs wrap their HTML at any space. But several labeled lines with no tags between them
+// are plain text that was pasted in, and mean what they did there.
+fn unwrap(block: Str, is_preformatted: Bool) -> Text {
+  lines = block.lines()
+  if is_preformatted or lines.count(line => line.has(':')) > 1 { block } else { lines.join(" ") }
 }
 
 table separator(tag: Str) -> Str {

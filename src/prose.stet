@@ -26,10 +26,10 @@ pub fn continues_list(line: Str, listed: Str) -> Bool {
 
 const list_words: List<Text> = ["and", "order", "orders", "no"]
 
-fn has_digit(text: Str) -> Bool { text.bytes.any(byte => byte.is_digit()) }
+pub fn has_digit(text: Str) -> Bool { text.bytes.any(byte => byte.is_digit()) }
 
 // The words are in lower case, and have lost any invisible characters, such as soft hyphens.
-fn words_in(line: Str) -> List<Text> {
+pub fn words_in(line: Str) -> List<Text> {
   visible = unicode.split_where(line, unicode.is_default_ignorable).join("").lower_ascii()
   unicode
     .split_where(visible, c => not unicode.is_letter(c) and not c.is_digit())

@@ -61,12 +61,6 @@ pub fn has_part_of_order(text: Str) -> Bool {
   not labeled_lines(text).is_empty() or speaks_of_superseding(text)
 }
 
-// Returns the cases that a text names, even if it isn't a whole order.
-pub fn case_numbers(text: Str) -> List<Text> {
-  lines = labeled_lines(text).filter(line => line.field == :case_number)
-  Set.of(lines.filter_map(line => identifier(line.value))).keys()
-}
-
 type Line { field: Field, value: Str }
 
 fn labeled_lines(text: Str) -> List<Line> { own_lines(text).filter_map(labeled) }
@@ -105,13 +99,17 @@ fn list_goes_on(text: Str, listed: Str) -> Bool {
 
 // Returns a case or order number in the one spelling by which it's compared. The rules are strict
 // because a stray period or a look-alike dash would otherwise start a case of its own.
-fn identifier(written: Str) -> Text? {
+pub fn identifier(written: Str) -> Text? {
   text = written.upper_ascii().words().list().join(" ")
   is_valid = is_alphanumeric(try text.bytes.first())
     and is_alphanumeric(try text.bytes.last())
-    and text.bytes.all(byte => is_alphanumeric(byte) or " -./:_".has(byte))
+    and text.chars.all(fits_identifier)
     and text != "NONE"
   if is_valid { text } else { none }
+}
+
+pub fn fits_identifier(c: Char) -> Bool {
+  c is 'A'..='Z' | 'a'..='z' | '0'..='9' | ' ' | '-' | '.' | '/' | ':' | '_'
 }
 
 fn is_alphanumeric(byte: u8) -> Bool { byte.is_letter() or byte.is_digit() }

@@ -146,5 +146,3 @@ test "a number may have punctuation inside it, but not at either end" {
   number = each("{mark}7", "7{mark}")
   expect read_order(plain.replace("CR-7", number)) fails Problem.invalid(:case_number)
 }
-
-expect case_numbers("Case: b\nOrder: 1\nCase: ?\nCase: A\nCase: B") == ["B", "A"]
