@@ -1,5 +1,6 @@
 import codec
 import tasks
+import ./report
 
 const separator = "From court@example.org Mon Mar  2 09:00:00 2026\n"
 const body = "Case: CR-7\nOrder: 2\nEffective: 1970-01-11\nTerm: 365\n"
@@ -90,6 +91,13 @@ test "any kind of attached message is noticed, and no other attachment is" {
   (kind, is_message) = each(("message/global", true), ("application/pdf", false))
   file = with_parts(["\n{body}", "Content-Type: {kind}\n\nTo: clerk\n\nTerm: 1"])
   expect read_all(file) == [Message { has_attached_message: is_message, content: expected }]
+}
+
+test "a correction that's forwarded as an attachment gets its case a CHECK line" {
+  cover = each("Please see the attached.", body.replace("CR-7", "CR-8"))
+  kind = each("message/rfc822", "application/octet-stream; name=order.eml")
+  file = with_parts(["\n{cover}", "Content-Type: {kind}\n\nTo: clerk\n\n{body}Supersedes: 1"])
+  expect report.write(read_all(file)).text.contains("Case CR-7: no order is applied\n  CHECK: ")
 }
 
 test "an order's lines may be in several parts of the text" {
