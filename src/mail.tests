@@ -88,7 +88,13 @@ test "an attached message is noticed, but isn't read" {
 }
 
 test "any kind of attached message is noticed, and no other attachment is" {
-  (kind, is_message) = each(("message/global", true), ("application/pdf", false))
+  (kind, is_message) = each(
+    ("message/global", true),
+    ("application/vnd.ms-outlook", true),
+    ("application/octet-stream; name=Order.MSG", true),
+    ("application/pdf", false),
+    ("application/octet-stream; name=msg.pdf", false),
+  )
   file = with_parts(["\n{body}", "Content-Type: {kind}\n\nTo: clerk\n\nTerm: 1"])
   expect read_all(file) == [Message { has_attached_message: is_message, content: expected }]
 }
@@ -98,6 +104,38 @@ test "a correction that's forwarded as an attachment gets its case a CHECK line"
   kind = each("message/rfc822", "application/octet-stream; name=order.eml")
   file = with_parts(["\n{cover}", "Content-Type: {kind}\n\nTo: clerk\n\n{body}Supersedes: 1"])
   expect report.write(read_all(file)).text.contains("Case CR-7: no order is applied\n  CHECK: ")
+}
+
+type Wrapper = inline | encoded | eml_file
+type Wrappers = List<Wrapper> where 1 <= it.size <= 4
+
+fn Wrapper.attach(self, message: Str) -> Text {
+  encoded = "Content-Transfer-Encoding: base64\n\n{codec.base64(message)}"
+  match self {
+    :inline => "Content-Type: message/rfc822\n\n{message}"
+    :encoded => "Content-Type: message/global\n{encoded}"
+    :eml_file => "Content-Type: application/octet-stream; name=\"Fwd.EML\"\n{encoded}"
+  }
+}
+
+test "however often and in whatever form a correction is forwarded, its case gets one CHECK line" (
+  wrappers: Wrappers,
+) {
+  cover = each("See below.", copy body, body.replace("CR-7", "CR-8"))
+  var message = each(
+    "To: clerk\n\n{body}",
+    copy html,
+    "Content-Type: text/plain\nContent-Disposition: attachment; filename=order.txt\n\n{body}",
+  )
+  for at, wrapper in wrappers {
+    message = "Content-Type: multipart/mixed; boundary=m{at}\n\n"
+      + "--m{at}\n\n{cover}\n--m{at}\n{wrapper.attach(message)}\n--m{at}--\n"
+  }
+
+  written = report.write(read_all("{separator}{message}"))
+  entry = written.text.split_text("\n\n").first_where(entry => entry.starts_with("Case CR-7: "))
+  expect entry?.count("CHECK") == 1
+  expect written.needs_review
 }
 
 test "an order's lines may be in several parts of the text" {
