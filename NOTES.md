@@ -51,11 +51,14 @@
   or the mailbox ends in the middle of one of its lines. So is one with a stretch of HTML that has
   no plain version, and has a labeled line or speaks of superseding.
 - An unreadable message names a case by a `Case` line in its plain text or its HTML, even one that's
-  quoted, labeled "Case No." or has a note beside the number. Attachments aren't searched for one.
+  quoted, labeled "Case No." or has a note beside the number. Attached messages and text files are
+  searched too, but not a PDF, an Outlook file, or messages that are encoded more than 10 deep.
+- An attachment is a message if its type says so, or its name ends in `.eml` or `.msg`.
 - The subject and the sent date are only shown, and may be missing. The sender isn't checked, and a
   message that's flagged as deleted is read like any other.
 - A case gets a `CHECK` line if an unreadable message names it, one of its orders has a message
-  attached, a correction names an order that wasn't found, two applied orders replace the same one,
-  or an order is voided with no applied order in its place. A `CHECK` line changes no dates.
+  attached, a message that's attached to another case's order names it, a correction names an order
+  that wasn't found, two applied orders replace the same one, or an order is voided with no applied
+  order in its place. A `CHECK` line changes no dates.
 - An order replaces those that it supersedes, and all that they replace. If several pairs of applied
   orders replace the same order, the `CHECK` lines may name only some of the pairs.

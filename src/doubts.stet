@@ -38,9 +38,10 @@ spec fn is_true_of_message(messages: [Message], orders: [Order], doubt: Doubt) -
         and not is_voided(orders, order.id())
     }
     :attachment(at) => at < messages.size
-      and messages[at].has_attached_message
-      and messages[at].content is :order(order)
-      and order.case_number == doubt.case_number
+      and (messages[at].other_cases.has(doubt.case_number)
+        or (messages[at].has_attached_message
+          and messages[at].content is :order(order)
+          and order.case_number == doubt.case_number))
     else => false
   }
 }
@@ -126,6 +127,11 @@ fn unread_messages(messages: [Message], accounts: Ledger) -> List<Doubt> {
     if message.has_attached_message and message.content is :order(order) {
       doubts.push(doubt_about(order.id(), :attachment(at)))
     }
+
+    doubts.append(message.other_cases.map(case_number => Doubt {
+      case_number,
+      reason: :attachment(at),
+    }))
   }
 
   doubts

@@ -6,9 +6,9 @@ import zone
 import extra/mbox
 import extra/mime
 import ./flowed
-import ./markup
 import ./mentions
 import ./order { Order }
+import ./salvage { is_html, rough_text }
 import ./separators
 import ./wording
 
@@ -17,6 +17,7 @@ pub data Message {
   subject: Text = "",
   sent: time.Date? = none,
   has_attached_message: Bool = false,
+  other_cases: List<Text> = [],  // those that an order's attached messages name, apart from its own
   content: Content,
 }
 
@@ -60,14 +61,14 @@ fn read_message(bytes: [u8]) -> Message {
       wording.Problem(problem) => problem.explain()
     }
 
-    Content.unreadable(reason, mentions.case_numbers(salvage_text(root)))
+    Content.unreadable(reason, mentions.case_numbers(salvage.whole_text(root)))
   }
 
   Message {
     subject: root.headers.get_text("subject") else "",
     sent: sent_date(root.headers),
-    has_attached_message: root.attachments()
-      .any(part => { part.headers.content_type().starts_with("message/") }),
+    has_attached_message: root.attachments().any(salvage.is_message),
+    other_cases: other_cases(root, content),
     content,
   }
 }
@@ -94,17 +95,10 @@ fn plain_text(root: mime.Part) -> Text {
   texts.join("\n")
 }
 
-// Both versions count, since the plain one may only say to look at the HTML.
-fn salvage_text(root: mime.Part) -> Text {
-  (root.body_parts("text/plain") + root.body_parts("text/html")).map(rough_text).join("\n")
+fn other_cases(root: mime.Part, content: Content) -> List<Text> {
+  :order(order) = content else return []
+  mentions.case_numbers(salvage.attached_text(root)).filter(number => number != order.case_number)
 }
-
-fn rough_text(part: mime.Part) -> Text {
-  text = part.text_lossy()
-  if is_html(part) { markup.to_text(text) } else { flowed.unwrap(text, part.headers) }
-}
-
-fn is_html(part: mime.Part) -> Bool { part.headers.content_type() == "text/html" }
 
 // The date is the one on the sender's own calendar.
 fn sent_date(headers: mime.Headers) -> time.Date? {
