@@ -55,6 +55,14 @@ test "a case number that might be another's misspelling is refused" {
   expect read_order(plain.replace("CR-7", number)) fails Problem.invalid(:case_number)
 }
 
+test "a number of more than 100 characters is refused" {
+  (longest, too_long) = ("7".repeat(100), "7".repeat(101))
+  expect read_order(plain.replace("CR-7", longest)).case_number == longest
+  expect read_order(plain.replace("CR-7", too_long)) fails Problem.invalid(:case_number)
+  expect read_order(plain.replace("Order: 2", "Order: {too_long}")) fails Problem.invalid(:number)
+  expect read_order("{plain}Supersedes: {too_long}") fails Problem.invalid(:supersedes)
+}
+
 test "what an order supersedes" {
   expect read_order("{plain}Supersedes: None") == expected
   expect read_order("{plain}Supersedes:") == expected
