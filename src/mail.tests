@@ -335,3 +335,25 @@ test "a damaged message is still one message" (position: u16, new_byte: u8?) {
   )
   expect count == 1
 }
+
+type Width = Int where 1 <= it <= 20_000
+type Count = Int where 0 <= it <= 1000
+
+test "memory stays in proportion to the mailbox, whichever of its parts are large" (
+  widths: [Width; 4],
+  targets: Count,
+  copies: Count,
+) {
+  [case_number, number, target, subject] = widths.map(width => "A".repeat(width)) else panic("four")
+  listed = List.filled_by(targets, at => ",{at}").join("")
+  file = "{separator}Subject: {subject}\n\n{body.replace("CR-7", case_number)}".replace(
+    "Order: 2",
+    "Order: N{number}\nSupersedes: T{target}{listed}",
+  )
+    + "{separator}To: clerk\n\n{body}".repeat(copies)
+    + "{separator}To: clerk\n\n{body.replace("Order: 2", "Order: N{number}\nSupersedes: 2")}"
+  expect tasks.isolated(limits: tasks.Limits { memory: 4_000_000 + 100 * file.size }, () => {
+    var unread: List<u8>? = copy file.bytes
+    report.write(read_mailbox(() => unread.take())).text.size
+  }) succeeds
+}
