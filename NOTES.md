@@ -38,8 +38,8 @@
 - Lines that a mail program wrapped as `format=flowed` are joined before they're read.
 - Labels ignore letter case. "Case number", "Order number", "Effective date" and "Supercedes" are
   accepted too. A label that appears twice makes the message unreadable.
-- Case and order numbers ignore letter case and repeated spaces. They hold ASCII letters, digits,
-  spaces and `-./:_`, begin and end with a letter or a digit, and can't be "none".
+- Case and order numbers ignore letter case and repeated spaces. They hold up to 100 ASCII letters,
+  digits, spaces and `-./:_`, begin and end with a letter or a digit, and can't be "none".
 - A `Supersedes` line that's blank or says "none" supersedes nothing. An order that supersedes
   nothing is unreadable if its other text has any form of "supersede", apart from a supersedeas or
   a superseding indictment, information or complaint. So is one that supersedes itself.

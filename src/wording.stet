@@ -97,6 +97,9 @@ fn list_goes_on(text: Str, listed: Str) -> Bool {
   lines.get(at + 1) is some(next) and labeled(next) is none and prose.continues_list(next, listed)
 }
 
+// A number is repeated for each order that it supersedes, so a long one would multiply the report.
+const max_identifier_size = 100
+
 // Returns a case or order number in the one spelling by which it's compared. The rules are strict
 // because a stray period or a look-alike dash would otherwise start a case of its own.
 pub fn identifier(written: Str) -> Text? {
@@ -104,6 +107,7 @@ pub fn identifier(written: Str) -> Text? {
   is_valid = is_alphanumeric(try text.bytes.first())
     and is_alphanumeric(try text.bytes.last())
     and text.chars.all(fits_identifier)
+    and text.size <= max_identifier_size
     and text != "NONE"
   if is_valid { text } else { none }
 }
