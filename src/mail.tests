@@ -255,7 +255,8 @@ test "a Content-Length can't hide the next message" {
 }
 
 test "a separator without a time doesn't hide its message in the one before" {
-  file = "{separator}{alternatives}\nFrom MAILER-DAEMON\nFrom: court@example.org\n\n{body}"
+  field = each("From", "To", "Subject", "Message-ID", "Received", "Content-Type")
+  file = "{separator}{alternatives}\nFrom MAILER-DAEMON\n{field}: x\n\n{body}"
   expect contents(file) == [expected, expected]
 }
 

@@ -2,6 +2,9 @@
 // know, such as "From root", for a line of the message before.
 import extra/mime
 
+// "Date" isn't one of these, since an order's own text may well have such a line.
+const mail_fields: List<Text> = ["from", "to", "subject", "message-id", "received", "content-type"]
+
 // `stored` must still have its quoting, or a sender's ">From " would look like a separator.
 pub fn messages_in(stored: [u8]) -> List<[u8]> {
   candidates = from_lines(stored)
@@ -10,7 +13,8 @@ pub fn messages_in(stored: [u8]) -> List<[u8]> {
     limit = candidates.get(at + 1)?.start else stored.size
 
     // Some programs don't quote a body's "From " lines, but only a separator has a header after it.
-    if mime.Headers.parse(stored[line.end..limit]).get("from") is not none {
+    header = mime.Headers.parse(stored[line.end..limit])
+    if mail_fields.any(name => header.get(name) is not none) {
       messages.push(stored[start..line.start])
       start = line.end
     }
