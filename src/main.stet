@@ -15,11 +15,16 @@ data Options {
 Options is cli.Cli { mailbox as "MAILBOX" }
 
 fn read_mailbox(path: Path?) -> List<mail.Message> {
+  claim if succeeds { mail.read_mailbox returned result }
+
   var input = io.reader_or_stdin(path)
   mail.read_mailbox(() => input.next())
 }
 
 fn main() -> u8 {
+  // A run can't end without reading the mailbox, unless its command is wrong or asks for help.
+  claim read_mailbox called or cli.read<Options> failed _
+
   // The only report is that of a whole mailbox, and 0 means that none of it needs review.
   claim before io.write_stdout(_) { read_mailbox returned _ }
   claim if read_mailbox failed _ { result == 2 and io.printed() == [] }
