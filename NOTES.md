@@ -13,6 +13,21 @@
    correction supersedes that number. Whatever either of them supersedes is still voided.
 5. **Can an order supersede one in another case?** No. Order numbers belong to their case, since
    two cases may each have an order 1.
+6. **What else marks a correction?** Only a form of "supersede" in the plain text. An order that
+   says "Amends: 1" or "replaces order 1", or says so only in its subject, its HTML version or an
+   attached document, is applied as a new order, with exit code 0. Nor is prose compared with a
+   `Supersedes` line that names some order. Refusing these would refuse some good orders too.
+7. **Do the court's orders have stock wording such as "until superseded"?** It's assumed that they
+   don't. Such an order is unreadable even with `Supersedes: none`, since the alternative is to
+   trust a form's default over its text, and serve both terms.
+8. **Can the export be trusted to be whole, and to quote its `From ` lines?** It's assumed so. If it
+   stops at the end of a line, a last order that lost its `Supersedes` line is applied as a new one,
+   with exit code 0. An unquoted line such as "From 09:00 on 1 March 2026" does the same to any
+   order, though the rest is then listed as unreadable. Requiring a blank line at the file's end,
+   and trusting Content-Length, would catch most of these, but would misread other mailboxes.
+9. **Should a case get a `CHECK` line if an unreadable message names it only in its subject, its
+   prose or a PDF?** It doesn't, so the officer has to read the UNREADABLE section too. Searching
+   for every known case number would find most of them, with false alarms for short numbers.
 
 ## Rules that must always hold
 1. The same set of orders gives the same sentences, whatever order they arrived in.

@@ -34,7 +34,8 @@ The mailbox is an mbox file, or `-` for standard input. The sample gives this re
 
 Messages are numbered from 1. A case's terms run one after another: each starts on its effective
 date, or when the one before it ends if that's later. The end date is the first day not served.
-A `CHECK` line means that a person should look at the case before relying on its dates.
+A `CHECK` line means that a person should look at the case before relying on its dates. An
+unreadable message can't always be traced to its case, so read that section too.
 
 | Exit code | Meaning |
 |-|-|
@@ -46,8 +47,8 @@ A `CHECK` line means that a person should look at the case before relying on its
 ## How an order is written
 
 Each message holds one order, as labeled lines anywhere in its plain-text body. Attachments and
-lines quoted with `>` aren't read. `Supersedes` is optional, and may list several of the same
-case's orders with commas between them.
+lines quoted with `>` aren't read as orders. Each value must be on its label's line. `Supersedes` is
+optional, and may list several of the same case's orders with commas between them.
 
     Case: CR-2026-0142
     Order: 3
@@ -84,6 +85,8 @@ into words. They hold for every mailbox, but don't rule out a crash, such as run
 - Every `CHECK` is true, and a case gets one for each reason that NOTES.md lists. Where orders are
   replaced twice, that's at least one for the case, and not one for each pair.
 - The checks that name no message don't depend on arrival.
+- Unless the command is wrong or asks for help, the mailbox is read, and the report is made from
+  all of the messages that were found.
 - If reading fails, nothing is printed and the exit code is 2. If writing fails, it's 3. Otherwise
   it's 1 when there's an unreadable message or a `CHECK`, and 0 when there's neither.
 - When there's neither, every message holds an order that's applied, or that an applied order has
@@ -91,7 +94,10 @@ into words. They hold for every mailbox, but don't rule out a crash, such as run
 
 **Only tested**
 - Reading: splitting the mailbox into messages, failing if part of it can't be read, reading an
-  order's text, noticing an attached message, and finding the cases that an unreadable one names.
+  order's text, refusing one that seems to hold more than was read, noticing an attached message,
+  and finding the cases that it or an unreadable one names. So a correction that's misread as a new
+  order breaks none of the proofs.
+- That memory stays in proportion to the mailbox.
 - Converting dates to and from day numbers.
 - Wording: turning the findings into text, which includes the count of days between terms.
 - That ties go by order number, that no `CHECK` line is repeated, and that a wrong command exits
