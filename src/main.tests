@@ -42,3 +42,101 @@ test "a report that's lost exits with 3" with scenarios {
     expect process.wait_for_exit(1m) == 3
   })
 }
+
+const separator = "From clerk@court.example Mon Mar  2 09:00:00 2026\n"
+
+fn email(body: Str, subject: Str = "Sentencing order") -> Text {
+  "{separator}Subject: {subject}\n\n{body}\n"
+}
+
+fn order(number: Int, days: Int, effective: Str = "2026-01-01", case_number: Str = "CR-7") -> Text {
+  "Case: {case_number}\nOrder: {number}\nEffective: {effective}\nTerm: {days} days\n"
+}
+
+// Runs the tool on the mailbox as a file, and then as standard input.
+fn expect_report(mailbox: Str, exit_code: u8, stdout: Str) {
+  scenarios.run(main, autostart: false, files: [("in", mailbox.bytes)], () => {
+    expected = CommandResult { exit_code, stdout: "{stdout}\n" }
+    expect run_command("in") == expected
+    expect run_command("-", input: mailbox) == expected
+  })
+}
+
+test "an order that amends another isn't added to it" with scenarios {
+  expect_report(email(order(1, 365)) + email("{order(2, 180)}Amends: 1\n"), 1, """
+    SENTENCES
+
+    Case CR-7: 365 days, from 2026-01-01 to 2027-01-01
+      CHECK: message 2 is about this case, but is unreadable
+      Start       End         Days  Effective   Order
+      2026-01-01  2027-01-01   365  2026-01-01  1 (message 1)
+
+    UNREADABLE
+
+    Message 2: Sentencing order
+      it seems to correct an order, but no "Supersedes:" line names one
+
+    2 messages: 1 applied, 0 superseded, 1 unreadable
+    """)
+}
+
+test "nor is one whose subject, prose or heading says that it's a correction" with scenarios {
+  mailbox = email(order(2, 180), "Amended sentencing order")
+    + email(order(1, 365))
+    + email("{order(3, 180)}Supersedes: none\nThis order REPLACES order 1.\n")
+    + email("CORRECTED JUDGMENT\n\n{order(4, 180)}")
+    + email("{order(5, 180)}Amends: 1\n", "Supersedes order 1")
+  expect_report(mailbox, 1, """
+    SENTENCES
+
+    Case CR-7: 365 days, from 2026-01-01 to 2027-01-01
+      CHECK: message 1 is about this case, but is unreadable
+      CHECK: message 3 is about this case, but is unreadable
+      CHECK: message 4 is about this case, but is unreadable
+      CHECK: message 5 is about this case, but is unreadable
+      Start       End         Days  Effective   Order
+      2026-01-01  2027-01-01   365  2026-01-01  1 (message 2)
+
+    UNREADABLE
+
+    Message 1: Amended sentencing order
+      it seems to correct an order, but no "Supersedes:" line names one
+
+    Message 3: Sentencing order
+      it seems to correct an order, but no "Supersedes:" line names one
+
+    Message 4: Sentencing order
+      it seems to correct an order, but no "Supersedes:" line names one
+
+    Message 5: Supersedes order 1
+      it speaks of superseding, but no "Supersedes:" line names an order
+
+    5 messages: 1 applied, 0 superseded, 4 unreadable
+    """)
+}
+
+test "a court's ordinary wording, or a Supersedes line, gets an order applied" with scenarios {
+  ordinary = "Count one of the information, as amended\n{order(1, 30)}"
+    + "Committed to the Department of Corrections.\nA true and correct copy.\n"
+    + "> This amends our schedule.\n"
+  correction = order(3, 60, "2026-01-10")
+    + "Supersedes: 2\nAmends: 2\nThis order replaces and supersedes order 2.\n"
+  mailbox = email(ordinary, "Sentence on the superseding indictment")
+    + email(order(2, 90, "2026-01-10"))
+    + email(correction, "Amended order")
+  expect_report(mailbox, 0, """
+    SENTENCES
+
+    Case CR-7: 90 days, from 2026-01-01 to 2026-04-01
+      Start       End         Days  Effective   Order
+      2026-01-01  2026-01-31    30  2026-01-01  1 (message 1)
+      2026-01-31  2026-04-01    60  2026-01-10  3 (message 3)
+
+    SUPERSEDED
+
+    Message 2: Sentencing order
+      case CR-7, order 2 (90 days, effective 2026-01-10) was voided by order 3
+
+    3 messages: 2 applied, 1 superseded, 0 unreadable
+    """)
+}
