@@ -166,6 +166,74 @@ test "whichever lines are in HTML, a correction is read whole or is unreadable" 
   }
 }
 
+// The kinds of word that decide whether a line says that its order is a correction.
+table Role   | words: Str {
+  verb       | "amends replaces corrects vacates"
+  participle | "amended corrected"
+  noun       | "order judgment sentence"
+  other      | "the 1 CR-7 court's amend correct corrections unamended orders sentencing éamends"
+}
+
+type Place = subject | first_line | last_line | quotation
+
+// Returns a mailbox of one order, which also says this.
+fn saying(line: Str, place: Place, form_line: Str = "") -> Text {
+  match place {
+    :subject => "{separator}Subject: {line}\n\n{form_line}{body}"
+    :first_line => "{separator}To: clerk\n\n{line}\n{form_line}{body}"
+    :last_line => "{separator}To: clerk\n\n{form_line}{body}{line}\n"
+    :quotation => "{separator}To: clerk\n\n{form_line}{body}> {line}\n"
+  }
+}
+
+test "any line that says it's a correction gets an order refused, and no other line does" (
+  picks: [u8; 4],
+  gaps: [u8; 4],
+  is_upper: Bool,
+  place: Place,
+  form: u8,
+) {
+  form_line = ["", "Supersedes:\n", "Supersedes: None\n", "Supersedes: 1\n"][Int(form) % 4]
+  refused = Content.unreadable(
+    "it seems to correct an order, but no \"Supersedes:\" line names one",
+    ["CR-7"],
+  )
+  otherwise = contents(saying("", place, form_line))
+  expect otherwise is [:order(_)]
+  for shape in 0..256 {
+    roles = List.filled_by(4, at => Role.all[(shape >> (2 * at)) & 3])
+    var line = "Re"
+    for at, role in roles {
+      words = role.words.words().list()
+      line.add([" ", ": ", " - ", "\u{a0}", ",\t("][Int(gaps[at]) % 5])
+      line.add(words[Int(picks[at]) % words.size])
+    }
+
+    says_so = roles is [:participle, _, :noun, _] | [_, :participle, _, :noun]
+      or roles.has(:verb)
+      or [0, 1, 2].any(at => roles[at] is :participle and roles[at + 1] is :noun)
+    is_refused = says_so and place is not :quotation and not form_line.has('1')
+    read = contents(saying(if is_upper { line.upper_ascii() } else { line }, place, form_line))
+    expect read == if is_refused { [refused] } else { otherwise }
+  }
+}
+
+test "a subject says as much about a correction as a line of the text does" {
+  line = each(
+    "Supersedes order 1",
+    "Order 1 is SUPERCEDED",
+    "In supersession of order 1",
+    "Superseding order",
+    "Amended order, which supersedes order 1",
+    "On the superseding felony indictment",
+    "Amended judgment on the superseding information",
+    "Supersedeas bond",
+  )
+  form_line = each("", "Supersedes: none\n", "Supersedes: 1\n")
+  expect contents(saying(line, :subject, form_line))
+    == contents(saying(line, :last_line, form_line))
+}
+
 test "a message that's flagged as deleted is read like any other" {
   expect contents("{separator}X-Status: D\n\n{body}") == [expected]
 }
