@@ -13,19 +13,15 @@
    correction supersedes that number. Whatever either of them supersedes is still voided.
 5. **Can an order supersede one in another case?** No. Order numbers belong to their case, since
    two cases may each have an order 1.
-6. **What else marks a correction?** Only a form of "supersede" in the plain text. An order that
-   says "Amends: 1" or "replaces order 1", or says so only in its subject, its HTML version or an
-   attached document, is applied as a new order, with exit code 0. Nor is prose compared with a
-   `Supersedes` line that names some order. Refusing these would refuse some good orders too.
-7. **Do the court's orders have stock wording such as "until superseded"?** It's assumed that they
+6. **Do the court's orders have stock wording such as "until superseded"?** It's assumed that they
    don't. Such an order is unreadable even with `Supersedes: none`, since the alternative is to
    trust a form's default over its text, and serve both terms.
-8. **Can the export be trusted to be whole, and to quote its `From ` lines?** It's assumed so. If it
+7. **Can the export be trusted to be whole, and to quote its `From ` lines?** It's assumed so. If it
    stops at the end of a line, a last order that lost its `Supersedes` line is applied as a new one,
    with exit code 0. An unquoted line such as "From 09:00 on 1 March 2026" does the same to any
    order, though the rest is then listed as unreadable. Requiring a blank line at the file's end,
    and trusting Content-Length, would catch most of these, but would misread other mailboxes.
-9. **Should a case get a `CHECK` line if an unreadable message names it only in its subject, its
+8. **Should a case get a `CHECK` line if an unreadable message names it only in its subject, its
    prose or a PDF?** It doesn't, so the officer has to read the UNREADABLE section too. Searching
    for every known case number would find most of them, with false alarms for short numbers.
 
@@ -38,6 +34,7 @@
 6. A term starts as soon as its order is in effect and the case's earlier terms have ended, and
    never before.
 7. A run never exits with 0 if a message is unreadable or a case has a `CHECK` line.
+8. An order that says it's a correction, in one of the ways below, is never applied as a new order.
 
 ## Other rules that a user would notice
 - A case's orders with the same effective date go by order number, compared as text, so 10 comes
@@ -56,8 +53,14 @@
 - Case and order numbers ignore letter case and repeated spaces. They hold up to 100 ASCII letters,
   digits, spaces and `-./:_`, begin and end with a letter or a digit, and can't be "none".
 - A `Supersedes` line that's blank or says "none" supersedes nothing. An order that supersedes
-  nothing is unreadable if its other text has any form of "supersede", apart from a supersedeas or
-  a superseding indictment, information or complaint. So is one that supersedes itself.
+  nothing is unreadable if its subject or its other text has any form of "supersede", apart from a
+  supersedeas or a superseding indictment, information or complaint. So is one that supersedes
+  itself.
+- An order that supersedes nothing is also unreadable if its subject or a line of its unquoted plain
+  text has the whole word "amends", "replaces", "corrects" or "vacates", or has "amended" or
+  "corrected" with "order", "judgment" or "sentence" among the next two words, in any letter case.
+  Words are counted both with and without a break at punctuation, so "Amended-order" and "Amended
+  CR-7 order" both count. Any other reason to refuse the order is given first.
 - A message is unreadable if its `Supersedes` line seems to go on below: the next text is just
   order numbers, or has a digit when the line is blank. A labeled line there doesn't count.
 - A message begins at an unquoted `From ` line that has a time and a year or only an address, or
@@ -69,8 +72,8 @@
   quoted, labeled "Case No." or has a note beside the number. Attached messages and text files are
   searched too, but not a PDF, an Outlook file, or messages that are encoded more than 10 deep.
 - An attachment is a message if its type says so, or its name ends in `.eml` or `.msg`.
-- The subject and the sent date are only shown, and may be missing. The sender isn't checked, and a
-  message that's flagged as deleted is read like any other.
+- The subject and the sent date may be missing, and the date is only shown. The sender isn't
+  checked, and a message that's flagged as deleted is read like any other.
 - A case gets a `CHECK` line if an unreadable message names it, one of its orders has a message
   attached, a message that's attached to another case's order names it, a correction names an order
   that wasn't found, two applied orders replace the same one, or an order is voided with no applied

@@ -12,7 +12,7 @@ import ./salvage { is_html, rough_text }
 import ./separators
 import ./wording
 
-// The subject and the date only help a person to find the message. No rule depends on them.
+// The date only helps a person to find the message. No rule depends on it.
 pub data Message {
   subject: Text = "",
   sent: time.Date? = none,
@@ -50,11 +50,12 @@ fn read_quoted_message(bytes: [u8]) -> Message {
 
 fn read_message(bytes: [u8]) -> Message {
   (root, flaws) = mime.parse(bytes, mime.Limits {})
+  subject = root.headers.get_text("subject") else ""
   content = {
     // In an export that stopped early, "Term: 365" may have become "Term: 36".
     if not bytes.ends_with("\n") { fail Unreadable { reason: "it's cut off" } }
     if flaws.first() is some(flaw) { fail Unreadable { reason: "it's damaged: {flaw}" } }
-    Content.order(wording.read_order(plain_text(root)))
+    Content.order(wording.read_order(plain_text(root), subject))
   } catch e {
     reason = match e {
       Unreadable(unreadable) => copy unreadable.reason
@@ -65,7 +66,7 @@ fn read_message(bytes: [u8]) -> Message {
   }
 
   Message {
-    subject: root.headers.get_text("subject") else "",
+    subject,
     sent: sent_date(root.headers),
     has_attached_message: root.attachments().any(salvage.is_message),
     other_cases: other_cases(root, content),

@@ -2,6 +2,8 @@
 import unicode
 
 pub fn speaks_of_superseding(lines: [Str]) -> Bool {
+  if not lines.any(line => may_have(line, superseding_stems)) { return false }
+
   words = lines.flat_map(words_in)
   for at, word in words {
     if not superseding_stems.any(stem => word.contains(stem)) { continue }
@@ -18,6 +20,33 @@ pub fn speaks_of_superseding(lines: [Str]) -> Bool {
 const superseding_stems: List<Text> = ["supersed", "superced", "supersess", "supercess"]
 const charges: List<Text> = ["indictment", "indictments", "information", "complaint"]
 
+pub fn speaks_of_correcting(line: Str) -> Bool {
+  if not may_have(line, correcting_words) { return false }
+
+  words = words_in(line)
+  if words.any(word => correcting_verbs.has(word)) { return true }
+  if not words.any(word => corrected_adjectives.has(word)) { return false }
+
+  // A reader takes "Amended-order" for two words, but "CR-7" in "Amended CR-7 order" for one.
+  compounds = unicode.words(line).map(word => words_in(word).join(""))
+  has_corrected_ruling(words) or has_corrected_ruling(compounds.filter(word => not word.is_empty()))
+}
+
+// Ordinary orders mention other things that were amended, such as an information.
+fn has_corrected_ruling(words: [Text]) -> Bool {
+  for at, word in words {
+    if not corrected_adjectives.has(word) { continue }
+    if words[at + 1..].first_items(2).any(next => rulings.has(next)) { return true }
+  }
+
+  false
+}
+
+const correcting_verbs: List<Text> = ["amends", "replaces", "corrects", "vacates"]
+const corrected_adjectives: List<Text> = ["amended", "corrected"]
+const correcting_words: List<Text> = correcting_verbs + corrected_adjectives
+const rulings: List<Text> = ["order", "judgment", "sentence"]
+
 // Whether the line that comes after a list of order numbers seems to hold more of it.
 pub fn continues_list(line: Str, listed: Str) -> Bool {
   has_digit(line)
@@ -27,6 +56,13 @@ pub fn continues_list(line: Str, listed: Str) -> Bool {
 const list_words: List<Text> = ["and", "order", "orders", "no"]
 
 pub fn has_digit(text: Str) -> Bool { text.bytes.any(byte => byte.is_digit()) }
+
+// Rules out most lines far more quickly than splitting them into words would. One that isn't ASCII
+// may have an invisible character inside a word.
+fn may_have(line: Str, stems: [Text]) -> Bool {
+  lower = line.lower_ascii()
+  not lower.bytes.is_ascii() or stems.any(stem => lower.contains(stem))
+}
 
 // The words are in lower case, and have lost any invisible characters, such as soft hyphens.
 pub fn words_in(line: Str) -> List<Text> {

@@ -28,6 +28,7 @@ pub type Problem =
   | invalid(Field)
   | supersedes_itself
   | unlabeled_correction
+  | reworded_correction
 
 pub fn Problem.explain(self) -> Text {
   match self {
@@ -36,11 +37,14 @@ pub fn Problem.explain(self) -> Text {
     :invalid(field) => "its \"{field.label}:\" line should give {field.expected}"
     :supersedes_itself => "it supersedes its own order number"
     :unlabeled_correction => "it speaks of superseding, but no \"Supersedes:\" line names an order"
+    :reworded_correction => "it seems to correct an order, but no \"Supersedes:\" line names one"
   }
 }
 
-pub fn read_order(text: Str) -> Order {
-  lines = labeled_lines(text)
+// The subject can only get an order refused. No value is taken from it.
+pub fn read_order(text: Str, subject: Str = "") -> Order {
+  own = own_lines(text)
+  lines = own.filter_map(labeled)
   case_number = identifier(required(lines, :case_number)) else fail Problem.invalid(:case_number)
   number = identifier(required(lines, :number)) else fail Problem.invalid(:number)
   effective = calendar.parse(required(lines, :effective)) else fail Problem.invalid(:effective)
@@ -49,21 +53,27 @@ pub fn read_order(text: Str) -> Order {
   // Reading a correction as a new order would add its term to the one that it's meant to replace.
   listed = optional(lines, :supersedes) else ""
   supersedes = parse_numbers(listed) else fail Problem.invalid(:supersedes)
-  if supersedes.is_empty() and speaks_of_superseding(text) { fail Problem.unlabeled_correction }
-  if list_goes_on(text, listed) { fail Problem.invalid(:supersedes) }
+  is_new = supersedes.is_empty()
+  if is_new and (speaks_of_superseding(own) or prose.speaks_of_superseding([subject])) {
+    fail Problem.unlabeled_correction
+  }
+
+  if list_goes_on(own, listed) { fail Problem.invalid(:supersedes) }
   if supersedes.has(number) { fail Problem.supersedes_itself }
+  if is_new and (own.any(prose.speaks_of_correcting) or prose.speaks_of_correcting(subject)) {
+    fail Problem.reworded_correction
+  }
 
   Order { case_number, effective, number, days, supersedes }
 }
 
-// Whether leaving this text out of a message could change what its order is taken to say.
+// Whether this text has a labeled line or speaks of superseding, and so mustn't be left out.
 pub fn has_part_of_order(text: Str) -> Bool {
-  not labeled_lines(text).is_empty() or speaks_of_superseding(text)
+  lines = own_lines(text)
+  lines.any(line => labeled(line) is not none) or speaks_of_superseding(lines)
 }
 
 type Line { field: Field, value: Str }
-
-fn labeled_lines(text: Str) -> List<Line> { own_lines(text).filter_map(labeled) }
 
 // Leaves out blank lines, and those that a reply quotes.
 fn own_lines(text: Str) -> List<Str> {
@@ -87,12 +97,11 @@ fn required(lines: [Line], field: Field) -> Str {
 
 fn is_supersedes_line(line: Str) -> Bool { labeled(line)?.field == :supersedes }
 
-fn speaks_of_superseding(text: Str) -> Bool {
-  prose.speaks_of_superseding(own_lines(text).filter(line => not is_supersedes_line(line)))
+fn speaks_of_superseding(lines: [Str]) -> Bool {
+  prose.speaks_of_superseding(lines.filter(line => not is_supersedes_line(line)))
 }
 
-fn list_goes_on(text: Str, listed: Str) -> Bool {
-  lines = own_lines(text)
+fn list_goes_on(lines: [Str], listed: Str) -> Bool {
   at = lines.find_where(is_supersedes_line) else return false
   lines.get(at + 1) is some(next) and labeled(next) is none and prose.continues_list(next, listed)
 }

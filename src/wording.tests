@@ -148,6 +148,30 @@ test "and text that says nothing of the kind gets no order refused" {
   expect read_order("{plain}Supersedes: 1\n{filler}").supersedes == ["1"]
 }
 
+test "\"amended\" only counts if a ruling follows it closely, on the same line" {
+  expect read_order("{plain}Amended-order.pdf") fails Problem.reworded_correction
+  expect read_order("{plain}A\u{ad}mended post-trial order") fails Problem.reworded_correction
+  expect read_order("{plain}Amended and restated order") == expected
+  expect read_order("{plain}On the charge as amended\nsentence is passed.") == expected
+  expect read_order("Sentence\n{plain}", subject: "Count 1, as amended") == expected
+}
+
+test "the text doesn't excuse a subject that speaks of superseding, nor the other way round" {
+  expect read_order("Information\n{plain}", "Superseding") fails Problem.unlabeled_correction
+  expect read_order("{plain}Superseding", "Information") fails Problem.unlabeled_correction
+  expect read_order(
+    plain,
+    each("Supersedes: 1", "> Supersedes 1"),
+  ) fails Problem.unlabeled_correction
+}
+
+test "any other fault is given before a correction in other words" {
+  amended = "Amends: 1\n{plain}"
+  expect read_order(amended.replace("90 days", "long")) fails Problem.invalid(:term)
+  expect read_order("{amended}Supersedes:\n1") fails Problem.invalid(:supersedes)
+  expect read_order("{amended}It supersedes 1.") fails Problem.unlabeled_correction
+}
+
 test "a number may have punctuation inside it, but not at either end" {
   mark = each("-", ".", "/", ":", "_")
   expect read_order(plain.replace("CR-7", "1{mark}7")).case_number == "1{mark}7"
