@@ -140,3 +140,25 @@ test "a court's ordinary wording, or a Supersedes line, gets an order applied" w
     3 messages: 2 applied, 1 superseded, 0 unreadable
     """)
 }
+
+test "a correction isn't applied without its \"Also supersedes\" line" with scenarios {
+  mailbox = email(order(1, 365))
+    + email(order(2, 90))
+    + email("{order(3, 180)}Supersedes: 1\nAlso supersedes: 2\n")
+  expect_report(mailbox, 1, """
+    SENTENCES
+
+    Case CR-7: 455 days, from 2026-01-01 to 2027-04-01
+      CHECK: message 3 is about this case, but is unreadable
+      Start       End         Days  Effective   Order
+      2026-01-01  2027-01-01   365  2026-01-01  1 (message 1)
+      2027-01-01  2027-04-01    90  2026-01-01  2 (message 2)
+
+    UNREADABLE
+
+    Message 3: Sentencing order
+      it has more than one "Supersedes:" line
+
+    3 messages: 2 applied, 0 superseded, 1 unreadable
+    """)
+}
