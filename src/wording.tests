@@ -140,6 +140,27 @@ test "an order that says it supersedes another either voids it or is refused" {
   expect is_safe
 }
 
+test "a second list of superseded orders is never ignored, whatever its label or place" {
+  lead = each("Also ", "This order further\t", "(2) ", "- ", "**", "Amends/")
+  word = each("supersedes", "SUPERCEDES", "Super\u{ad}sedes")
+  rest = each(": 3", " :3, 4", "**: order 3: count 2", ":", ":\n3")
+  var lines = "{plain}Supersedes: 1\nRegards".lines().map(line => copy line)
+  lines.insert(each(0..=6), "{lead}{word}{rest}")
+  expect read_order(lines.join("\n")) fails Problem.repeated(:supersedes)
+}
+
+test "other lines beside a Supersedes line aren't taken for a second one" {
+  line = each(
+    "> Also supersedes: 3",
+    "This is the order that it supersedes",
+    "Note: it supersedes: as above",
+    "It supersedes order 1 as follows: see above",
+    "Why it was superseded: error",
+    "Presupersedes: 3",
+  )
+  expect read_order("{plain}Supersedes: 1\n{line}").supersedes == ["1"]
+}
+
 test "and text that says nothing of the kind gets no order refused" {
   filler = each(Filler.all).text
   expect read_order("{filler}\n{plain}{filler}") == expected
