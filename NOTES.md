@@ -61,6 +61,9 @@
   "corrected" with "order", "judgment" or "sentence" among the next two words, in any letter case.
   Words are counted both with and without a break at punctuation, so "Amended-order" and "Amended
   CR-7 order" both count. Any other reason to refuse the order is given first.
+- If a `Supersedes` line names an order, any other unquoted line whose text before its first colon
+  ends in the word "supersedes" or "supercedes" makes the message unreadable, as a repeated label.
+  Any other reason to refuse the order is given first.
 - A message is unreadable if its `Supersedes` line seems to go on below: the next text is just
   order numbers, or has a digit when the line is blank. A labeled line there doesn't count.
 - A message begins at an unquoted `From ` line that has a time and a year or only an address, or

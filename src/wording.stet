@@ -64,6 +64,8 @@ pub fn read_order(text: Str, subject: Str = "") -> Order {
     fail Problem.reworded_correction
   }
 
+  if not is_new and own.count(is_like_supersedes_line) > 1 { fail Problem.repeated(:supersedes) }
+
   Order { case_number, effective, number, days, supersedes }
 }
 
@@ -96,6 +98,12 @@ fn required(lines: [Line], field: Field) -> Str {
 }
 
 fn is_supersedes_line(line: Str) -> Bool { labeled(line)?.field == :supersedes }
+
+// The label may have other words in front, as in "Also supersedes: 2".
+fn is_like_supersedes_line(line: Str) -> Bool {
+  (label, some(_)) = line.cut(':') else return false
+  prose.words_in(label).last() is some(word) and field_labeled(word) == :supersedes
+}
 
 fn speaks_of_superseding(lines: [Str]) -> Bool {
   prose.speaks_of_superseding(lines.filter(line => not is_supersedes_line(line)))
