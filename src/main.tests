@@ -162,3 +162,62 @@ test "a correction isn't applied without its \"Also supersedes\" line" with scen
     3 messages: 2 applied, 0 superseded, 1 unreadable
     """)
 }
+
+fn email_with_pdf(subject: Str) -> Text {
+  "{separator}Subject: {subject}\nContent-Type: multipart/mixed; boundary=b\n\n"
+    + "--b\nContent-Type: text/plain\n\nPlease see attached.\n"
+    + "--b\nContent-Type: application/pdf\nContent-Disposition: attachment; filename=order.pdf\n\n"
+    + "%PDF-1.4\n--b--\n\n"
+}
+
+const two_cases = email(order(1, 365)) + email(order(1, 30, "2026-02-01", "CR-8"))
+
+test "a correction in a PDF gets a CHECK line for the case in its subject" with scenarios {
+  mailbox = email_with_pdf("Amended order in cr-7.") + two_cases + email_with_pdf("Order in CR-80")
+  expect_report(mailbox, 1, """
+    SENTENCES
+
+    Case CR-7: 365 days, from 2026-01-01 to 2027-01-01
+      CHECK: message 1 is about this case, but is unreadable
+      Start       End         Days  Effective   Order
+      2026-01-01  2027-01-01   365  2026-01-01  1 (message 2)
+
+    Case CR-8: 30 days, from 2026-02-01 to 2026-03-03
+      Start       End         Days  Effective   Order
+      2026-02-01  2026-03-03    30  2026-02-01  1 (message 3)
+
+    UNREADABLE
+
+    Message 1: Amended order in cr-7.
+      it has no "Case:" line
+
+    Message 4: Order in CR-80
+      it has no "Case:" line
+
+    4 messages: 2 applied, 0 superseded, 2 unreadable
+    """)
+}
+
+test "each known case in a subject gets one CHECK line, however often it's named" with scenarios {
+  notice = email("Case: CR-7\nThe order will follow.\n", "CR-7 (and CR-8, CR-9), see CR-7")
+  expect_report(two_cases + notice, 1, """
+    SENTENCES
+
+    Case CR-7: 365 days, from 2026-01-01 to 2027-01-01
+      CHECK: message 3 is about this case, but is unreadable
+      Start       End         Days  Effective   Order
+      2026-01-01  2027-01-01   365  2026-01-01  1 (message 1)
+
+    Case CR-8: 30 days, from 2026-02-01 to 2026-03-03
+      CHECK: message 3 is about this case, but is unreadable
+      Start       End         Days  Effective   Order
+      2026-02-01  2026-03-03    30  2026-02-01  1 (message 2)
+
+    UNREADABLE
+
+    Message 3: CR-7 (and CR-8, CR-9), see CR-7
+      it has no "Order:" line
+
+    3 messages: 2 applied, 0 superseded, 1 unreadable
+    """)
+}
