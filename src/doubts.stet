@@ -7,6 +7,7 @@ import ./order { Order, OrderId }
 import ./replay {
   Term, has_standing_orders, in_replay_order, is_disputed, is_voided, stands, voids,
 }
+import ./subjects
 
 // Messages are named by their index, from 0, and orders by their number in the doubt's case.
 pub type Reason =
@@ -29,10 +30,16 @@ pub fn Reason.explain(self) -> Text {
   }
 }
 
+spec fn has_case(orders: [Order], case_number: Text) -> Bool {
+  any order in orders { order.case_number == case_number }
+}
+
 spec fn is_true_of_message(messages: [Message], orders: [Order], doubt: Doubt) -> Bool {
   match doubt.reason {
     :unreadable(at) => at < messages.size and match messages[at].content {
       :unreadable(_, case_numbers) => case_numbers.has(doubt.case_number)
+        or (has_case(orders, doubt.case_number)
+          and subjects.names(messages[at].subject, doubt.case_number))
       :order(order) => order.case_number == doubt.case_number
         and is_disputed(orders, order.id())
         and not is_voided(orders, order.id())

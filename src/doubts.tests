@@ -66,3 +66,50 @@ test "doubts about corrections go by order, and not by arrival" {
     "order 4 is voided, but no applied order replaces it",
   ]
 }
+
+// Some of these numbers begin, end or lie inside others.
+const known: List<Text> = ["7", "A", "A-7", "A-77", "A 7", "7-A", "A-7-A", "7 A 7"]
+
+table Piece | written: Str | means: Str | is_letter_or_digit: Bool {
+  capital   | "A"          | "A"        | true
+  small     | "a"          | "A"        | true
+  digit     | "7"          | "7"        | true
+  accented  | "é"          | "é"        | true
+  dash      | "-"          | "-"        | false
+  quote     | "“"          | "“"        | false
+  space     | " "          | " "        | false
+  spaces    | "\t\u{a0} "  | " "        | false
+}
+
+// Tries every run of the pieces.
+fn spells_out(pieces: [Piece], number: Str) -> Bool {
+  for start in 0..pieces.size {
+    if pieces.get(start - 1)?.is_letter_or_digit == true { continue }
+    var run = ""
+    for at in start..pieces.size {
+      if pieces[at].means != " " or not run.ends_with(" ") { run.add(pieces[at].means) }
+      if run == number and pieces.get(at + 1)?.is_letter_or_digit != true { return true }
+    }
+  }
+
+  false
+}
+
+test "a subject casts one doubt on each known case that it spells out, and on no other" (
+  lines: List<List<Piece>>,
+  position: u8,
+) {
+  for pieces in lines + [[:small, :dash, :digit, :dash, :capital, :spaces, :space, :digit]] {
+    var messages = known.map(case_number => Message {
+      content: :order(Order { case_number, effective: 0, number: "1", days: 1 }),
+    })
+
+    at = Size(Int(position) % (known.size + 1))
+    subject = pieces.map(piece => piece.written).join("")
+    messages.insert(at, Message { subject, content: :unreadable("why", []) })
+    found = find(messages, ledger.account_for(messages))
+    expect found.all(doubt => doubt.reason == :unreadable(at))
+    expect found.map(doubt => copy doubt.case_number).sorted()
+      == known.filter(number => spells_out(pieces, number)).sorted()
+  }
+}

@@ -21,7 +21,8 @@ data Draft {
 }
 
 // `forwarding` is an order with another message attached, and `html` is a case's unreadable one.
-type Letter = plain(Draft) | forwarding(Draft) | html(CaseNumber) | chatter
+// A `scan` names its case only in its subject.
+type Letter = plain(Draft) | forwarding(Draft) | html(CaseNumber) | scan(CaseNumber) | chatter
 type Sent = new(Letter) | resent(earlier: u8)
 
 // The days from here cross February 29.
@@ -46,17 +47,30 @@ fn letters_of(sent: [Sent]) -> List<Letter> {
 fn mailbox(letters: [Letter]) -> Text {
   var text = ""
   for letter in letters {
-    text.add("From court@example.org Mon Mar  2 09:00:00 2026\nSubject: Hello\n")
+    text.add("From court@example.org Mon Mar  2 09:00:00 2026\nSubject: {letter.subject()}\n")
     text.add(match letter {
       :plain(draft) => "\n{body(draft)}"
       :forwarding(draft) => "Content-Type: multipart/mixed; boundary=b\n\n--b\n\n{body(draft)}"
         + "--b\nContent-Type: message/rfc822\n\nTo: clerk\n\nHello\n--b--\n\n"
       :html(case_number) => "Content-Type: text/html\n\n<p>Case: {case_number}<br>Regards</p>\n\n"
-      :chatter => "\nRegards\n\n"
+      :scan(_) | :chatter => "\nRegards\n\n"
     })
   }
 
   text
+}
+
+// An order's subject names the other case, which must make no difference if the order is readable.
+fn Letter.case_in_subject(self) -> Int? {
+  match self {
+    :plain(draft) => 3 - draft.case_number
+    :html(case_number) | :scan(case_number) => case_number
+    :forwarding(_) | :chatter => none
+  }
+}
+
+fn Letter.subject(self) -> Text {
+  if @case_in_subject() is some(number) { "Case {number}" } else { "Hello" }
 }
 
 fn body(draft: Draft) -> Text {
@@ -78,7 +92,7 @@ fn Letter.case_number(self) -> Int? {
   match self {
     :plain(draft) | :forwarding(draft) => draft.case_number
     :html(case_number) => case_number
-    :chatter => none
+    :scan(_) | :chatter => none
   }
 }
 
@@ -92,7 +106,7 @@ type Fate = applied | superseded | unreadable
 
 // Returns the message's fate, and the report's explanation of it.
 fn fate(letters: [Letter], at: Int) -> (Fate, Text) {
-  if letters[at] is :chatter { return (:unreadable, "it has no \"Case:\" line") }
+  if letters[at] is :scan(_) | :chatter { return (:unreadable, "it has no \"Case:\" line") }
   if letters[at] is :html(_) { return (:unreadable, "it has no plain-text body") }
   order = letters[at].order() else return (:unreadable, "it supersedes its own order number")
   it = "case {order.case_number}, order {order.number} "
@@ -178,7 +192,12 @@ fn replaced_by(order: Draft, peers: [Draft]) -> List<Number> {
 // replaced twice. The report needn't give all of the second kind.
 fn expected_checks(letters: [Letter], case_number: Int) -> (List<Text>, List<Text>) {
   var checks = Set<Text>(), forks = List<Text>()
+  peers = orders_of(letters, case_number)
   for at, letter in letters {
+    if letter.order() is none and letter.case_in_subject() == case_number and not peers.is_empty() {
+      checks.add("CHECK: message {at + 1} is about this case, but is unreadable")
+    }
+
     if letter.case_number() != case_number { continue }
     if fate(letters, at).0 is :unreadable {
       checks.add("CHECK: message {at + 1} is about this case, but is unreadable")
@@ -189,7 +208,6 @@ fn expected_checks(letters: [Letter], case_number: Int) -> (List<Text>, List<Tex
     }
   }
 
-  peers = orders_of(letters, case_number)
   applied =
     applied_in(letters, case_number).map(((order, _)) => (order.number, replaced_by(order, peers)))
   for order in peers {
@@ -230,7 +248,9 @@ fn expected_lines(letters: [Letter]) -> List<Text> {
   for kind in [Fate.superseded, :unreadable] {
     if fates.any(((other, _)) => other == kind) { lines.push(kind.name.upper_ascii()) }
     for at, (other, why) in fates {
-      if other == kind { lines.append(["Message {at + 1}: Hello", why]) }
+      if other == kind {
+        lines.append(["Message {at + 1}: {letters[at].subject()}", why])
+      }
     }
   }
 
@@ -259,7 +279,7 @@ fn compare_with_model(letters: [Letter]) {
   lines = printed_lines(written.text)
   expect lines.filter(line => not line.starts_with("CHECK")) == expected_lines(letters)
 
-  var needs_review = letters.has(:chatter), check_count = 0
+  var needs_review = letters.any(letter => letter is :scan(_) | :chatter), check_count = 0
   for case_number in 1..=2 {
     (checks, forks) = expected_checks(letters, case_number)
     printed = printed_checks(lines, case_number)
@@ -306,6 +326,11 @@ test "shuffling the mailbox changes no sentence or doubt, and every case is list
   (before, after) = (run(letters), run(shuffled))
   expect without_positions(before.text) == without_positions(after.text)
   expect before.needs_review == after.needs_review
+  for number in 1..=2 {
+    expect printed_checks(printed_lines(before.text), number).size
+      == printed_checks(printed_lines(after.text), number).size
+  }
+
   for letter in letters {
     if letter.case_number() is some(number) { expect after.text.contains("\nCase {number}: ") }
   }

@@ -7,6 +7,7 @@ import ./mail { Message }
 import ./order { Order }
 import ./replay { Term, has_standing_orders, stands }
 import ./sentence { Sentence, is_total_of }
+import ./subjects
 
 pub proof fn same_orders_give_same_sentences(first: [Message], second: [Message]) {
   require have_same_orders(first, second)
@@ -58,6 +59,21 @@ pub proof fn every_case_is_listed(messages: [Message]) {
       nothing_goes_unnoticed(messages, orders, order)
     }
   }
+}
+
+// A case that has an order never looks final if the subject of a message with no order names it.
+pub proof fn named_case_never_looks_final(messages: [Message], at: Size, order: Order) {
+  require at < messages.size, messages[at].content is :unreadable(_, _)
+  require any message in messages { message.content == :order(order) }
+  require subjects.names(messages[at].subject, order.case_number)
+  claim if examine(messages) returns found { is_checked(found.cases, order.case_number) }
+
+  doubt = Doubt { case_number: order.case_number, reason: :unreadable(at) }
+  if examine(messages) returns _ { prove is_warranted(messages, orders_in(messages), doubt) }
+}
+
+spec fn is_checked(cases: [Case], number: Text) -> Bool {
+  any case in cases { case.number == number and not case.doubts.is_empty() }
 }
 
 // If nobody is told to look, then every message is an order that's being served, or that an order
