@@ -21,9 +21,6 @@
    with exit code 0. An unquoted line such as "From 09:00 on 1 March 2026" does the same to any
    order, though the rest is then listed as unreadable. Requiring a blank line at the file's end,
    and trusting Content-Length, would catch most of these, but would misread other mailboxes.
-8. **Should a case get a `CHECK` line if an unreadable message names it only in its subject, its
-   prose or a PDF?** It doesn't, so the officer has to read the UNREADABLE section too. Searching
-   for every known case number would find most of them, with false alarms for short numbers.
 
 ## Rules that must always hold
 1. The same set of orders gives the same sentences, whatever order they arrived in.
@@ -35,6 +32,7 @@
    never before.
 7. A run never exits with 0 if a message is unreadable or a case has a `CHECK` line.
 8. An order that says it's a correction, in one of the ways below, is never applied as a new order.
+9. If an unreadable message's subject names a case that has an order, that case never looks final.
 
 ## Other rules that a user would notice
 - A case's orders with the same effective date go by order number, compared as text, so 10 comes
@@ -74,6 +72,12 @@
 - An unreadable message names a case by a `Case` line in its plain text or its HTML, even one that's
   quoted, labeled "Case No." or has a note beside the number. Attached messages and text files are
   searched too, but not a PDF, an Outlook file, or messages that are encoded more than 10 deep.
+- A message that holds no readable order also names each case whose number is in its subject, if any
+  readable order in the mailbox has that case number, even a voided one. Letter case and repeated
+  spaces are ignored. No letter or digit, of any alphabet, may come right before or after the
+  number, so "CR-70" doesn't name CR-7, but "CR-7-A" does. A message gives a case one such `CHECK`.
+- An order that only shares its number with a different one is readable for that rule, though it's
+  listed as unreadable. Its case is known, and its subject names no other.
 - An attachment is a message if its type says so, or its name ends in `.eml` or `.msg`.
 - The subject and the sent date may be missing, and the date is only shown. The sender isn't
   checked, and a message that's flagged as deleted is read like any other.

@@ -7,7 +7,7 @@ import ./order { Order, OrderId }
 import ./replay {
   Term, has_standing_orders, in_replay_order, is_disputed, is_voided, stands, voids,
 }
-import ./subjects
+import ./subjects { KnownCases }
 
 // Messages are named by their index, from 0, and orders by their number in the doubt's case.
 pub type Reason =
@@ -112,6 +112,7 @@ fn unread_messages(messages: [Message], accounts: Ledger) -> List<Doubt> {
     if is_true_of_message(messages, orders_in(messages), doubt) { result.has(doubt) }
   }
 
+  known = KnownCases(cases_with_orders(messages))
   var doubts = List<Doubt>()
   for at, message in messages {
     invariant every doubt in doubts { is_true_of_message(messages, orders_in(messages), doubt) }
@@ -128,7 +129,7 @@ fn unread_messages(messages: [Message], accounts: Ledger) -> List<Doubt> {
     }
 
     if message.content is :unreadable(_, case_numbers) {
-      doubts.append(case_numbers.map(case_number => Doubt { case_number, reason: :unreadable(at) }))
+      doubts.append(doubts_about_named(case_numbers, known.named_in(message.subject), at))
     }
 
     if message.has_attached_message and message.content is :order(order) {
@@ -142,6 +143,29 @@ fn unread_messages(messages: [Message], accounts: Ledger) -> List<Doubt> {
   }
 
   doubts
+}
+
+// A case that's named in both places gets one doubt.
+fn doubts_about_named(in_text: [Text], in_subject: Set<Text>, at: Size) -> List<Doubt> {
+  claim every doubt: Doubt {
+    result.has(doubt)
+      == (doubt.reason == :unreadable(at)
+        and (in_text.has(doubt.case_number) or in_subject.has(doubt.case_number)))
+  }
+
+  named = Set.of(in_text).union(in_subject)
+  named.keys().map(case_number => Doubt { case_number, reason: :unreadable(at) })
+}
+
+fn cases_with_orders(messages: [Message]) -> Set<Text> {
+  claim every number: Text { result.has(number) == has_case(orders_in(messages), number) }
+
+  var numbers = Set<Text>()
+  for message in messages {
+    if message.content is :order(order) { numbers.add(order.case_number) }
+  }
+
+  numbers
 }
 
 fn doubt_about(id: OrderId, take reason: Reason) -> Doubt {

@@ -113,3 +113,9 @@ test "a subject casts one doubt on each known case that it spells out, and on no
       == known.filter(number => spells_out(pieces, number)).sorted()
   }
 }
+
+test "a case whose only orders are voided or disputed can still be named by a subject" {
+  scan = Message { subject: "Re: a", content: :unreadable("why", []) }
+  orders = each([message("1", ["2"]), message("2", ["1"])], [message("1"), message("1", days: 2)])
+  expect reasons(orders + [scan]).has("message 3 is about this case, but is unreadable")
+}

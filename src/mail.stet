@@ -21,7 +21,8 @@ pub data Message {
   content: Content,
 }
 
-// `case_numbers` are the cases that an unreadable message seems to be about.
+// `case_numbers` are the cases that an unreadable message's text seems to be about. Those in its
+// subject can't be told until the whole mailbox has been read.
 pub type Content = order(Order) | unreadable(reason: Text, case_numbers: List<Text>)
 
 type Unreadable { reason: Text }

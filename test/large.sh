@@ -39,6 +39,23 @@ mailbox 1 i 'i == 0 ? "none" : i < 100000 ? i - 1 : 99999' | "$PROGRAM" - > out 
 expect_line '  CHECK: orders 100000 and 199999 both replace order 99999, and both are applied'
 expect_line '200,000 messages: 100,000 applied, 100,000 superseded, 0 unreadable'
 
+# 200,000 cases, and 20,000 messages that name one of them only in their subject.
+code=0
+{
+  awk 'BEGIN {
+    for (i = 0; i < 20000; i++) {
+      print "From court@example.org Mon Mar  2 09:00:00 2026"
+      print "Subject: Fwd: amended order in cr-" i * 10 ", State v. Doe (not CR-" i "X)\n"
+      print "Please see attached.\n"
+    }
+  }'
+  mailbox '"CR-" i' 1 '"none"'
+} | "$PROGRAM" - > out || code=$?
+[ "$code" = 1 ] || { echo "expected exit code 1, but got $code"; exit 1; }
+[ "$(grep -c CHECK out)" = 20000 ] || { echo "expected 20,000 CHECK lines"; exit 1; }
+grep -A 1 '^Case CR-199990:' out | grep -q 'CHECK: message 20000 ' || { echo "CR-199990 looks final"; exit 1; }
+expect_line '220,000 messages: 200,000 applied, 0 superseded, 20,000 unreadable'
+
 # An order with an attachment of 300 MB.
 {
   printf 'From court@example.org Mon Mar  2 09:00:00 2026\n'
