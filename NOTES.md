@@ -33,6 +33,7 @@
 7. A run never exits with 0 if a message is unreadable or a case has a `CHECK` line.
 8. An order that says it's a correction, in one of the ways below, is never applied as a new order.
 9. If an unreadable message's subject names a case that has an order, that case never looks final.
+10. The order in which messages arrive doesn't change which cases have a `CHECK` line.
 
 ## Other rules that a user would notice
 - A case's orders with the same effective date go by order number, compared as text, so 10 comes

@@ -105,6 +105,41 @@ pub proof fn same_orders_give_same_doubts(first: [Message], second: [Message]) {
   same_members_sorted(in_replay_order(a), in_replay_order(b), (x, y) => x < y)
 }
 
+pub spec fn is_in_doubt(messages: [Message], orders: [Order], case_number: Text) -> Bool {
+  any doubt: Doubt {
+    doubt.case_number == case_number and is_warranted(messages, orders, doubt)
+  }
+}
+
+// A doubt about a message goes with that message to its new position.
+pub proof fn doubt_survives_reordering(
+  first: [Message],
+  second: [Message],
+  these: [Order],
+  those: [Order],
+  doubt: Doubt,
+) {
+  require every message in first { second.has(message) }
+  require every order in these { those.has(order) }
+  require every order in those { these.has(order) }
+  claim if is_warranted(first, these, doubt) { is_in_doubt(second, those, doubt.case_number) }
+
+  only_members_matter(these, those)
+  if doubt.reason is :unreadable(at) | :attachment(at)
+      and at < first.size
+      and second.find(first[at]) is some(index)
+      and Size.of(index) is some(moved) {
+    reason: Reason = if doubt.reason is :unreadable(_) {
+      :unreadable(moved)
+    } else {
+      :attachment(moved)
+    }
+
+    prove is_true_of_message(first, these, doubt)
+      == is_true_of_message(second, those, Doubt { case_number: doubt.case_number, reason })
+  }
+}
+
 fn unread_messages(messages: [Message], accounts: Ledger) -> List<Doubt> {
   proved require is_ledger_of(accounts, messages, orders_in(messages))
   claim every doubt in result { is_true_of_message(messages, orders_in(messages), doubt) }

@@ -1,6 +1,6 @@
 // What an officer relies on, from the mailbox straight to the findings.
 import ./cases { Case }
-import ./doubts { Doubt, is_replaced, is_warranted }
+import ./doubts { Doubt, is_in_doubt, is_replaced, is_warranted }
 import ./findings { examine }
 import ./ledger { have_same_orders, orders_in }
 import ./mail { Message }
@@ -70,6 +70,27 @@ pub proof fn named_case_never_looks_final(messages: [Message], at: Size, order: 
 
   doubt = Doubt { case_number: order.case_number, reason: :unreadable(at) }
   if examine(messages) returns _ { prove is_warranted(messages, orders_in(messages), doubt) }
+}
+
+pub proof fn same_messages_check_same_cases(first: [Message], second: [Message], number: Text) {
+  require every message in first { second.has(message) }
+  require every message in second { first.has(message) }
+  claim if examine(first) returns these and examine(second) returns those {
+    is_checked(these.cases, number) == is_checked(those.cases, number)
+  }
+
+  if examine(first) returns these and examine(second) returns those {
+    (a, b) = (orders_in(first), orders_in(second))
+    prove is_checked(these.cases, number) == is_in_doubt(first, a, number)
+    prove is_checked(those.cases, number) == is_in_doubt(second, b, number)
+    prove every doubt: Doubt {
+      (not is_warranted(first, a, doubt) or is_in_doubt(second, b, doubt.case_number))
+        and (not is_warranted(second, b, doubt) or is_in_doubt(first, a, doubt.case_number))
+    } by {
+      doubts.doubt_survives_reordering(first, second, a, b, doubt)
+      doubts.doubt_survives_reordering(second, first, b, a, doubt)
+    }
+  }
 }
 
 spec fn is_checked(cases: [Case], number: Text) -> Bool {
