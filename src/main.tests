@@ -221,3 +221,15 @@ test "each known case in a subject gets one CHECK line, however often it's named
     3 messages: 2 applied, 0 superseded, 1 unreadable
     """)
 }
+
+test "an export may begin with a byte order mark" with scenarios {
+  expect_report("\u{feff}{email(order(1, 365))}", 0, """
+    SENTENCES
+
+    Case CR-7: 365 days, from 2026-01-01 to 2027-01-01
+      Start       End         Days  Effective   Order
+      2026-01-01  2027-01-01   365  2026-01-01  1 (message 1)
+
+    1 message: 1 applied, 0 superseded, 0 unreadable
+    """)
+}
