@@ -394,6 +394,37 @@ test "each message reads as it would alone, whatever wrote its separator" (
   expect read_all(if uses_crlf { file.replace("\n", "\r\n") } else { file }) == alone
 }
 
+// Returns none if the file is refused. Its first pieces have these sizes, and the rest is one
+// piece.
+fn read_in_pieces(file: [u8], sizes: [Int]) -> List<Message>? {
+  var pieces = List<List<u8>>(), rest = file
+  for size in sizes + [file.size] {
+    piece = rest.first_items(size)
+    if not piece.is_empty() { pieces.insert(0, piece) }
+    rest = rest[piece.size..]
+  }
+
+  read_mailbox(() => pieces.pop()) catch _ { return none }
+}
+
+test "a byte order mark changes nothing, whatever follows it and however it's cut into pieces" (
+  first: Exporter,
+  layouts: List<Layout>,
+  sizes: List<u8>,
+) {
+  messages = layouts.map(layout => "Subject: \u{feff}Hello\n{layout.message()}").join(separator)
+  start = first.separator.trim_prefix("\u{feff}")
+  file = each("", "\n", "F", "{start}\n{messages}", "{separator}{messages}", copy messages)
+  expect read_in_pieces("\u{feff}{file}", sizes.map(size => Int(size) % 5))
+    == read_in_pieces(file, [])
+}
+
+test "part of a byte order mark isn't taken for one" {
+  start = "\u{feff}".bytes[..each(1, 2)]
+  rest = each("", "{separator}To: clerk\n\n{body}")
+  expect read_all(concat([start, rest])) fails mbox.FormatError {}
+}
+
 test "a damaged message is still one message" (position: u16, new_byte: u8?) {
   var message = copy alternatives.bytes
   index = Int(position) % message.size
