@@ -66,7 +66,8 @@
 - A message is unreadable if its `Supersedes` line seems to go on below: the next text is just
   order numbers, or has a digit when the line is blank. A labeled line there doesn't count.
 - A message begins at an unquoted `From ` line that has a time and a year or only an address, or
-  that's followed by a mail header. The mailbox must begin with one of the first two kinds.
+  that's followed by a mail header. The mailbox must begin with one of the first two kinds, which
+  may come after a UTF-8 byte order mark.
 - A message is unreadable if it's only HTML, its MIME structure or its text's encoding is damaged,
   or the mailbox ends in the middle of one of its lines. So is one with a stretch of HTML that has
   no plain version, and has a labeled line or speaks of superseding.

@@ -1,5 +1,6 @@
 // Reads a mailbox, keeping only the order and a few headers from each message.
 import io
+import streams
 import system
 import time
 import zone
@@ -27,15 +28,21 @@ pub type Content = order(Order) | unreadable(reason: Text, case_numbers: List<Te
 
 type Unreadable { reason: Text }
 
+const byte_order_mark = "\u{feff}"
+
 // Returns every message, in the mailbox's order. `source` gives the next piece of the file.
 pub fn read_mailbox(source: fn() -> List<u8>? fails io.Error) -> List<Message> {
+  var input = streams.Buffer.new()
+  _ = input.fill(byte_order_mark.size, () => source())
+  if input.buffered().starts_with(byte_order_mark) { input.skip(byte_order_mark.size) }
+
   var reader = mbox.Reader.new(), messages = List<Message>()
   reader.max_message_bytes = system.no_limit
 
   // A sender's wrong Content-Length could otherwise swallow the next message without a trace.
   reader.trusts_content_length = false
   reader.keeps_quoting = true
-  while reader.next(() => source()) is some(stored) {
+  while reader.next(() => input.next(() => source())) is some(stored) {
     messages.append(separators.messages_in(stored.bytes).map(read_quoted_message))
   }
 

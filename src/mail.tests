@@ -457,3 +457,10 @@ test "memory stays in proportion to the mailbox, whichever of its parts are larg
     report.write(read_mailbox(() => unread.take())).text.size
   }) succeeds
 }
+
+// On a terminal, asking again would wait for a second Ctrl-D.
+test "a file that's no longer than a byte order mark isn't read past its end" {
+  var pieces: List<List<u8>?> = [none]
+  if each(false, true) { pieces.push(copy "\u{feff}".bytes) }
+  expect read_mailbox(() => pieces.pop() else panic("it has ended")).is_empty()
+}
