@@ -88,6 +88,8 @@ pub proof fn same_messages_check_same_cases(first: [Message], second: [Message],
         and (not is_warranted(second, b, doubt) or is_in_doubt(first, a, doubt.case_number))
     } by {
       doubts.doubt_survives_reordering(first, second, a, b, doubt)
+
+      // The same goes the other way.
       doubts.doubt_survives_reordering(second, first, b, a, doubt)
     }
   }
