@@ -1,26 +1,7 @@
 # Notes
 
 ## Open questions about the spec
-1. **Do a case's terms run one after another?** The spec says that a correction "moves start dates"
-   and that orders add days, so they do: an order starts on its effective date, or when the term
-   before it ends if that's later. There's no way to order concurrent terms.
-2. **How is an order written?** The spec gives no layout, so the program reads labeled lines in the
-   plain-text body, as README.md shows. Each order needs a number, so that another can name it.
-3. **If a correction is itself superseded, does the order that it voided come back?** No. To
-   restore a term, the court issues it again under a new number.
-4. **What if two messages give one order number different contents?** Choosing either would depend
-   on arrival or be a guess, so neither is applied, and both are reported as unreadable until a
-   correction supersedes that number. Whatever either of them supersedes is still voided.
-5. **Can an order supersede one in another case?** No. Order numbers belong to their case, since
-   two cases may each have an order 1.
-6. **Do the court's orders have stock wording such as "until superseded"?** It's assumed that they
-   don't. Such an order is unreadable even with `Supersedes: none`, since the alternative is to
-   trust a form's default over its text, and serve both terms.
-7. **Can the export be trusted to be whole, and to quote its `From ` lines?** It's assumed so. If it
-   stops at the end of a line, a last order that lost its `Supersedes` line is applied as a new one,
-   with exit code 0. An unquoted line such as "From 09:00 on 1 March 2026" does the same to any
-   order, though the rest is then listed as unreadable. Requiring a blank line at the file's end,
-   and trusting Content-Length, would catch most of these, but would misread other mailboxes.
+None.
 
 ## Rules that must always hold
 1. The same set of orders gives the same sentences, whatever order they arrived in.
@@ -32,10 +13,16 @@
    never before.
 7. A run never exits with 0 if a message is unreadable or a case has a `CHECK` line.
 8. An order that says it's a correction, in one of the ways below, is never applied as a new order.
-9. If an unreadable message's subject names a case that has an order, that case never looks final.
+9. If a message holds no readable order, and its subject names a case that has an order, that case
+   never looks final.
 10. The order in which messages arrive doesn't change which cases have a `CHECK` line.
 
 ## Other rules that a user would notice
+- If a correction is itself superseded, the order that it voided doesn't come back. To restore a
+  term, the court issues it again under a new number.
+- If two messages give one order number different contents, neither is applied, and both are listed
+  as unreadable until a correction supersedes that number. What either supersedes is still voided.
+- Order numbers belong to their case, so an order can't supersede one in another case.
 - A case's orders with the same effective date go by order number, compared as text, so 10 comes
   before 9. That never changes when the sentence ends.
 - A correction voids what it names whichever has the earlier effective date, and voids it whole: no

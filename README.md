@@ -33,9 +33,10 @@ The mailbox is an mbox file, or `-` for standard input. The sample gives this re
     5 messages: 3 applied, 1 superseded, 1 unreadable
 
 Messages are numbered from 1. A case's terms run one after another: each starts on its effective
-date, or when the one before it ends if that's later. The end date is the first day not served.
-A `CHECK` line means that a person should look at the case before relying on its dates. An
-unreadable message can't always be traced to its case, so read that section too.
+date, or when the one before it ends if that's later. There's no way to order concurrent terms. The
+end date is the first day not served. A `CHECK` line means that a person should look at the case
+before relying on its dates. An unreadable message is traced to its case by a `Case` line or by its
+subject. That doesn't always work, so read that section too.
 
 | Exit code | Meaning |
 |-|-|
@@ -56,8 +57,23 @@ optional, and may list several of the same case's orders with commas between the
     Term: 180 days
     Supersedes: 1
 
-The brief gives neither this layout nor the rule that terms are consecutive. NOTES.md lists those
-choices, and the finer rules.
+A correction must name all that it replaces on that one line. If it names nothing there, but its
+subject or text says something like "supersedes", "amends" or "corrected judgment", it's listed as
+unreadable. So is one with a second line such as `Also supersedes: 2`. NOTES.md has the exact words,
+and the finer rules.
+
+## Limits
+
+- A correction in other words than those in NOTES.md, or one that's marked only in HTML or in an
+  attachment, isn't noticed. It's applied as a new order.
+- Prose isn't compared with a `Supersedes` line that names an order. If the line says 1 and the text
+  says that order 2 is replaced too, order 2 is still served.
+- Prose and PDFs aren't searched for case numbers. In a subject, a number that's spelled another
+  way, such as with a look-alike dash, isn't found.
+- Wording such as "until superseded" gets an order refused, even with `Supersedes: none`.
+- The export must be whole, and must quote its `From ` lines. If it stops at the end of a line, or a
+  body has an unquoted line such as "From 09:00 on 1 March 2026", an order can lose its `Supersedes`
+  line and be applied as a new one.
 
 ## What's proved, and what's tested
 
@@ -84,7 +100,10 @@ into words. They hold for every mailbox, but don't rule out a crash, such as run
 **Review**
 - Every `CHECK` is true, and a case gets one for each reason that NOTES.md lists. Where orders are
   replaced twice, that's at least one for the case, and not one for each pair.
-- The checks that name no message don't depend on arrival.
+- If a message holds no readable order, each case that has an order and whose number is in that
+  message's subject gets a `CHECK`. What counts there as a space, a capital, a letter or a digit is
+  only tested.
+- Which cases have a `CHECK` doesn't depend on arrival, and nor do the checks that name no message.
 - Unless the command is wrong or asks for help, the mailbox is read, and the report is made from
   all of the messages that were found.
 - If reading fails, nothing is printed and the exit code is 2. If writing fails, it's 3. Otherwise
@@ -94,9 +113,9 @@ into words. They hold for every mailbox, but don't rule out a crash, such as run
 
 **Only tested**
 - Reading: splitting the mailbox into messages, failing if part of it can't be read, reading an
-  order's text, refusing one that seems to hold more than was read, noticing an attached message,
-  and finding the cases that it or an unreadable one names. So a correction that's misread as a new
-  order breaks none of the proofs.
+  order's text and subject, refusing one that seems to be a correction or to hold more than was
+  read, noticing an attached message, and finding the cases that its text or an unreadable one's
+  names. So a correction that's misread as a new order breaks none of the proofs.
 - That memory stays in proportion to the mailbox.
 - Converting dates to and from day numbers.
 - Wording: turning the findings into text, which includes the count of days between terms.
@@ -104,4 +123,5 @@ into words. They hold for every mailbox, but don't rule out a crash, such as run
   with 2.
 
 The tests compare the whole report with a day-by-day model, on generated mailboxes and on every way
-for four orders to supersede each other. They also run the built program on 200,000 orders.
+for four orders to supersede each other. They also run the built program on 200,000 orders, and on
+200,000 cases with 20,000 unreadable messages.
