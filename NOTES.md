@@ -9,13 +9,17 @@ None.
 3. An applied order's end date is its start date plus its term in days.
 4. Every message ends up applied, superseded or reported as unreadable. None is dropped.
 5. Nobody serves an order twice because it was sent twice.
-6. A term starts as soon as its order is in effect and the case's earlier terms have ended, and
-   never before.
+6. A term starts as soon as its order is in effect and every term of its case that's being served
+   runs together with it, and never before.
 7. A run never exits with 0 if a message is unreadable or a case has a `CHECK` line.
 8. An order that says it's a correction, in one of the ways below, is never applied as a new order.
 9. If a message holds no readable order, and its subject names a case that has an order, that case
    never looks final.
 10. The order in which messages arrive doesn't change which cases have a `CHECK` line.
+11. No day counts toward two terms of a case unless their orders run together.
+12. Each term is served for exactly its days less its own credit, or for none if the credit is
+    larger.
+13. The order in which messages arrive changes no start, release or headline.
 
 ## Other rules that a user would notice
 - If a correction is itself superseded, the order that it voided doesn't come back. To restore a
@@ -24,13 +28,21 @@ None.
   as unreadable until a correction supersedes that number. What either supersedes is still voided.
 - Order numbers belong to their case, so an order can't supersede one in another case.
 - A case's orders with the same effective date go by order number, compared as text, so 10 comes
-  before 9. That never changes when the sentence ends.
-- A correction voids what it names whichever has the earlier effective date, and voids it whole: no
-  credit is given for days served under it.
+  before 9. Where some terms run together, that can change when the sentence ends.
+- A correction voids what it names whichever has the earlier effective date, and voids it whole: days
+  served under it only count if the correction's own `Credit` line gives them.
 - A sentence is the whole of a case's applied terms, whatever today's date is. Days between terms
   are stated, and aren't counted in it.
 - A term is from 0 to 4,294,967,295 days, in digits, and "days" is optional. An order of 0 days
-  can vacate another, and doesn't move the first or last date of the case's sentence.
+  can vacate another. A term with no days to serve waits its turn like any other, but holds up
+  none, and doesn't move the first or last date of the case's sentence.
+- A credit is written like a term, or as "none", and can't be blank. "None", 0 and no line at all
+  are the same credit, so they don't make two copies differ, and each "gives no credit".
+- A `Concurrent with` line that's blank or says "none" names nothing. How its names are ordered or
+  repeated doesn't make two copies differ. They're compared as written, and not by what they mean,
+  so a name for the order itself does.
+- A superseded number means the one applied order that replaces it, even if no readable order has
+  that number. Any other number means the applied order that has it, or else none.
 - Of several corrections of an order, the report names the first by effective date, then by number.
 - Of several copies of an order, the first is applied and the rest are listed as superseded.
 - Lines that a mail program wrapped as `format=flowed` are joined before they're read.
@@ -50,8 +62,11 @@ None.
 - If a `Supersedes` line names an order, any other unquoted line whose text before its first colon
   ends in the word "supersedes" or "supercedes" makes the message unreadable, as a repeated label.
   Any other reason to refuse the order is given first.
-- A message is unreadable if its `Supersedes` line seems to go on below: the next text is just
-  order numbers, or has a digit when the line is blank. A labeled line there doesn't count.
+- The same goes for a `Concurrent with` line that names an order, and another line such as
+  `Also concurrent with: 2`.
+- A message is unreadable if its `Supersedes` or `Concurrent with` line seems to go on below: the
+  next text is just order numbers, or has a digit when the line is blank. A labeled line there
+  doesn't count.
 - A message begins at an unquoted `From ` line that has a time and a year or only an address, or
   that's followed by a mail header. The mailbox must begin with one of the first two kinds, which
   may come after a UTF-8 byte order mark.
@@ -76,3 +91,11 @@ None.
   order in its place. A `CHECK` line changes no dates.
 - An order replaces those that it supersedes, and all that they replace. If several pairs of applied
   orders replace the same order, the `CHECK` lines may name only some of the pairs.
+- After those, a case gets a `CHECK` line for each name in a `Concurrent with` line that means no
+  order, each order with more credit than days, and each that gives no credit but replaces an order
+  of which any version did. It gets one if two orders with credit don't run together, even if one
+  has no days to serve. All of these only concern applied orders, and each kind goes by the rows.
+- Last comes a `CHECK` line for each message that holds an applied order or its copy, and whose
+  subject or unquoted plain text has the whole word "credit" with no `Credit` line, or "concurrent"
+  or "concurrently" with no `Concurrent with` line. A word ends at punctuation, so "non-concurrent"
+  counts. A line that says "none", or a blank `Concurrent with` line, counts as a line.
