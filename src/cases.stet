@@ -7,8 +7,8 @@ pub data Case { number: Text, sentence: Sentence?, terms: List<Term>, doubts: Li
 
 pub spec fn never_overlap(terms: [Term]) -> Bool {
   every j, later in terms {
-    later.end == later.start + later.order.days and every i in 0..j {
-      terms[i].order.case_number != later.order.case_number or terms[i].end <= later.start
+    later.start <= later.release and every i in 0..j {
+      terms[i].order.case_number != later.order.case_number or terms[i].release <= later.start
     }
   }
 }

@@ -149,6 +149,11 @@ test "an order isn't applied without the part of it that's in HTML" {
   expect contents(file) == [:unreadable("part of its order is only in HTML", ["CR-7"])]
 }
 
+test "nor without a credit that's only in HTML" {
+  file = with_parts(["\n{body}", "Content-Type: text/html\n\n<p>Credit: 10</p>"])
+  expect contents(file) == [:unreadable("part of its order is only in HTML", ["CR-7"])]
+}
+
 test "whichever lines are in HTML, a correction is read whole or is unreadable" (
   is_html: [Bool; 6],
   is_prose: Bool,

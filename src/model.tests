@@ -18,6 +18,7 @@ data Draft {
   effective: Offset,
   days: Offset,
   supersedes: Numbers,
+  credit: Offset? = none,  // none if there's no line for it
 }
 
 // `forwarding` is an order with another message attached, and `html` is a case's unreadable one.
@@ -78,6 +79,7 @@ fn body(draft: Draft) -> Text {
   "Case: {draft.case_number}\nOrder: {draft.number}\n"
     + "Effective: {date(draft.effective)}\nTerm: {draft.days}\n"
     + (if listed.is_empty() { "" } else { "Supersedes: {listed}\n" })
+    + (if draft.credit is some(credit) { "Credit: {credit}\n" } else { "" })
     + "Regards\n\n"
 }
 
@@ -85,8 +87,14 @@ fn body(draft: Draft) -> Text {
 fn Letter.order(self) -> Draft? {
   (:plain(draft) | :forwarding(draft)) = self else return none
   if draft.supersedes.has(draft.number) { return none }
-  Draft { ..draft, supersedes: Set.of(draft.supersedes).keys().sorted() }
+  Draft {
+    ..draft,
+    supersedes: Set.of(draft.supersedes).keys().sorted(),
+    credit: draft.days_credited(),
+  }
 }
+
+fn Draft.days_credited(self) -> Offset { @credit else 0 }
 
 fn Letter.case_number(self) -> Int? {
   match self {
@@ -143,24 +151,30 @@ fn applied_in(letters: [Letter], case_number: Int) -> List<(Draft, Int)> {
 fn expected_sentence(applied: [(Draft, Int)]) -> (Text, List<Text>) {
   if applied.is_empty() { return ("no order is applied", []) }
 
-  var today = 0, served = List<Int>(), rows: List<Text> = ["Start End Days Effective Order"]
+  has_credit = applied.any(((order, _)) => order.days_credited() > 0)
+  var today = 0, served = List<Int>()
+  var rows: List<Text> = [
+    "Start End Days {if has_credit { "Credit Release " } else { "" }}Effective Order",
+  ]
   for (order, position) in applied {
     while today < order.effective { today += 1 }
     start = today
-    for _ in 0..order.days {
+    for _ in order.days_credited()..order.days {
       served.push(today)
       today += 1
     }
 
     rows.push(
-      "{date(start)} {date(today)} {order.days} {date(order.effective)} {order.number} (message {position})"
+      "{date(start)} {date(start + order.days)} {order.days} "
+        + (if has_credit { "{order.days_credited()} {date(today)} " } else { "" })
+        + "{date(order.effective)} {order.number} (message {position})"
     )
   }
 
-  (expected_headline(served), rows)
+  (expected_headline(served, has_credit), rows)
 }
 
-fn expected_headline(served: [Int]) -> Text {
+fn expected_headline(served: [Int], has_credit: Bool) -> Text {
   first = served.first() else return "no days to serve"
   end = served[served.size - 1] + 1
   var free = 0
@@ -168,7 +182,8 @@ fn expected_headline(served: [Int]) -> Text {
     if not served.has(day) { free += 1 }
   }
 
-  "{served.size.with_noun("day", "days")}, from {date(first)} to {date(end)}"
+  "{served.size.with_noun("day", "days")}{if has_credit { " after credit" } else { "" }}"
+    + ", from {date(first)} to {date(end)}"
     + if free == 0 {
       ""
     } else {

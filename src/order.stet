@@ -9,6 +9,7 @@ pub data Order {
   number: Text,
   days: u32,
   supersedes: List<Text> = [],
+  credit: u32 = 0,  // days already served, which may be more than `days`
 }
 
 Order is Ordered

@@ -3,8 +3,15 @@
 import ./calendar { Day }
 import ./order { Order, OrderId }
 
-// An applied order. `end` is the first day that isn't served under it.
-pub data Term { order: Order, start: Day, end: Day }
+// An applied order. `release` is the first day that isn't served under it, and `end` is what that
+// would be with no credit.
+pub data Term { order: Order, start: Day, end: Day, release: Day }
+
+// Whether a term ends after its days, and is served for those less its own credit, if any are left.
+pub spec fn has_right_length(term: Term) -> Bool {
+  term.end == term.start + term.order.days
+    and term.release - term.start == max(term.order.days - term.order.credit, 0)
+}
 
 pub data Replay {
   terms: List<Term>,              // by case, and then by date
@@ -50,11 +57,11 @@ pub spec fn has_standing_orders(terms: [Term], orders: [Order]) -> Bool {
   }
 }
 
-// Whether each term starts as soon as its order is in effect and its case's last term has ended.
+// Whether each term starts as soon as its order is in effect and its case's last term is released.
 pub spec fn starts_on_time(terms: [Term]) -> Bool {
   every at, term in terms {
     if at > 0 and terms[at - 1].order.case_number == term.order.case_number {
-      term.start == max(term.order.effective, terms[at - 1].end)
+      term.start == max(term.order.effective, terms[at - 1].release)
     } else {
       term.start == term.order.effective
     }
@@ -78,13 +85,13 @@ pub fn replay(orders: [Order]) -> Replay {
     every j, b in result.terms { i == j or a.order.id() != b.order.id() }
   }
 
-  claim every term in result.terms { term.end == term.start + term.order.days }
+  claim every term in result.terms { has_right_length(term) }
   claim starts_on_time(result.terms)
 
   // No day is counted toward two terms of one case.
   claim every j, later in result.terms {
     every earlier in result.terms[..j] {
-      earlier.order.case_number != later.order.case_number or earlier.end <= later.start
+      earlier.order.case_number != later.order.case_number or earlier.release <= later.start
     }
   }
 
@@ -177,19 +184,24 @@ fn find_disputed(orders: [Order]) -> Set<OrderId> {
 fn schedule(orders: [Order]) -> List<Term> {
   claim result.size == orders.size
   claim every at, term in result { term.order == orders[at] }
-  claim every term in result { term.end == term.start + term.order.days }
+  claim every term in result { has_right_length(term) }
   claim starts_on_time(result)
 
   var terms = List<Term>()
   for order in orders {
     start = if terms.last() is some(previous) and previous.order.case_number == order.case_number {
-      max(order.effective, previous.end)
+      max(order.effective, previous.release)
     } else {
       order.effective
     }
 
-    terms.push(Term { order, start, end: start + order.days })
+    terms.push(Term(order, start))
   }
 
   terms
+}
+
+fn Term.new(order: Order, start: Day) -> Term {
+  end = start + order.days
+  Term { order, start, end, release: max(end - order.credit, start) }
 }

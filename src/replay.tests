@@ -24,6 +24,16 @@ test "orders with the same date go by number" {
   expect timeline([order("2", 0, 5), order("1", 0, 10)]) == [("1", 0, 10), ("2", 10, 15)]
 }
 
+test "credit brings a release forward, and what's spare isn't carried over" {
+  terms = replay([
+    Order { ..order("1", 0, 30), credit: 45 },
+    Order { ..order("2", 0, 100), credit: 40 },
+    order("3", 0, 10),
+  ]).terms
+  expect terms.map(term => (Int(term.start), Int(term.end), Int(term.release)))
+    == [(0, 30, 0), (0, 100, 60), (60, 70, 70)]
+}
+
 test "one case doesn't delay another" {
   other = Order { ..order("1", 5, 10), case_number: "B" }
   expect timeline([other, order("1", 0, 100)]) == [("1", 0, 100), ("1", 5, 15)]

@@ -48,26 +48,40 @@ fn summary(case: Case) -> Text {
 
   Sentence { days, start, end } = case.sentence else return "no days to serve"
   between = end - start - days
-  span = "{day_count(days)}, from {calendar.format(start)} to {calendar.format(end)}"
+  after_credit = if has_credit(case.terms) { " after credit" } else { "" }
+  span = "{day_count(days)}{after_credit}, from {calendar.format(start)} to {calendar.format(end)}"
   if between == 0 { span } else { "{span}, not counting {day_count(between)} between terms" }
 }
+
+fn has_credit(terms: [Term]) -> Bool { terms.any(term => term.order.credit > 0) }
 
 fn term_table(terms: [Term], accounts: Ledger, messages: [Message]) -> Text {
   if terms.is_empty() { return "" }
 
-  var rows: List<List<Text>> = [["Start", "End", "Days", "Effective", "Order"]]
+  shows_credit = has_credit(terms)
+  var headings: List<Text> = ["Start", "End", "Days"]
+  if shows_credit { headings.append(["Credit", "Release"]) }
+  var rows: List<List<Text>> = [headings + ["Effective", "Order"]]
   for term in terms {
     at = accounts.first_message[term.order.id()]
-    rows.push([
+    var row: List<Text> = [
       calendar.format(term.start),
       calendar.format(term.end),
       Int(term.order.days).with_commas(),
-      calendar.format(term.order.effective),
-      "{term.order.number} (message {position(at, messages[at])})",
-    ])
+    ]
+    if shows_credit {
+      row.push(Int(term.order.credit).with_commas())
+      row.push(calendar.format(term.release))
+    }
+
+    row.push(calendar.format(term.order.effective))
+    row.push("{term.order.number} (message {position(at, messages[at])})")
+    rows.push(row)
   }
 
-  unicode.format_table(rows, [:left, :left, :right]).lines().map(line => "  {line}\n").join("")
+  formatted =
+    unicode.format_table(rows, [:left, :left, :right, if shows_credit { :right } else { :left }])
+  formatted.lines().map(line => "  {line}\n").join("")
 }
 
 // The subject and the explanation hold a sender's text, which mustn't forge lines of the report.

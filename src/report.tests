@@ -35,6 +35,17 @@ test "a long term's row has all of its days" {
     == "  2000-01-01  2400-01-01  146,097  2000-01-01  1 (message 1)"
 }
 
+test "a case with credit shows it on every row, even if no day is left to serve" {
+  order = Order { case_number: "A", effective: 0, number: "2", days: 30, credit: u32.max_value() }
+  text = write([message("1", "1970-01-01", 0), Message { content: :order(order) }]).text
+  expect text.contains("Case A: no days to serve\n")
+  expect text.contains("""
+      Start       End         Days         Credit  Release     Effective   Order
+      1970-01-01  1970-01-01     0              0  1970-01-01  1970-01-01  1 (message 1)
+      1970-01-01  1970-01-31    30  4,294,967,295  1970-01-01  1970-01-01  2 (message 2)
+    """)
+}
+
 test "a case is listed even if its only order is disputed" {
   report = write([message("1", "2026-01-01", 30), message("1", "2026-01-01", 60)])
   expect report.needs_review

@@ -5,22 +5,24 @@ import ./replay { Term }
 // `end` is the first day that isn't served. `days` leaves out any days between terms.
 pub data Sentence { days: Int, start: Day, end: Day }
 
-// Whether each term lasts for its order's days, and none starts before an earlier one has ended.
+// Whether no term starts before an earlier one is released.
 pub spec fn run_in_turn(terms: [Term]) -> Bool {
   every j, later in terms {
-    later.end == later.start + later.order.days and every i in 0..j { terms[i].end <= later.start }
+    later.start <= later.release and every i in 0..j { terms[i].release <= later.start }
   }
 }
 
 // Whether a sentence has all of the terms' days, and runs from the first day that's served to the
-// end of the last. There's none if no day is served.
+// last release. There's none if no day is served.
 pub spec fn is_total_of(total: Sentence?, terms: [Term]) -> Bool {
-  sentence = total else return every term in terms { term.order.days == 0 }
-  sentence.days == terms.sum(term => Int(term.order.days))
-    and (any term in terms { term.order.days > 0 and term.start == sentence.start })
-    and (any term in terms { term.order.days > 0 and term.end == sentence.end })
+  sentence = total else return every term in terms { term.release <= term.start }
+  sentence.days == terms.sum(term => term.release - term.start)
+    and (any term in terms { term.start < term.release and term.start == sentence.start })
+    and (any term in terms { term.start < term.release and term.release == sentence.end })
     and every term in terms {
-      if term.order.days > 0 { sentence.start <= term.start and term.end <= sentence.end }
+      if term.start < term.release {
+        sentence.start <= term.start and term.release <= sentence.end
+      }
     }
 }
 
@@ -33,10 +35,11 @@ pub fn add_up(terms: [Term]) -> Sentence? {
 
   var total: Sentence? = none
   for term in terms {
-    // An order of 0 days mustn't make the sentence seem to start sooner or end later.
-    if term.order.days == 0 { continue }
+    // A term that isn't served mustn't make the sentence seem to start sooner or end later.
+    if term.release == term.start { continue }
     so_far = total else Sentence { days: 0, start: term.start, end: term.start }
-    total = Sentence { days: so_far.days + term.order.days, start: so_far.start, end: term.end }
+    days = so_far.days + (term.release - term.start)
+    total = Sentence { days, start: so_far.start, end: term.release }
   }
 
   total

@@ -10,6 +10,7 @@ pub table Field | label: Str   | expected: Str {
   effective     | "Effective"  | "a date as YYYY-MM-DD"
   term          | "Term"       | "a whole number of days"
   supersedes    | "Supersedes" | "order numbers on that line, with commas between them"
+  credit        | "Credit"     | "a whole number of days"
 }
 
 // Each way to write a label, in lower case.
@@ -19,6 +20,7 @@ table field_labeled(label: Str) -> Field? {
   "effective" or "effective date" => :effective
   "term"                          => :term
   "supersedes" or "supercedes"    => :supersedes
+  "credit"                        => :credit
   else                            => none
 }
 
@@ -60,13 +62,15 @@ pub fn read_order(text: Str, subject: Str = "") -> Order {
 
   if list_goes_on(own, listed) { fail Problem.invalid(:supersedes) }
   if supersedes.has(number) { fail Problem.supersedes_itself }
+
+  credit = parse_credit(optional(lines, :credit) else "none") else fail Problem.invalid(:credit)
   if is_new and (own.any(prose.speaks_of_correcting) or prose.speaks_of_correcting(subject)) {
     fail Problem.reworded_correction
   }
 
   if not is_new and own.count(is_like_supersedes_line) > 1 { fail Problem.repeated(:supersedes) }
 
-  Order { case_number, effective, number, days, supersedes }
+  Order { case_number, effective, number, days, supersedes, credit }
 }
 
 // Whether this text has a labeled line or speaks of superseding, and so mustn't be left out.
@@ -140,6 +144,10 @@ fn parse_days(written: Str) -> u32? {
   lower = written.lower_ascii()
   digits = lower.strip_suffix("days") else lower.trim_suffix("day")
   u32.of(try unicode.trim(digits).parse_digits(10))
+}
+
+fn parse_credit(written: Str) -> u32? {
+  if written.equals_no_case_ascii("none") { 0 } else { parse_days(written) }
 }
 
 // The result is sorted, so that listing the same numbers another way doesn't make a different

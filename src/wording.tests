@@ -199,3 +199,12 @@ test "a number may have punctuation inside it, but not at either end" {
   number = each("{mark}7", "7{mark}")
   expect read_order(plain.replace("CR-7", number)) fails Problem.invalid(:case_number)
 }
+
+test "a credit is read like a term, but may say \"none\"" {
+  expect read_order("{plain}{each("Credit: 120 days", " CREDIT :120")}")
+    == Order { ..expected, credit: 120 }
+  expect read_order("{plain}{each("Credit: None", "Credit: 0 days", "> Credit: 5")}") == expected
+  bad = each("", "days", "-5", "1,000", "3 months", "none yet", "4294967296")
+  expect read_order("{plain}Credit: {bad}") fails Problem.invalid(:credit)
+  expect read_order("{plain}Credit: 5\nCredit: 5") fails Problem.repeated(:credit)
+}
