@@ -233,3 +233,49 @@ test "an export may begin with a byte order mark" with scenarios {
     1 message: 1 applied, 0 superseded, 0 unreadable
     """)
 }
+
+test "credit and names tell a copy from another order, and must be well formed" with scenarios {
+  mailbox = email("{order(1, 100)}Credit: 10 days\n")
+    + email("{order(1, 100)}CREDIT: 10\n")
+    + email(order(2, 50))
+    + email("{order(2, 50)}Concurrent with: 1\n")
+    + email("{order(3, 10)}Credit: 3 months\n")
+    + email("{order(4, 10)}Concurrent with: 1\nConcurrent with: 2\n")
+    + email("{order(5, 10)}Concurrent with: 1; 2\n")
+  expect_report(mailbox, 1, """
+    SENTENCES
+
+    Case CR-7: 90 days after credit, from 2026-01-01 to 2026-04-01
+      CHECK: message 3 is about this case, but is unreadable
+      CHECK: message 4 is about this case, but is unreadable
+      CHECK: message 5 is about this case, but is unreadable
+      CHECK: message 6 is about this case, but is unreadable
+      CHECK: message 7 is about this case, but is unreadable
+      Start       End         Days  Credit  Release     Effective   Order
+      2026-01-01  2026-04-11   100      10  2026-04-01  2026-01-01  1 (message 1)
+
+    SUPERSEDED
+
+    Message 2: Sentencing order
+      case CR-7, order 1 (100 days, effective 2026-01-01) is a copy of message 1
+
+    UNREADABLE
+
+    Message 3: Sentencing order
+      case CR-7, order 2 (50 days, effective 2026-01-01) has the same number as a different order
+
+    Message 4: Sentencing order
+      case CR-7, order 2 (50 days, effective 2026-01-01) has the same number as a different order
+
+    Message 5: Sentencing order
+      its "Credit:" line should give a whole number of days
+
+    Message 6: Sentencing order
+      it has more than one "Concurrent with:" line
+
+    Message 7: Sentencing order
+      its "Concurrent with:" line should give order numbers on that line, with commas between them
+
+    7 messages: 1 applied, 1 superseded, 5 unreadable
+    """)
+}

@@ -9,6 +9,7 @@ pub data Order {
   number: Text,
   days: u32,
   supersedes: List<Text> = [],
+  concurrent_with: List<Text> = [],
   credit: u32 = 0,  // days already served, which may be more than `days`
 }
 

@@ -4,13 +4,14 @@ import ./calendar
 import ./order { Order }
 import ./prose
 
-pub table Field | label: Str   | expected: Str {
-  case_number   | "Case"       | "a case number"
-  number        | "Order"      | "an order number"
-  effective     | "Effective"  | "a date as YYYY-MM-DD"
-  term          | "Term"       | "a whole number of days"
-  supersedes    | "Supersedes" | "order numbers on that line, with commas between them"
-  credit        | "Credit"     | "a whole number of days"
+pub table Field | label: Str        | expected: Str {
+  case_number   | "Case"            | "a case number"
+  number        | "Order"           | "an order number"
+  effective     | "Effective"       | "a date as YYYY-MM-DD"
+  term          | "Term"            | "a whole number of days"
+  supersedes    | "Supersedes"      | "order numbers on that line, with commas between them"
+  concurrent    | "Concurrent with" | "order numbers on that line, with commas between them"
+  credit        | "Credit"          | "a whole number of days"
 }
 
 // Each way to write a label, in lower case.
@@ -20,6 +21,7 @@ table field_labeled(label: Str) -> Field? {
   "effective" or "effective date" => :effective
   "term"                          => :term
   "supersedes" or "supercedes"    => :supersedes
+  "concurrent with"               => :concurrent
   "credit"                        => :credit
   else                            => none
 }
@@ -60,9 +62,10 @@ pub fn read_order(text: Str, subject: Str = "") -> Order {
     fail Problem.unlabeled_correction
   }
 
-  if list_goes_on(own, listed) { fail Problem.invalid(:supersedes) }
+  if list_goes_on(own, :supersedes, listed) { fail Problem.invalid(:supersedes) }
   if supersedes.has(number) { fail Problem.supersedes_itself }
 
+  concurrent_with = read_concurrent(own, lines)
   credit = parse_credit(optional(lines, :credit) else "none") else fail Problem.invalid(:credit)
   if is_new and (own.any(prose.speaks_of_correcting) or prose.speaks_of_correcting(subject)) {
     fail Problem.reworded_correction
@@ -70,7 +73,19 @@ pub fn read_order(text: Str, subject: Str = "") -> Order {
 
   if not is_new and own.count(is_like_supersedes_line) > 1 { fail Problem.repeated(:supersedes) }
 
-  Order { case_number, effective, number, days, supersedes, credit }
+  Order { case_number, effective, number, days, supersedes, concurrent_with, credit }
+}
+
+// Losing part of this list would make a term wait that the court meant to run at once.
+fn read_concurrent(own: [Str], lines: [Line]) -> List<Text> {
+  listed = optional(lines, :concurrent) else return []
+  names = parse_numbers(listed) else fail Problem.invalid(:concurrent)
+  if list_goes_on(own, :concurrent, listed) { fail Problem.invalid(:concurrent) }
+  if not names.is_empty() and own.count(line => label_ending(line, 2) == :concurrent) > 1 {
+    fail Problem.repeated(:concurrent)
+  }
+
+  names
 }
 
 // Whether this text has a labeled line or speaks of superseding, and so mustn't be left out.
@@ -101,20 +116,23 @@ fn required(lines: [Line], field: Field) -> Str {
   optional(lines, field) else fail Problem.missing(field)
 }
 
-fn is_supersedes_line(line: Str) -> Bool { labeled(line)?.field == :supersedes }
+fn has_label(line: Str, field: Field) -> Bool { labeled(line)?.field == field }
 
 // The label may have other words in front, as in "Also supersedes: 2".
-fn is_like_supersedes_line(line: Str) -> Bool {
-  (label, some(_)) = line.cut(':') else return false
-  prose.words_in(label).last() is some(word) and field_labeled(word) == :supersedes
+fn is_like_supersedes_line(line: Str) -> Bool { label_ending(line, 1) == :supersedes }
+
+// Returns the field that's named by the last words before the line's first colon.
+fn label_ending(line: Str, word_count: Size) -> Field? {
+  (label, some(_)) = line.cut(':') else return none
+  field_labeled(prose.words_in(label).last_items(word_count).join(" "))
 }
 
 fn speaks_of_superseding(lines: [Str]) -> Bool {
-  prose.speaks_of_superseding(lines.filter(line => not is_supersedes_line(line)))
+  prose.speaks_of_superseding(lines.filter(line => not has_label(line, :supersedes)))
 }
 
-fn list_goes_on(lines: [Str], listed: Str) -> Bool {
-  at = lines.find_where(is_supersedes_line) else return false
+fn list_goes_on(lines: [Str], field: Field, listed: Str) -> Bool {
+  at = lines.find_where(line => has_label(line, field)) else return false
   lines.get(at + 1) is some(next) and labeled(next) is none and prose.continues_list(next, listed)
 }
 

@@ -208,3 +208,23 @@ test "a credit is read like a term, but may say \"none\"" {
   expect read_order("{plain}Credit: {bad}") fails Problem.invalid(:credit)
   expect read_order("{plain}Credit: 5\nCredit: 5") fails Problem.repeated(:credit)
 }
+
+test "what an order is concurrent with" {
+  expect read_order("{plain}Concurrent with:{each("", " None")}") == expected
+  expect read_order("{plain}CONCURRENT WITH : 3, 1a,3").concurrent_with == ["1A", "3"]
+  expect read_order("{plain}Concurrent with: 2").concurrent_with == ["2"]
+  expect read_order("{plain}> Concurrent with: 1") == expected
+}
+
+test "a list of concurrent orders is read whole, or the order is refused" {
+  bad = each(" 1; 3", " 1,", " 1, none", " 1\nand 3", " 1,\n3", "\n- order 1")
+  expect read_order("{plain}Concurrent with:{bad}") fails Problem.invalid(:concurrent)
+  second = each("Concurrent with: 1", "Concurrent with: none", "Also concurrent with: 3")
+  expect read_order("{plain}Concurrent with: 1\n{second}") fails Problem.repeated(:concurrent)
+}
+
+test "a labeled line or prose below a list isn't more of it" {
+  text = "{plain}Supersedes:\nConcurrent with: 1\nCredit: 5\nIt runs concurrent with order 3."
+  expect read_order(text) == Order { ..expected, concurrent_with: ["1"], credit: 5 }
+  expect read_order("{plain}Concurrent with:\nCredit: 5") == Order { ..expected, credit: 5 }
+}
