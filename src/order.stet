@@ -23,3 +23,10 @@ pub fn Order.id(self) -> OrderId {
 
   OrderId { case_number: @case_number, number: @number }
 }
+
+// Returns what a number on one of this order's lines refers to.
+pub fn Order.peer(self, number: Text) -> OrderId {
+  claim result.case_number == @case_number and result.number == number
+
+  OrderId { case_number: @case_number, number }
+}

@@ -1,11 +1,18 @@
 // Replays orders by effective date, to find which of them apply, and when each one's term starts
 // and ends.
 import ./calendar { Day }
+import ./concurrency { Links }
 import ./order { Order, OrderId }
 
 // An applied order. `release` is the first day that isn't served under it, and `end` is what that
 // would be with no credit.
-pub data Term { order: Order, start: Day, end: Day, release: Day }
+pub data Term {
+  order: Order,
+  start: Day,
+  end: Day,
+  release: Day,
+  concurrent_with: List<Text>,  // the other applied orders that its names mean
+}
 
 // Whether a term ends after its days, and is served for those less its own credit, if any are left.
 pub spec fn has_right_length(term: Term) -> Bool {
@@ -99,7 +106,8 @@ pub fn replay(orders: [Order]) -> Replay {
   voided_by = find_voided(sorted)
   disputed = find_disputed(sorted)
   standing = sorted.filter(order => not voided_by.has(order.id()) and not disputed.has(order.id()))
-  Replay { terms: schedule(standing), voided_by, disputed }
+  links = Links(sorted, standing)
+  Replay { terms: schedule(standing, links), voided_by, disputed }
 }
 
 pub proof fn arrival_is_ignored(first: [Order], second: [Order]) {
@@ -181,27 +189,27 @@ fn find_disputed(orders: [Order]) -> Set<OrderId> {
 }
 
 // Lays each case's terms end to end.
-fn schedule(orders: [Order]) -> List<Term> {
+fn schedule(orders: [Order], links: Links) -> List<Term> {
   claim result.size == orders.size
   claim every at, term in result { term.order == orders[at] }
   claim every term in result { has_right_length(term) }
   claim starts_on_time(result)
 
   var terms = List<Term>()
-  for order in orders {
+  for at, order in orders {
     start = if terms.last() is some(previous) and previous.order.case_number == order.case_number {
       max(order.effective, previous.release)
     } else {
       order.effective
     }
 
-    terms.push(Term(order, start))
+    terms.push(Term(order, start, links.numbers_named(orders, at)))
   }
 
   terms
 }
 
-fn Term.new(order: Order, start: Day) -> Term {
+fn Term.new(order: Order, start: Day, take concurrent_with: List<Text>) -> Term {
   end = start + order.days
-  Term { order, start, end, release: max(end - order.credit, start) }
+  Term { order, start, end, release: max(end - order.credit, start), concurrent_with }
 }

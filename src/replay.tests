@@ -74,3 +74,41 @@ test "neither of two different orders with one number is applied" {
 }
 
 expect timeline([]).is_empty()
+
+fn naming(number: Str, names: List<Text>, effective: Day = 0, days: u32 = 10) -> Order {
+  Order { ..order(number, effective, days), concurrent_with: names }
+}
+
+// The orders that these names mean, if an order X gives them.
+fn meant(names: List<Text>, others: [Order]) -> List<Text> {
+  terms = replay(others + [naming("X", names)]).terms
+  (terms.first_where(term => term.order.number == "X") else panic("X is applied")).concurrent_with
+}
+
+test "a superseded number means the one applied order that replaces it" {
+  chain: List<Order> = [order("1", 0, 1), correction("2", 0, 1, "1"), correction("3", 0, 1, "2")]
+  expect meant([each("1", "2", "3")], chain) == ["3"]
+  expect meant(["1"], chain[1..]) == ["3"]
+
+  forked = chain + [correction("4", 0, 1, "1")]
+  expect meant(["1"], forked).is_empty()
+  expect meant(["2"], forked) == ["3"]
+  expect meant(["1"], forked + [correction("3", 0, 2, "2"), correction("5", 0, 1, "4")]) == ["5"]
+}
+
+test "a name means nothing if it's unknown, disputed, unreplaced or in another case" {
+  others = each<List<Order>>(
+    [],
+    [order("1", 0, 1), order("1", 0, 2)],
+    [correction("1", 0, 1, "2"), correction("2", 0, 1, "1")],
+    [Order { ..order("1", 0, 1), case_number: "B" }],
+  )
+  expect meant(["1"], others).is_empty()
+}
+
+test "what's meant is listed once, as text, and leaves out the order itself" {
+  others = [order("9", 0, 1), correction("10", 5, 1, "1")]
+  expect meant(["1", "10", "9", "X"], others) == ["10", "9"]
+  own = Order { ..naming("2", ["1"]), supersedes: ["1"] }
+  expect replay([order("1", 0, 1), own]).terms[0].concurrent_with.is_empty()
+}

@@ -75,13 +75,21 @@ fn term_table(terms: [Term], accounts: Ledger, messages: [Message]) -> Text {
     }
 
     row.push(calendar.format(term.order.effective))
-    row.push("{term.order.number} (message {position(at, messages[at])})")
+    row.push("{term.order.number} (message {position(at, messages[at])}){concurrency_note(term)}")
     rows.push(row)
   }
 
   formatted =
     unicode.format_table(rows, [:left, :left, :right, if shows_credit { :right } else { :left }])
   formatted.lines().map(line => "  {line}\n").join("")
+}
+
+fn concurrency_note(term: Term) -> Text {
+  if term.concurrent_with.is_empty() {
+    ""
+  } else {
+    ", concurrent with {term.concurrent_with.join(", ")}"
+  }
 }
 
 // The subject and the explanation hold a sender's text, which mustn't forge lines of the report.

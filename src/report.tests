@@ -46,6 +46,20 @@ test "a case with credit shows it on every row, even if no day is left to serve"
     """)
 }
 
+test "a row ends with the orders that its names mean" {
+  order = Order {
+    case_number: "A",
+    effective: 0,
+    number: "3",
+    days: 1,
+    concurrent_with: ["1", "2"],
+  }
+
+  others = [message("1", "2026-01-01", 1), message("4", "2026-01-01", 1, ["2"])]
+  expect write(others + [Message { content: :order(order) }]).text
+    .contains("  3 (message 3), concurrent with 1, 4\n")
+}
+
 test "a case is listed even if its only order is disputed" {
   report = write([message("1", "2026-01-01", 30), message("1", "2026-01-01", 60)])
   expect report.needs_review
