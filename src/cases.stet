@@ -1,17 +1,9 @@
 // Gathers each case's terms and doubts, and works out its sentence.
 import ./doubts { Doubt }
 import ./replay { Term }
-import ./sentence { Sentence, is_total_of, run_in_turn }
+import ./sentence { Sentence, is_total_of }
 
 pub data Case { number: Text, sentence: Sentence?, terms: List<Term>, doubts: List<Doubt> }
-
-pub spec fn never_overlap(terms: [Term]) -> Bool {
-  every j, later in terms {
-    later.start <= later.release and every i in 0..j {
-      terms[i].order.case_number != later.order.case_number or terms[i].release <= later.start
-    }
-  }
-}
 
 // Whether a case has all of its own terms and doubts, no others, and the sentence that they make.
 pub spec fn is_complete(case: Case, terms: [Term], doubts_found: [Doubt]) -> Bool {
@@ -21,7 +13,6 @@ pub spec fn is_complete(case: Case, terms: [Term], doubts_found: [Doubt]) -> Boo
 }
 
 pub fn gather(terms: [Term], doubts_found: [Doubt]) -> List<Case> {
-  proved require never_overlap(terms)
   claim every case in result { is_complete(case, terms, doubts_found) }
 
   // Each case that has a term or a doubt is listed once, and no other is.
@@ -52,17 +43,11 @@ pub fn gather(terms: [Term], doubts_found: [Doubt]) -> List<Case> {
     own_doubts = doubts_by_case.get(number) else []
     prove own_terms == terms.filter(term => term.order.case_number == number)
     prove own_doubts == doubts_found.filter(doubt => doubt.case_number == number)
-    proof one_case_runs_in_turn(terms, number)
     total = sentence.add_up(own_terms)
     cases.push(Case { number, sentence: total, terms: own_terms, doubts: own_doubts })
   }
 
   cases
-}
-
-proof fn one_case_runs_in_turn(terms: [Term], number: Text) {
-  require never_overlap(terms)
-  claim run_in_turn(terms.filter(term => term.order.case_number == number))
 }
 
 fn sorted_once_each(take numbers: List<Text>) -> List<Text> {
