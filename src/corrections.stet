@@ -1,38 +1,6 @@
 // Finds the doubts that come from which orders supersede which.
 part of doubts
 
-spec fn is_present(orders: [Order], id: OrderId) -> Bool {
-  any order in orders { order.id() == id }
-}
-
-// Whether any version of one order names the other.
-spec fn supersedes(orders: [Order], id: OrderId, target: OrderId) -> Bool {
-  any order in orders { order.id() == id and voids(order, target) }
-}
-
-spec fn is_applied(orders: [Order], id: OrderId) -> Bool {
-  is_present(orders, id) and not is_voided(orders, id) and not is_disputed(orders, id)
-}
-
-// Whether a chain of this many corrections leads from one order to the other.
-spec fn leads_to(orders: [Order], id: OrderId, target: OrderId, links: Int) -> Bool {
-  decreases links
-
-  if links <= 0 { return id == target }
-  any order in orders {
-    voids(order, target) and leads_to(orders, id, order.id(), links - 1)
-  }
-}
-
-spec data Chain { links: Int }
-
-// Whether the first order is applied, and stands in the target's place.
-spec fn replaces(orders: [Order], id: OrderId, target: OrderId) -> Bool {
-  is_applied(orders, id) and any chain: Chain {
-    chain.links > 0 and leads_to(orders, id, target, chain.links)
-  }
-}
-
 pub spec fn is_replaced(orders: [Order], target: OrderId) -> Bool {
   any id: OrderId { replaces(orders, id, target) }
 }

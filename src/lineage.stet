@@ -1,6 +1,46 @@
 // Follows corrections forward, from an order to those that have taken its place.
 import ./edges { Edges }
 import ./order { Order, OrderId }
+import ./replay { is_disputed, is_voided, voids }
+
+pub spec fn is_present(orders: [Order], id: OrderId) -> Bool {
+  any order in orders { order.id() == id }
+}
+
+// Whether any version of one order names the other.
+pub spec fn supersedes(orders: [Order], id: OrderId, target: OrderId) -> Bool {
+  any order in orders { order.id() == id and voids(order, target) }
+}
+
+pub spec fn is_applied(orders: [Order], id: OrderId) -> Bool {
+  is_present(orders, id) and not is_voided(orders, id) and not is_disputed(orders, id)
+}
+
+// Whether a chain of this many corrections leads from one order to the other.
+pub spec fn leads_to(orders: [Order], id: OrderId, target: OrderId, links: Int) -> Bool {
+  decreases links
+
+  if links <= 0 { return id == target }
+  any order in orders {
+    voids(order, target) and leads_to(orders, id, order.id(), links - 1)
+  }
+}
+
+pub spec data Chain { links: Int }
+
+// Whether the first order is applied, and stands in the target's place.
+pub spec fn replaces(orders: [Order], id: OrderId, target: OrderId) -> Bool {
+  is_applied(orders, id) and any chain: Chain {
+    chain.links > 0 and leads_to(orders, id, target, chain.links)
+  }
+}
+
+// Whether a name means this order: it's applied under that number, or it alone replaces it.
+pub spec fn means(orders: [Order], name: OrderId, id: OrderId) -> Bool {
+  if is_applied(orders, name) { return id == name }
+  replaces(orders, id, name)
+    and every other: OrderId { other == id or not replaces(orders, other, name) }
+}
 
 // Returns an edge from each superseded number to each order that supersedes it.
 fn corrections_in(orders: [Order]) -> Edges<OrderId> {

@@ -18,6 +18,7 @@ data Draft {
   effective: Offset,
   days: Offset,
   supersedes: Numbers,
+  concurrent_with: Numbers = [],
   credit: Offset? = none,  // none if there's no line for it
 }
 
@@ -75,12 +76,16 @@ fn Letter.subject(self) -> Text {
 }
 
 fn body(draft: Draft) -> Text {
-  listed = draft.supersedes.map(number => "{number}").join(", ")
   "Case: {draft.case_number}\nOrder: {draft.number}\n"
     + "Effective: {date(draft.effective)}\nTerm: {draft.days}\n"
-    + (if listed.is_empty() { "" } else { "Supersedes: {listed}\n" })
+    + list_line("Supersedes", draft.supersedes)
+    + list_line("Concurrent with", draft.concurrent_with)
     + (if draft.credit is some(credit) { "Credit: {credit}\n" } else { "" })
     + "Regards\n\n"
+}
+
+fn list_line(label: Str, numbers: [Number]) -> Text {
+  if numbers.is_empty() { "" } else { "{label}: {numbers.map(number => "{number}").join(", ")}\n" }
 }
 
 // Returns the order that a letter holds, if it can be read.
@@ -90,6 +95,7 @@ fn Letter.order(self) -> Draft? {
   Draft {
     ..draft,
     supersedes: Set.of(draft.supersedes).keys().sorted(),
+    concurrent_with: Set.of(draft.concurrent_with).keys().sorted(),
     credit: draft.days_credited(),
   }
 }
@@ -147,27 +153,76 @@ fn applied_in(letters: [Letter], case_number: Int) -> List<(Draft, Int)> {
   applied.sorted_by(((order, _)) => order.rank())
 }
 
-// Returns a case's headline and its table.
-fn expected_sentence(applied: [(Draft, Int)]) -> (Text, List<Text>) {
-  if applied.is_empty() { return ("no order is applied", []) }
+// Returns the number of the applied order that a name means.
+fn meaning(name: Number, applied: [Draft], peers: [Draft]) -> Number? {
+  if applied.any(order => order.number == name) { return name }
+  [only] = applied.filter(order => replaced_by(order, peers).has(name)) else return none
+  only.number
+}
 
-  has_credit = applied.any(((order, _)) => order.days_credited() > 0)
-  var today = 0, served = List<Int>()
-  var rows: List<Text> = [
-    "Start End Days {if has_credit { "Credit Release " } else { "" }}Effective Order",
-  ]
-  for (order, position) in applied {
-    while today < order.effective { today += 1 }
-    start = today
-    for _ in order.days_credited()..order.days {
-      served.push(today)
+// Returns an order's own number, those that its names mean, those that theirs mean, and so on.
+fn led_to(order: Draft, applied: [Draft], peers: [Draft]) -> Set<Number> {
+  var numbers = Set.of([order.number])
+  for _ in applied {
+    for other in applied {
+      if numbers.has(other.number) {
+        numbers.extend(other.concurrent_with.filter_map(name => meaning(name, applied, peers)))
+      }
+    }
+  }
+
+  numbers
+}
+
+// Returns each order's start and release, and the days on which anything is served.
+fn serve(applied: [Draft], peers: [Draft]) -> (Map<Int, Int>, Map<Int, Int>, List<Int>) {
+  reach = applied.map(order => led_to(order, applied, peers))
+  var starts = Map<Int, Int>(), releases = Map<Int, Int>(), served = List<Int>()
+  var days_left = Map<Int, Int>(), today = 0
+  while releases.size < applied.size {
+    next = List.filled_by(applied.size, at => at).first_where(at => {
+      not starts.has(at)
+        and applied[at].effective <= today
+        and days_left.all((other, _) => reach[other].has_any(reach[at]))
+    })
+
+    if next is some(at) {
+      starts[at] = today
+      days_left[at] = applied[at].days - applied[at].days_credited()
+    } else {
+      if not days_left.is_empty() { served.push(today) }
+      for at in days_left.keys() { days_left[at] -= 1 }
       today += 1
     }
 
+    for at, left in days_left {
+      if left <= 0 { releases[at] = today }
+    }
+
+    days_left.retain((_, left) => left > 0)
+  }
+
+  (starts, releases, served)
+}
+
+// Returns a case's headline and its table.
+fn expected_sentence(listed: [(Draft, Int)], peers: [Draft]) -> (Text, List<Text>) {
+  if listed.is_empty() { return ("no order is applied", []) }
+
+  applied = listed.map(((order, _)) => copy order)
+  (starts, releases, served) = serve(applied, peers)
+  has_credit = applied.any(order => order.days_credited() > 0)
+  var rows: List<Text> = [
+    "Start End Days {if has_credit { "Credit Release " } else { "" }}Effective Order",
+  ]
+  for at, (order, position) in listed {
+    meant = Set.of(order.concurrent_with.filter_map(name => meaning(name, applied, peers)))
+    others = meant.keys().filter(number => number != order.number).map(number => "{number}")
     rows.push(
-      "{date(start)} {date(start + order.days)} {order.days} "
-        + (if has_credit { "{order.days_credited()} {date(today)} " } else { "" })
+      "{date(starts[at])} {date(starts[at] + order.days)} {order.days} "
+        + (if has_credit { "{order.days_credited()} {date(releases[at])} " } else { "" })
         + "{date(order.effective)} {order.number} (message {position})"
+        + (if others.is_empty() { "" } else { ", concurrent with {others.sorted().join(", ")}" })
     )
   }
 
@@ -254,7 +309,8 @@ fn expected_lines(letters: [Letter]) -> List<Text> {
   for case_number in 1..=2 {
     if not letters.any(letter => letter.case_number() == case_number) { continue }
     if lines.is_empty() { lines.push("SENTENCES") }
-    (headline, rows) = expected_sentence(applied_in(letters, case_number))
+    (headline, rows) =
+      expected_sentence(applied_in(letters, case_number), orders_of(letters, case_number))
     lines.push("Case {case_number}: {headline}")
     lines.append(rows)
   }
@@ -321,6 +377,28 @@ test "so does every way for four orders to supersede each other" {
       supersedes = [0, 1, 2].filter(i => ((choices >> (3 * at + i)) & 1) == 1).map(i => others[i])
       Letter.plain(Draft { case_number: 1, number: numbers[at], effective: 0, days: 1, supersedes })
     }))
+  }
+}
+
+// In a generated mailbox most orders are voided or disputed. Here few are, so that names matter.
+test "so do six orders of one case, with any names and credit" (seed: u32) {
+  var rng = random.new(seed)
+  for _ in 0..20 {
+    var letters = List<Letter>()
+    for number in 7..=12 {
+      names = List.filled_by(rng.below(3), _ => Number(7 + rng.below(6)))
+      letters.push(:plain(Draft {
+        case_number: 1,
+        number,
+        effective: rng.below(4) * rng.below(5),
+        days: rng.below(13),
+        supersedes: if rng.below(6) == 0 { [7 + rng.below(6)] } else { [] },
+        concurrent_with: names,
+        credit: if rng.below(3) == 0 { rng.below(9) } else { none },
+      }))
+    }
+
+    compare_with_model(letters)
   }
 }
 

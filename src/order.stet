@@ -30,3 +30,7 @@ pub fn Order.peer(self, number: Text) -> OrderId {
 
   OrderId { case_number: @case_number, number }
 }
+
+pub fn Order.days_to_serve(self) -> u32 {
+  if @credit < @days { @days - @credit } else { 0 }
+}

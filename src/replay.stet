@@ -1,8 +1,9 @@
 // Replays orders by effective date, to find which of them apply, and when each one's term starts
 // and ends.
 import ./calendar { Day }
-import ./concurrency { Links }
+import ./concurrency { Links, run_together }
 import ./order { Order, OrderId }
+import ./schedule
 
 // An applied order. `release` is the first day that isn't served under it, and `end` is what that
 // would be with no credit.
@@ -13,6 +14,8 @@ pub data Term {
   release: Day,
   concurrent_with: List<Text>,  // the other applied orders that its names mean
 }
+
+pub spec fn is_served_on(term: Term, day: Int) -> Bool { term.start <= day < term.release }
 
 // Whether a term ends after its days, and is served for those less its own credit, if any are left.
 pub spec fn has_right_length(term: Term) -> Bool {
@@ -64,14 +67,23 @@ pub spec fn has_standing_orders(terms: [Term], orders: [Order]) -> Bool {
   }
 }
 
-// Whether each term starts as soon as its order is in effect and its case's last term is released.
-pub spec fn starts_on_time(terms: [Term]) -> Bool {
+// Whether a term that doesn't run together with the one at this index is being served on this day.
+// One that only starts that day counts if it comes first, by effective date and then by number.
+spec fn is_held_up(orders: [Order], terms: [Term], at: Int, day: Int) -> Bool {
+  0 <= at < terms.size and any i, other in terms {
+    other.order.case_number == terms[at].order.case_number
+      and not run_together(orders, other.order.id(), terms[at].order.id())
+      and is_served_on(other, day)
+      and (other.start < day or i < at)
+  }
+}
+
+// Whether each term starts on the first day that its order is in effect and isn't held up.
+pub spec fn starts_on_time(orders: [Order], terms: [Term]) -> Bool {
   every at, term in terms {
-    if at > 0 and terms[at - 1].order.case_number == term.order.case_number {
-      term.start == max(term.order.effective, terms[at - 1].release)
-    } else {
-      term.start == term.order.effective
-    }
+    term.order.effective <= term.start
+      and not is_held_up(orders, terms, at, term.start)
+      and every day in term.order.effective..term.start { is_held_up(orders, terms, at, day) }
   }
 }
 
@@ -93,12 +105,16 @@ pub fn replay(orders: [Order]) -> Replay {
   }
 
   claim every term in result.terms { has_right_length(term) }
-  claim starts_on_time(result.terms)
+  claim starts_on_time(orders, result.terms)
 
-  // No day is counted toward two terms of one case.
-  claim every j, later in result.terms {
-    every earlier in result.terms[..j] {
-      earlier.order.case_number != later.order.case_number or earlier.release <= later.start
+  // No day is counted toward two terms of one case, unless their orders run together.
+  claim every j, b in result.terms {
+    every i in 0..j {
+      a = result.terms[i]
+      if a.order.case_number == b.order.case_number
+          and max(a.start, b.start) < min(a.release, b.release) {
+        run_together(orders, a.order.id(), b.order.id())
+      }
     }
   }
 
@@ -107,7 +123,7 @@ pub fn replay(orders: [Order]) -> Replay {
   disputed = find_disputed(sorted)
   standing = sorted.filter(order => not voided_by.has(order.id()) and not disputed.has(order.id()))
   links = Links(sorted, standing)
-  Replay { terms: schedule(standing, links), voided_by, disputed }
+  Replay { terms: terms_of(standing, links), voided_by, disputed }
 }
 
 pub proof fn arrival_is_ignored(first: [Order], second: [Order]) {
@@ -188,28 +204,16 @@ fn find_disputed(orders: [Order]) -> Set<OrderId> {
   disputed
 }
 
-// Lays each case's terms end to end.
-fn schedule(orders: [Order], links: Links) -> List<Term> {
-  claim result.size == orders.size
-  claim every at, term in result { term.order == orders[at] }
-  claim every term in result { has_right_length(term) }
-  claim starts_on_time(result)
-
-  var terms = List<Term>()
-  for at, order in orders {
-    start = if terms.last() is some(previous) and previous.order.case_number == order.case_number {
-      max(order.effective, previous.release)
-    } else {
-      order.effective
+fn terms_of(applied: [Order], links: Links) -> List<Term> {
+  starts = schedule.find_starts(applied, links)
+  List.filled_by(applied.size, at => {
+    (order, start) = (applied[at], starts[at])
+    Term {
+      order,
+      start,
+      end: start + order.days,
+      release: start + order.days_to_serve(),
+      concurrent_with: links.numbers_named(applied, at),
     }
-
-    terms.push(Term(order, start, links.numbers_named(orders, at)))
-  }
-
-  terms
-}
-
-fn Term.new(order: Order, start: Day, take concurrent_with: List<Text>) -> Term {
-  end = start + order.days
-  Term { order, start, end, release: max(end - order.credit, start), concurrent_with }
+  })
 }

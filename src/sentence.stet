@@ -1,11 +1,9 @@
 // Adds up one case's terms into the sentence that an officer acts on.
 import ./calendar { Day }
-import ./replay { Term }
+import ./replay { Term, is_served_on }
 
 // `end` is the first day that isn't served. `days` leaves out any days between terms.
 pub data Sentence { days: Int, start: Day, end: Day }
-
-pub spec fn is_served_on(term: Term, day: Int) -> Bool { term.start <= day < term.release }
 
 // The number of days in a range on which any of the terms is served.
 spec fn days_served(terms: [Term], start: Int, end: Int) -> Int {
