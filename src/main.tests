@@ -279,3 +279,122 @@ test "credit and names tell a copy from another order, and must be well formed" 
     7 messages: 1 applied, 1 superseded, 5 unreadable
     """)
 }
+
+// Returns an order that's effective on 2026-01-01, and may have one more line.
+fn sentenced(case_number: Str, number: Int, days: Int, line: Str = "") -> Text {
+  email("{order(number, days, case_number: case_number)}{line}\n")
+}
+
+test "orders run together if names lead from both to one order" with scenarios {
+  mailbox = sentenced("CR-7", 1, 100)
+    + sentenced("CR-7", 2, 60)
+    + sentenced("CR-7", 3, 365, "Concurrent with: 1")
+    + sentenced("CR-8", 1, 30, "Concurrent with: 3")
+    + sentenced("CR-8", 2, 90, "Concurrent with: 3, 2")
+    + sentenced("CR-8", 3, 10)
+    + sentenced("CR-9", 1, 100)
+    + sentenced("CR-9", 2, 100)
+    + sentenced("CR-9", 3, 150, "Concurrent with: 1, 2")
+  expect_report(mailbox, 0, """
+    SENTENCES
+
+    Case CR-7: 425 days, from 2026-01-01 to 2027-03-02
+      Start       End         Days  Effective   Order
+      2026-01-01  2026-04-11   100  2026-01-01  1 (message 1)
+      2027-01-01  2027-03-02    60  2026-01-01  2 (message 2)
+      2026-01-01  2027-01-01   365  2026-01-01  3 (message 3), concurrent with 1
+
+    Case CR-8: 90 days, from 2026-01-01 to 2026-04-01
+      Start       End         Days  Effective   Order
+      2026-01-01  2026-01-31    30  2026-01-01  1 (message 4), concurrent with 3
+      2026-01-01  2026-04-01    90  2026-01-01  2 (message 5), concurrent with 3
+      2026-01-01  2026-01-11    10  2026-01-01  3 (message 6)
+
+    Case CR-9: 200 days, from 2026-01-01 to 2026-07-20
+      Start       End         Days  Effective   Order
+      2026-01-01  2026-04-11   100  2026-01-01  1 (message 7)
+      2026-04-11  2026-07-20   100  2026-01-01  2 (message 8)
+      2026-01-01  2026-05-31   150  2026-01-01  3 (message 9), concurrent with 1, 2
+
+    9 messages: 9 applied, 0 superseded, 0 unreadable
+    """)
+}
+
+test "credit brings forward a release, and the term after it" with scenarios {
+  mailbox = sentenced("CR-7", 1, 365, "Credit: 120 days")
+    + sentenced("CR-7", 2, 30)
+    + sentenced("CR-8", 1, 30)
+    + sentenced("CR-9", 1, 365, "Credit: 120 days")
+    + sentenced("CR-9", 2, 180, "Credit: 120 days\nConcurrent with: 1")
+  expect_report(mailbox, 0, """
+    SENTENCES
+
+    Case CR-7: 275 days after credit, from 2026-01-01 to 2026-10-03
+      Start       End         Days  Credit  Release     Effective   Order
+      2026-01-01  2027-01-01   365     120  2026-09-03  2026-01-01  1 (message 1)
+      2026-09-03  2026-10-03    30       0  2026-10-03  2026-01-01  2 (message 2)
+
+    Case CR-8: 30 days, from 2026-01-01 to 2026-01-31
+      Start       End         Days  Effective   Order
+      2026-01-01  2026-01-31    30  2026-01-01  1 (message 3)
+
+    Case CR-9: 245 days after credit, from 2026-01-01 to 2026-09-03
+      Start       End         Days  Credit  Release     Effective   Order
+      2026-01-01  2027-01-01   365     120  2026-09-03  2026-01-01  1 (message 4)
+      2026-01-01  2026-06-30   180     120  2026-03-02  2026-01-01  2 (message 5), concurrent with 1
+
+    5 messages: 5 applied, 0 superseded, 0 unreadable
+    """)
+}
+
+test "a name follows corrections, but a correction inherits no lines" with scenarios {
+  mailbox = email("{order(5, 200, "2026-02-01")}Supersedes: 4\nCredit: 20 days\n", "Amended order")
+    + email("{order(1, 365, "2026-03-01")}Credit: 10 days\n")
+    + email("{order(2, 180, "2026-03-01")}Concurrent with: 1\n")
+    + email("{order(3, 30, "2026-03-01")}Concurrent with: 2\n")
+    + email("{order(4, 300, "2026-02-15")}Supersedes: 1\nCredit: 10 days\n")
+    + email("{order(6, 30, "2026-03-01")}Supersedes: 3\n", "Amended order")
+  expect_report(mailbox, 0, """
+    SENTENCES
+
+    Case CR-7: 238 days after credit, from 2026-02-01 to 2026-09-27
+      Start       End         Days  Credit  Release     Effective   Order
+      2026-02-01  2026-08-20   200      20  2026-07-31  2026-02-01  5 (message 1)
+      2026-03-01  2026-08-28   180       0  2026-08-28  2026-03-01  2 (message 3), concurrent with 5
+      2026-08-28  2026-09-27    30       0  2026-09-27  2026-03-01  6 (message 6)
+
+    SUPERSEDED
+
+    Message 2: Sentencing order
+      case CR-7, order 1 (365 days, effective 2026-03-01) was voided by order 4
+
+    Message 4: Sentencing order
+      case CR-7, order 3 (30 days, effective 2026-03-01) was voided by order 6
+
+    Message 5: Sentencing order
+      case CR-7, order 4 (300 days, effective 2026-02-15) was voided by order 5
+
+    6 messages: 3 applied, 3 superseded, 0 unreadable
+    """)
+}
+
+test "a concurrent order can overtake one that's waiting, or wait behind it" with scenarios {
+  mailbox = email(order(1, 90))
+    + email(order(2, 30, "2026-01-15"))
+    + email("{order(3, 61, "2026-03-01")}Concurrent with: 1\n")
+    + email("{order(4, 10, "2026-05-01")}Concurrent with: 1\n")
+    + email("{order(5, 10, "2026-07-01")}Concurrent with: 2, 1\n")
+  expect_report(mailbox, 0, """
+    SENTENCES
+
+    Case CR-7: 170 days, from 2026-01-01 to 2026-07-11, not counting 21 days between terms
+      Start       End         Days  Effective   Order
+      2026-01-01  2026-04-01    90  2026-01-01  1 (message 1)
+      2026-05-01  2026-05-31    30  2026-01-15  2 (message 2)
+      2026-03-01  2026-05-01    61  2026-03-01  3 (message 3), concurrent with 1
+      2026-05-31  2026-06-10    10  2026-05-01  4 (message 4), concurrent with 1
+      2026-07-01  2026-07-11    10  2026-07-01  5 (message 5), concurrent with 1, 2
+
+    5 messages: 5 applied, 0 superseded, 0 unreadable
+    """)
+}
