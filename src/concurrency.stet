@@ -54,6 +54,13 @@ pub fn Links.partners(self, at: Size) -> Set<Size> {
   @named_by.reached_from(@named.reached_from([at]).keys())
 }
 
+pub fn Links.all_run_together(self, group: Set<Size>) -> Bool {
+  group.all(at => @partners(at).has_all(group))
+}
+
+// Whether a name that an applied order gives means any order.
+pub fn Links.can_trace(self, name: OrderId) -> Bool { @meanings.has(name) }
+
 // Returns the numbers of the other applied orders that this one's names mean, sorted as text.
 pub fn Links.numbers_named(self, applied: [Order], at: Size) -> List<Text> {
   var numbers =

@@ -15,7 +15,7 @@ spec fn is_true_of_orders(orders: [Order], doubt: Doubt) -> Bool {
     :unreplaced(number) => is_present(orders, doubt.order(number))
       and is_voided(orders, doubt.order(number))
       and not is_replaced(orders, doubt.order(number))
-    :unreadable(_) | :attachment(_) => false
+    else => false
   }
 }
 

@@ -1,6 +1,7 @@
 // Finds reasons for a person to check a case before relying on its sentence. They change no dates.
-part corrections, trace, chains
+part corrections, trace, chains, term_checks
 
+import ./concurrency { Links }
 import ./ledger { Ledger, account_for, have_same_orders, is_ledger_of, orders_in }
 import ./lineage { Chain, is_applied, is_present, leads_to, replaces, supersedes }
 import ./mail { Message }
@@ -17,6 +18,10 @@ pub type Reason =
   | missing(number: Text, named_by: Text)
   | replaced_twice(number: Text, first: Text, second: Text)
   | unreplaced(number: Text)
+  | untraced(number: Text, name: Text)
+  | excess_credit(number: Text)
+  | dropped_credit(number: Text)
+  | credit_apart
 
 pub data Doubt { case_number: Text, reason: Reason }
 
@@ -28,6 +33,11 @@ pub fn Reason.explain(self) -> Text {
     :replaced_twice(number, first, second) =>
       "orders {first} and {second} both replace order {number}, and both are applied"
     :unreplaced(number) => "order {number} is voided, but no applied order replaces it"
+    :untraced(number, name) =>
+      "order {number} is concurrent with order {name}, which can't be traced to one applied order"
+    :excess_credit(number) => "order {number} has more credit than days"
+    :dropped_credit(number) => "order {number} gives no credit, but replaces an order that did"
+    :credit_apart => "credit is given on terms that don't run together"
   }
 }
 
@@ -86,9 +96,10 @@ pub fn find(messages: [Message], accounts: Ledger) -> List<Doubt> {
 
   proof only_members_matter(orders_in(messages), in_replay_order(orders_in(messages)))
   unread = unread_messages(messages, accounts)
-  about_orders =
-    check_corrections(in_replay_order(orders_in(messages)), accounts.terms, accounts.voided_by)
-  unread + about_orders
+  orders = in_replay_order(orders_in(messages))
+  about_corrections = check_corrections(orders, accounts.terms, accounts.voided_by)
+  about_terms = check_terms(orders, accounts.terms, accounts.links)
+  unread + about_corrections + about_terms
 }
 
 // Whether it comes from the orders alone, and so names no message.

@@ -119,3 +119,52 @@ test "a case whose only orders are voided or disputed can still be named by a su
   orders = each([message("1", ["2"]), message("2", ["1"])], [message("1"), message("1", days: 2)])
   expect reasons(orders + [scan]).has("message 3 is about this case, but is unreadable")
 }
+
+fn with_lines(
+  number: Str,
+  credit: u32,
+  names: List<Text> = [],
+  supersedes: List<Text> = [],
+) -> Message {
+  order = Order {
+    case_number: "A",
+    effective: 0,
+    number,
+    days: 10,
+    supersedes,
+    concurrent_with: names,
+    credit,
+  }
+
+  Message { content: :order(order) }
+}
+
+test "doubts about names and credit come after the others, a kind at a time" {
+  messages = [
+    with_lines("1", 5),
+    with_lines("2", 0, supersedes: ["1"]),
+    with_lines("3", 11, ["8", "9"]),
+    with_lines("4", 10, ["9"], ["7"]),
+  ]
+  expect reasons(each(copy messages[..], messages.reversed())) == [
+    "order 4 supersedes order 7, which wasn't found",
+    "order 3 is concurrent with order 8, which can't be traced to one applied order",
+    "order 3 is concurrent with order 9, which can't be traced to one applied order",
+    "order 4 is concurrent with order 9, which can't be traced to one applied order",
+    "order 3 has more credit than days",
+    "order 2 gives no credit, but replaces an order that did",
+    "credit is given on terms that don't run together",
+  ]
+}
+
+test "only the applied order is doubted, however far back the credit was" {
+  expect reasons([with_lines("1", 99, ["9"]), message("2", ["1"]), message("3", ["2"])])
+    == ["order 3 gives no credit, but replaces an order that did"]
+}
+
+test "every two terms with credit have to run together" {
+  expect reasons([with_lines("1", 0), with_lines("2", 5, ["1"]), with_lines("3", 5, ["1"])])
+    .is_empty()
+  expect reasons([with_lines("1", 5, ["2", "3"]), with_lines("2", 5), with_lines("3", 5)])
+    == ["credit is given on terms that don't run together"]
+}

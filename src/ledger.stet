@@ -1,4 +1,5 @@
 // Accounts for every message in the mailbox.
+import ./concurrency { Links }
 import ./mail { Message }
 import ./order { Order, OrderId }
 import ./replay { Replay, Term, has_standing_orders, is_disputed, is_first_voided_by, is_voided }
@@ -14,6 +15,7 @@ pub type Outcome =
 // Messages are named by their index, from 0.
 pub data Ledger {
   terms: List<Term>,
+  links: Links,
   voided_by: Map<OrderId, Text>,
   outcomes: List<Outcome>,            // one for each message
   first_message: Map<OrderId, Size>,  // where each order first appears
@@ -82,7 +84,13 @@ pub fn account_for(messages: [Message]) -> Ledger {
   first_message = find_first_messages(messages)
   outcomes =
     List.filled_by(messages.size, at => outcome_of(messages[at], at, replayed, first_message))
-  Ledger { terms: replayed.terms, voided_by: replayed.voided_by, outcomes, first_message }
+  Ledger {
+    terms: replayed.terms,
+    links: replayed.links,
+    voided_by: replayed.voided_by,
+    outcomes,
+    first_message,
+  }
 }
 
 pub spec fn have_same_orders(first: [Message], second: [Message]) -> Bool {

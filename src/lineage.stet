@@ -94,3 +94,9 @@ fn meaning_of(name: OrderId, corrections: Edges<OrderId>, positions: Map<OrderId
 
   meaning
 }
+
+// Returns each order that gives credit, and each that corrections lead to from one that does.
+pub fn descended_from_credit(orders: [Order]) -> Set<OrderId> {
+  credited = orders.filter_map(order => if order.credit > 0 { order.id() } else { none })
+  if credited.is_empty() { Set() } else { corrections_in(orders).reached_from(credited) }
+}

@@ -398,3 +398,70 @@ test "a concurrent order can overtake one that's waiting, or wait behind it" wit
     5 messages: 5 applied, 0 superseded, 0 unreadable
     """)
 }
+
+test "credit that's too large, given twice or dropped gets a CHECK line" with scenarios {
+  mailbox = sentenced("CR-7", 1, 30, "Credit: 45 days")
+    + sentenced("CR-7", 2, 100, "Credit: 45 days")
+    + sentenced("CR-8", 1, 30, "Credit: 30 days")
+    + sentenced("CR-9", 1, 365, "Credit: 120 days")
+    + sentenced("CR-9", 2, 180, "Supersedes: 1")
+  expect_report(mailbox, 1, """
+    SENTENCES
+
+    Case CR-7: 55 days after credit, from 2026-01-01 to 2026-02-25
+      CHECK: order 1 has more credit than days
+      CHECK: credit is given on terms that don't run together
+      Start       End         Days  Credit  Release     Effective   Order
+      2026-01-01  2026-01-31    30      45  2026-01-01  2026-01-01  1 (message 1)
+      2026-01-01  2026-04-11   100      45  2026-02-25  2026-01-01  2 (message 2)
+
+    Case CR-8: no days to serve
+      Start       End         Days  Credit  Release     Effective   Order
+      2026-01-01  2026-01-31    30      30  2026-01-01  2026-01-01  1 (message 3)
+
+    Case CR-9: 180 days, from 2026-01-01 to 2026-06-30
+      CHECK: order 2 gives no credit, but replaces an order that did
+      Start       End         Days  Effective   Order
+      2026-01-01  2026-06-30   180  2026-01-01  2 (message 5)
+
+    SUPERSEDED
+
+    Message 4: Sentencing order
+      case CR-9, order 1 (365 days, effective 2026-01-01) was voided by order 2
+
+    5 messages: 4 applied, 1 superseded, 0 unreadable
+    """)
+}
+
+test "a name that means no order gets a CHECK line, and changes no date" with scenarios {
+  mailbox = sentenced("CR-7", 1, 100)
+    + sentenced("CR-7", 2, 50, "Concurrent with: 9")
+    + sentenced("CR-8", 1, 100)
+    + sentenced("CR-8", 2, 10, "Supersedes: 1")
+    + sentenced("CR-8", 3, 20, "Supersedes: 1")
+    + sentenced("CR-8", 4, 30, "Concurrent with: 1")
+  expect_report(mailbox, 1, """
+    SENTENCES
+
+    Case CR-7: 150 days, from 2026-01-01 to 2026-05-31
+      CHECK: order 2 is concurrent with order 9, which can't be traced to one applied order
+      Start       End         Days  Effective   Order
+      2026-01-01  2026-04-11   100  2026-01-01  1 (message 1)
+      2026-04-11  2026-05-31    50  2026-01-01  2 (message 2)
+
+    Case CR-8: 60 days, from 2026-01-01 to 2026-03-02
+      CHECK: orders 2 and 3 both replace order 1, and both are applied
+      CHECK: order 4 is concurrent with order 1, which can't be traced to one applied order
+      Start       End         Days  Effective   Order
+      2026-01-01  2026-01-11    10  2026-01-01  2 (message 4)
+      2026-01-11  2026-01-31    20  2026-01-01  3 (message 5)
+      2026-01-31  2026-03-02    30  2026-01-01  4 (message 6)
+
+    SUPERSEDED
+
+    Message 3: Sentencing order
+      case CR-8, order 1 (100 days, effective 2026-01-01) was voided by order 2
+
+    6 messages: 5 applied, 1 superseded, 0 unreadable
+    """)
+}

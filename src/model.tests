@@ -300,7 +300,38 @@ fn expected_checks(letters: [Letter], case_number: Int) -> (List<Text>, List<Tex
     }
   }
 
+  checks.extend(
+    checks_on_terms(applied_in(letters, case_number).map(((order, _)) => copy order), peers)
+  )
   (checks.keys().sorted(), forks)
+}
+
+fn checks_on_terms(applied: [Draft], peers: [Draft]) -> List<Text> {
+  var checks = List<Text>()
+  for order in applied {
+    it = "CHECK: order {order.number}"
+    for name in order.concurrent_with {
+      if meaning(name, applied, peers) is none {
+        checks.push(
+          "{it} is concurrent with order {name}, which can't be traced to one applied order"
+        )
+      }
+    }
+
+    if order.days_credited() > order.days { checks.push("{it} has more credit than days") }
+    replaced = peers.filter(peer => replaced_by(order, peers).has(peer.number))
+    if order.days_credited() == 0 and replaced.any(peer => peer.days_credited() > 0) {
+      checks.push("{it} gives no credit, but replaces an order that did")
+    }
+  }
+
+  reach =
+    applied.filter(order => order.days_credited() > 0).map(order => led_to(order, applied, peers))
+  if reach.any(a => reach.any(b => not a.has_any(b))) {
+    checks.push("CHECK: credit is given on terms that don't run together")
+  }
+
+  checks
 }
 
 // Returns the report's lines, apart from its blank and CHECK lines.
@@ -405,7 +436,9 @@ test "so do six orders of one case, with any names and credit" (seed: u32) {
 // Returns the sentences and their CHECK lines, leaving out the positions of messages.
 fn without_positions(text: Str) -> List<Text> {
   printed_lines(text)
-    .filter(line => ["Case ", "20", "CHECK: order"].any(start => line.starts_with(start)))
+    .filter(
+      line => ["Case ", "20", "CHECK: order", "CHECK: credit"].any(start => line.starts_with(start))
+    )
     .map(line => copy line.cut('(').0)
 }
 

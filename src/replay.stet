@@ -27,6 +27,7 @@ pub data Replay {
   terms: List<Term>,              // by case, and then by date
   voided_by: Map<OrderId, Text>,  // the number of the earliest order that supersedes it
   disputed: Set<OrderId>,         // the numbers that two different orders have
+  links: Links,                   // which of the terms run together
 }
 
 pub spec fn voids(correction: Order, id: OrderId) -> Bool {
@@ -123,7 +124,7 @@ pub fn replay(orders: [Order]) -> Replay {
   disputed = find_disputed(sorted)
   standing = sorted.filter(order => not voided_by.has(order.id()) and not disputed.has(order.id()))
   links = Links(sorted, standing)
-  Replay { terms: terms_of(standing, links), voided_by, disputed }
+  Replay { terms: terms_of(standing, links), voided_by, disputed, links }
 }
 
 pub proof fn arrival_is_ignored(first: [Order], second: [Order]) {
