@@ -22,6 +22,7 @@ pub type Reason =
   | excess_credit(number: Text)
   | dropped_credit(number: Text)
   | credit_apart
+  | unlabeled_terms(at: Size)
 
 pub data Doubt { case_number: Text, reason: Reason }
 
@@ -38,6 +39,8 @@ pub fn Reason.explain(self) -> Text {
     :excess_credit(number) => "order {number} has more credit than days"
     :dropped_credit(number) => "order {number} gives no credit, but replaces an order that did"
     :credit_apart => "credit is given on terms that don't run together"
+    :unlabeled_terms(at) =>
+      "message {at + 1} speaks of credit or concurrent terms, but has no line for it"
   }
 }
 
@@ -99,11 +102,13 @@ pub fn find(messages: [Message], accounts: Ledger) -> List<Doubt> {
   orders = in_replay_order(orders_in(messages))
   about_corrections = check_corrections(orders, accounts.terms, accounts.voided_by)
   about_terms = check_terms(orders, accounts.terms, accounts.links)
-  unread + about_corrections + about_terms
+  unread + about_corrections + about_terms + unlabeled_terms(messages, accounts)
 }
 
 // Whether it comes from the orders alone, and so names no message.
-pub fn Doubt.is_about_orders(self) -> Bool { @reason is not :unreadable(_) | :attachment(_) }
+pub fn Doubt.is_about_orders(self) -> Bool {
+  @reason is not :unreadable(_) | :attachment(_) | :unlabeled_terms(_)
+}
 
 pub proof fn same_orders_give_same_doubts(first: [Message], second: [Message]) {
   require have_same_orders(first, second)
@@ -187,6 +192,19 @@ fn unread_messages(messages: [Message], accounts: Ledger) -> List<Doubt> {
       case_number,
       reason: :attachment(at),
     }))
+  }
+
+  doubts
+}
+
+fn unlabeled_terms(messages: [Message], accounts: Ledger) -> List<Doubt> {
+  var doubts = List<Doubt>()
+  for at, message in messages {
+    if message.has_unlabeled_terms
+        and accounts.outcomes[at] is :applied | :duplicate(_, _)
+        and message.content is :order(order) {
+      doubts.push(doubt_about(order.id(), :unlabeled_terms(at)))
+    }
   }
 
   doubts

@@ -168,3 +168,16 @@ test "every two terms with credit have to run together" {
   expect reasons([with_lines("1", 5, ["2", "3"]), with_lines("2", 5), with_lines("3", 5)])
     == ["credit is given on terms that don't run together"]
 }
+
+test "prose about credit comes last, and counts in an applied order or a copy, but no other" {
+  orders = [message("1"), with_lines("2", 11, [], ["1"]), with_lines("2", 11, [], ["1"])]
+  others = [message("3"), message("3", days: 2)]
+  messages = (orders[..] + others).map(plain => Message { ..plain, has_unlabeled_terms: true })
+  expect reasons(messages) == [
+    "message 4 is about this case, but is unreadable",
+    "message 5 is about this case, but is unreadable",
+    "order 2 has more credit than days",
+    "message 2 speaks of credit or concurrent terms, but has no line for it",
+    "message 3 speaks of credit or concurrent terms, but has no line for it",
+  ]
+}

@@ -18,6 +18,8 @@ pub data Message {
   subject: Text = "",
   sent: time.Date? = none,
   has_attached_message: Bool = false,
+  // it speaks of credit or concurrent terms, with no line for it
+  has_unlabeled_terms: Bool = false,
   other_cases: List<Text> = [],  // those that an order's attached messages name, apart from its own
   content: Content,
 }
@@ -59,11 +61,14 @@ fn read_quoted_message(bytes: [u8]) -> Message {
 fn read_message(bytes: [u8]) -> Message {
   (root, flaws) = mime.parse(bytes, mime.Limits {})
   subject = root.headers.get_text("subject") else ""
+  var has_unlabeled_terms = false
   content = {
     // In an export that stopped early, "Term: 365" may have become "Term: 36".
     if not bytes.ends_with("\n") { fail Unreadable { reason: "it's cut off" } }
     if flaws.first() is some(flaw) { fail Unreadable { reason: "it's damaged: {flaw}" } }
-    Content.order(wording.read_order(plain_text(root), subject))
+    text = plain_text(root)
+    has_unlabeled_terms = wording.has_unlabeled_terms(text, subject)
+    Content.order(wording.read_order(text, subject))
   } catch e {
     reason = match e {
       Unreadable(unreadable) => copy unreadable.reason
@@ -77,6 +82,7 @@ fn read_message(bytes: [u8]) -> Message {
     subject,
     sent: sent_date(root.headers),
     has_attached_message: root.attachments().any(salvage.is_message),
+    has_unlabeled_terms,
     other_cases: other_cases(root, content),
     content,
   }

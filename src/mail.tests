@@ -239,6 +239,22 @@ test "a subject says as much about a correction as a line of the text does" {
     == contents(saying(line, :last_line, form_line))
 }
 
+test "a whole word about credit or concurrency is noticed, unless it has its own line" {
+  (line, needs) = each(
+    ("With CREDIT.", "Credit"),
+    ("Jail cre\u{ad}dit: 30 days", "Credit"),
+    ("(Concurrent)", "Concurrent with"),
+    ("Non-concurrent", "Concurrent with"),
+    ("To run concurrently", "Concurrent with"),
+    ("Credits, credited, discredit, credit2, écredit, concurrence, nonconcurrent", ""),
+  )
+  place = each(Place.all)
+  label = each("Credit", "Concurrent with", "> Credit", "> Concurrent with", "Note")
+  [message] = read_all(saying(line, place, "{label}: none\n")) else panic("there's one message")
+  expect message.content == expected
+  expect message.has_unlabeled_terms == (needs != "" and needs != label and place != :quotation)
+}
+
 test "a message that's flagged as deleted is read like any other" {
   expect contents("{separator}X-Status: D\n\n{body}") == [expected]
 }

@@ -465,3 +465,26 @@ test "a name that means no order gets a CHECK line, and changes no date" with sc
     6 messages: 5 applied, 1 superseded, 0 unreadable
     """)
 }
+
+test "credit or concurrency that's only in prose gets a CHECK line" with scenarios {
+  denial =
+    "Concurrent with: none\nCredit: none\n\nThis term is not concurrent, and earns no credit."
+  mailbox = sentenced("CR-7", 1, 10, "With CREDIT for time served.")
+    + email(order(2, 10), "Concurrent sentence")
+    + sentenced("CR-7", 3, 10, denial)
+    + sentenced("CR-7", 4, 10, "Creditors are to be repaid.\n> Is it to run concurrently?")
+  expect_report(mailbox, 1, """
+    SENTENCES
+
+    Case CR-7: 40 days, from 2026-01-01 to 2026-02-10
+      CHECK: message 1 speaks of credit or concurrent terms, but has no line for it
+      CHECK: message 2 speaks of credit or concurrent terms, but has no line for it
+      Start       End         Days  Effective   Order
+      2026-01-01  2026-01-11    10  2026-01-01  1 (message 1)
+      2026-01-11  2026-01-21    10  2026-01-01  2 (message 2)
+      2026-01-21  2026-01-31    10  2026-01-01  3 (message 3)
+      2026-01-31  2026-02-10    10  2026-01-01  4 (message 4)
+
+    4 messages: 4 applied, 0 superseded, 0 unreadable
+    """)
+}

@@ -23,8 +23,15 @@ data Draft {
 }
 
 // `forwarding` is an order with another message attached, and `html` is a case's unreadable one.
-// A `scan` names its case only in its subject.
-type Letter = plain(Draft) | forwarding(Draft) | html(CaseNumber) | scan(CaseNumber) | chatter
+// A `scan` names its case only in its subject. A `wordy` order speaks of credit in its prose.
+type Letter =
+  | plain(Draft)
+  | wordy(Draft)
+  | forwarding(Draft)
+  | html(CaseNumber)
+  | scan(CaseNumber)
+  | chatter
+
 type Sent = new(Letter) | resent(earlier: u8)
 
 // The days from here cross February 29.
@@ -52,6 +59,7 @@ fn mailbox(letters: [Letter]) -> Text {
     text.add("From court@example.org Mon Mar  2 09:00:00 2026\nSubject: {letter.subject()}\n")
     text.add(match letter {
       :plain(draft) => "\n{body(draft)}"
+      :wordy(draft) => "\n{body(draft)}Give credit.\n\n"
       :forwarding(draft) => "Content-Type: multipart/mixed; boundary=b\n\n--b\n\n{body(draft)}"
         + "--b\nContent-Type: message/rfc822\n\nTo: clerk\n\nHello\n--b--\n\n"
       :html(case_number) => "Content-Type: text/html\n\n<p>Case: {case_number}<br>Regards</p>\n\n"
@@ -67,7 +75,7 @@ fn Letter.case_in_subject(self) -> Int? {
   match self {
     :plain(draft) => 3 - draft.case_number
     :html(case_number) | :scan(case_number) => case_number
-    :forwarding(_) | :chatter => none
+    :wordy(_) | :forwarding(_) | :chatter => none
   }
 }
 
@@ -90,7 +98,7 @@ fn list_line(label: Str, numbers: [Number]) -> Text {
 
 // Returns the order that a letter holds, if it can be read.
 fn Letter.order(self) -> Draft? {
-  (:plain(draft) | :forwarding(draft)) = self else return none
+  (:plain(draft) | :wordy(draft) | :forwarding(draft)) = self else return none
   if draft.supersedes.has(draft.number) { return none }
   Draft {
     ..draft,
@@ -104,7 +112,7 @@ fn Draft.days_credited(self) -> Offset { @credit else 0 }
 
 fn Letter.case_number(self) -> Int? {
   match self {
-    :plain(draft) | :forwarding(draft) => draft.case_number
+    :plain(draft) | :wordy(draft) | :forwarding(draft) => draft.case_number
     :html(case_number) => case_number
     :scan(_) | :chatter => none
   }
@@ -271,6 +279,14 @@ fn expected_checks(letters: [Letter], case_number: Int) -> (List<Text>, List<Tex
     if letter.case_number() != case_number { continue }
     if fate(letters, at).0 is :unreadable {
       checks.add("CHECK: message {at + 1} is about this case, but is unreadable")
+    }
+
+    if letter is :wordy(draft)
+        and draft.credit is none
+        and applied_in(letters, case_number).any(((order, _)) => order == letter.order()) {
+      checks.add(
+        "CHECK: message {at + 1} speaks of credit or concurrent terms, but has no line for it"
+      )
     }
 
     if letter is :forwarding(_) and letter.order() is not none {

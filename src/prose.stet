@@ -1,4 +1,4 @@
-// Looks for signs of a correction in the lines of a message that aren't read as its order.
+// Looks for signs of a correction, or of other terms, in text that isn't read as a message's order.
 import unicode
 
 pub fn speaks_of_superseding(lines: [Str]) -> Bool {
@@ -54,6 +54,16 @@ pub fn continues_list(line: Str, listed: Str) -> Bool {
 }
 
 const list_words: List<Text> = ["and", "order", "orders", "no"]
+
+pub fn speaks_of_credit(line: Str) -> Bool { has_any_word(line, credit_words) }
+pub fn speaks_of_concurrency(line: Str) -> Bool { has_any_word(line, concurrency_words) }
+
+const credit_words: List<Text> = ["credit"]
+const concurrency_words: List<Text> = ["concurrent", "concurrently"]
+
+fn has_any_word(line: Str, wanted: [Text]) -> Bool {
+  may_have(line, wanted) and words_in(line).any(word => wanted.has(word))
+}
 
 pub fn has_digit(text: Str) -> Bool { text.bytes.any(byte => byte.is_digit()) }
 
