@@ -51,6 +51,8 @@ pub fn Links.new(orders: [Order], applied: [Order]) -> Links {
 
 // Returns the orders that run together with this one, which include itself.
 pub fn Links.partners(self, at: Size) -> Set<Size> {
+  // This saves most orders two searches.
+  if @named.leaving(at).is_empty() and @named_by.leaving(at).is_empty() { return Set.of([at]) }
   @named_by.reached_from(@named.reached_from([at]).keys())
 }
 

@@ -55,9 +55,11 @@ pub fn continues_list(line: Str, listed: Str) -> Bool {
 
 const list_words: List<Text> = ["and", "order", "orders", "no"]
 
+pub fn may_speak_of_terms(text: Str) -> Bool { may_have(text, term_stems) }
 pub fn speaks_of_credit(line: Str) -> Bool { has_any_word(line, credit_words) }
 pub fn speaks_of_concurrency(line: Str) -> Bool { has_any_word(line, concurrency_words) }
 
+const term_stems: List<Text> = ["credit", "concurrent"]
 const credit_words: List<Text> = ["credit"]
 const concurrency_words: List<Text> = ["concurrent", "concurrently"]
 
@@ -67,16 +69,20 @@ fn has_any_word(line: Str, wanted: [Text]) -> Bool {
 
 pub fn has_digit(text: Str) -> Bool { text.bytes.any(byte => byte.is_digit()) }
 
-// Rules out most lines far more quickly than splitting them into words would. One that isn't ASCII
-// may have an invisible character inside a word.
+// Rules out most lines far more quickly than splitting them into words would.
 fn may_have(line: Str, stems: [Text]) -> Bool {
-  lower = line.lower_ascii()
-  not lower.bytes.is_ascii() or stems.any(stem => lower.contains(stem))
+  visible = visible_in_lower_case(line)
+  stems.any(stem => visible.contains(stem))
+}
+
+fn visible_in_lower_case(line: Str) -> Text {
+  if line.bytes.is_ascii() { return line.lower_ascii() }
+  unicode.split_where(line, unicode.is_default_ignorable).join("").lower_ascii()
 }
 
 // The words are in lower case, and have lost any invisible characters, such as soft hyphens.
 pub fn words_in(line: Str) -> List<Text> {
-  visible = unicode.split_where(line, unicode.is_default_ignorable).join("").lower_ascii()
+  visible = visible_in_lower_case(line)
   unicode
     .split_where(visible, c => not unicode.is_letter(c) and not c.is_digit())
     .filter(word => not word.is_empty())

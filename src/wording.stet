@@ -96,15 +96,15 @@ pub fn has_part_of_order(text: Str) -> Bool {
 
 // Whether a message speaks of credit or concurrent terms, but has no line for it.
 pub fn has_unlabeled_terms(text: Str, subject: Str = "") -> Bool {
-  is_unlabeled(text, subject, :credit, prose.speaks_of_credit)
-    or is_unlabeled(text, subject, :concurrent, prose.speaks_of_concurrency)
-}
-
-fn is_unlabeled(text: Str, subject: Str, field: Field, speaks_of_it: fn(Str) -> Bool) -> Bool {
   // This saves splitting most messages into lines again.
-  if not speaks_of_it(subject) and not speaks_of_it(text) { return false }
+  if not prose.may_speak_of_terms(text) and not prose.may_speak_of_terms(subject) { return false }
 
   own = own_lines(text)
+  is_unlabeled(own, subject, :credit, prose.speaks_of_credit)
+    or is_unlabeled(own, subject, :concurrent, prose.speaks_of_concurrency)
+}
+
+fn is_unlabeled(own: [Str], subject: Str, field: Field, speaks_of_it: fn(Str) -> Bool) -> Bool {
   not own.any(line => has_label(line, field)) and (speaks_of_it(subject) or own.any(speaks_of_it))
 }
 
