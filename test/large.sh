@@ -56,6 +56,36 @@ code=0
 grep -A 1 '^Case CR-199990:' out | grep -q 'CHECK: message 20000 ' || { echo "CR-199990 looks final"; exit 1; }
 expect_line '220,000 messages: 200,000 applied, 0 superseded, 20,000 unreadable'
 
+# Writes this many orders of 100 days with 10 days' credit. Each one's case is an awk expression of
+# i, and it's concurrent with the orders from one such expression up to, but not including, another.
+concurrent_mailbox() {
+  awk "BEGIN {
+    for (i = $1 - 1; i >= 0; i--) {
+      print \"From court@example.org Mon Mar  2 09:00:00 2026\nSubject: Order\n\"
+      print \"Case: \" ($2) \"\nOrder: \" i \"\nEffective: 2000-01-01\nTerm: 100\nCredit: 10\"
+      printf \"Concurrent with: \"
+      for (j = $3; j < $4; j++) printf \"%s%d\", (j > $3 ? \", \" : \"\"), j
+      print \"\n\"
+    }
+  }"
+}
+
+# Cases of ten, in which each order names all of the earlier ones.
+concurrent_mailbox 200000 'int(i / 10)' 'i - i % 10' i | "$PROGRAM" - > out
+expect_line 'Case 19999: 90 days after credit, from 2000-01-01 to 2000-03-31'
+expect_line '200,000 messages: 200,000 applied, 0 superseded, 0 unreadable'
+
+# One case of 500, in which each order names them all.
+concurrent_mailbox 500 1 0 500 | "$PROGRAM" - > out
+expect_line 'Case 1: 90 days after credit, from 2000-01-01 to 2000-03-31'
+
+# One case of 200,000, whose orders run together in pairs.
+code=0
+concurrent_mailbox 200000 1 'i - i % 2' i | "$PROGRAM" - > out || code=$?
+[ "$code" = 1 ] || { echo "expected exit code 1, but got $code"; exit 1; }
+expect_line 'Case 1: 9,000,000 days after credit, from 2000-01-01 to 26641-03-01'
+expect_line "  CHECK: credit is given on terms that don't run together"
+
 # An order with an attachment of 300 MB.
 {
   printf 'From court@example.org Mon Mar  2 09:00:00 2026\n'
