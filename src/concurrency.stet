@@ -1,6 +1,6 @@
 // Works out which applied orders run together.
-import ./edges { Edges }
-import ./lineage { Chain, means }
+import ./edges { Chain, Edges }
+import ./lineage { means }
 import ./order { Order, OrderId }
 import ./replay { stands }
 

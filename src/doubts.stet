@@ -2,8 +2,9 @@
 part corrections, trace, chains, term_checks
 
 import ./concurrency { Links }
+import ./edges { Chain }
 import ./ledger { Ledger, account_for, have_same_orders, is_ledger_of, orders_in }
-import ./lineage { Chain, is_applied, is_present, leads_to, replaces, supersedes }
+import ./lineage { is_applied, is_present, leads_to, replaces, supersedes }
 import ./mail { Message }
 import ./order { Order, OrderId }
 import ./replay {

@@ -3,13 +3,183 @@ import graph
 
 pub type Edges<Node: Key + Copy + Owned> { targets: Map<Node, List<Node>> }
 
-pub fn Edges.new<Node: Key + Copy + Owned>() -> Edges<Node> { Edges { targets: Map() } }
+pub spec fn Edges.has(self, from: Node, to: Node) -> Bool {
+  @targets.get(from) is some(targets) and targets.has(to)
+}
 
-pub fn Edges.add(edit self, from: Node, take to: Node) { @targets.get_or_insert(from, []).push(to) }
+// Whether a path of this many edges leads from one node to the other.
+pub spec fn Edges.has_path(self, from: Node, to: Node, links: Int) -> Bool {
+  decreases links
 
-pub fn Edges.leaving(self, from: Node) -> List<Node> { @targets.get(from) else [] }
+  if links <= 0 { return from == to }
+  any next: Node { @has(from, next) and @has_path(next, to, links - 1) }
+}
+
+pub spec data Chain { links: Int }
+
+pub spec fn Edges.reaches(self, from: Node, to: Node) -> Bool {
+  any chain: Chain { @has_path(from, to, chain.links) }
+}
+
+pub fn Edges.new<Node: Key + Copy + Owned>() -> Edges<Node> {
+  claim every from: Node {
+    every to: Node { not result.has(from, to) }
+  }
+
+  Edges { targets: Map() }
+}
+
+pub fn Edges.add(edit self, from: Node, to: Node) {
+  claim every a: Node {
+    every b: Node {
+      @has(a, b) == ((old self).has(a, b) or (a == from and b == to))
+    }
+  }
+
+  @targets.get_or_insert(from, []).push(to)
+}
+
+pub fn Edges.leaving(self, from: Node) -> List<Node> {
+  claim every to: Node { result.has(to) == @has(from, to) }
+
+  @targets.get(from) else []
+}
 
 // Returns the starts, and every node that they lead to.
 pub fn Edges.reached_from(self, starts: [Node]) -> Set<Node> {
-  graph.reachable(starts, node => @leaving(node))
+  claim every node: Node {
+    result.has(node) == any start in starts { @reaches(start, node) }
+  }
+
+  reached = graph.reachable(starts, node => @targets.get(node) else [])
+  prove every node in reached {
+    any start in starts { @reaches(start, node) }
+  } by {
+    if reached.keys().find(node) is some(at) { all_are_reached(self, reached.keys(), starts, at) }
+  }
+
+  prove every start in starts {
+    every node: Node {
+      every chain: Chain {
+        if @has_path(start, node, chain.links) { reached.has(node) }
+      }
+    }
+  } by {
+    paths_stay_inside(self, reached, start, node, chain.links)
+  }
+
+  reached
+}
+
+proof fn all_are_reached<Node: Key + Copy + Owned>(
+  edges: Edges<Node>,
+  found: [Node],
+  starts: [Node],
+  at: Int,
+) {
+  require 0 <= at < found.size
+  require every i, node in found {
+    starts.has(node) or any earlier in 0..i { edges.has(found[earlier], node) }
+  }
+
+  claim any start in starts { edges.reaches(start, found[at]) }
+  decreases at
+
+  reaches_itself(edges, found[at])
+  prove every earlier in 0..at {
+    if edges.has(found[earlier], found[at]) {
+      any start in starts { edges.reaches(start, found[at]) }
+    }
+  } by {
+    all_are_reached(edges, found, starts, earlier)
+    prove every start in starts {
+      every chain: Chain {
+        if edges.has_path(start, found[earlier], chain.links) { edges.reaches(start, found[at]) }
+      }
+    } by {
+      longer = Chain { links: max(chain.links, 0) + 1 }
+      path_goes_on(edges, start, found[earlier], found[at], max(chain.links, 0))
+      prove edges.has_path(start, found[at], longer.links)
+    }
+  }
+}
+
+pub proof fn reaches_itself<Node: Key + Copy + Owned>(edges: Edges<Node>, node: Node) {
+  claim edges.reaches(node, node)
+
+  chain = Chain { links: 0 }
+  prove edges.has_path(node, node, chain.links)
+}
+
+proof fn path_goes_on<Node: Key + Copy + Owned>(
+  edges: Edges<Node>,
+  from: Node,
+  via: Node,
+  to: Node,
+  links: Int,
+) {
+  require links >= 0, edges.has(via, to)
+  claim if edges.has_path(from, via, links) { edges.has_path(from, to, links + 1) }
+  decreases links
+
+  prove edges.has_path(to, to, 0)
+
+  if links > 0 {
+    prove every next: Node {
+      if edges.has_path(next, via, links - 1) { edges.has_path(next, to, links) }
+    } by {
+      path_goes_on(edges, next, via, to, links - 1)
+    }
+  }
+}
+
+proof fn paths_stay_inside<Node: Key + Copy + Owned>(
+  edges: Edges<Node>,
+  inside: Set<Node>,
+  from: Node,
+  to: Node,
+  links: Int,
+) {
+  require every node in inside {
+    every next: Node {
+      if edges.has(node, next) { inside.has(next) }
+    }
+  }
+
+  claim if inside.has(from) and edges.has_path(from, to, links) { inside.has(to) }
+  decreases links
+
+  if links > 0 {
+    prove every next: Node {
+      if inside.has(next) and edges.has_path(next, to, links - 1) { inside.has(to) }
+    } by {
+      paths_stay_inside(edges, inside, next, to, links - 1)
+    }
+  }
+}
+
+pub proof fn path_turns_round<Node: Key + Copy + Owned>(
+  edges: Edges<Node>,
+  reversed: Edges<Node>,
+  from: Node,
+  to: Node,
+  links: Int,
+) {
+  require every a: Node {
+    every b: Node { edges.has(a, b) == reversed.has(b, a) }
+  }
+
+  claim if edges.has_path(from, to, links) { reversed.has_path(to, from, links) }
+  decreases links
+
+  if links > 0 {
+    prove every next: Node {
+      if edges.has(from, next) and edges.has_path(next, to, links - 1) {
+        reversed.has_path(to, from, links)
+      }
+    } by {
+      path_turns_round(edges, reversed, next, to, links - 1)
+      path_goes_on(reversed, to, next, from, links - 1)
+    }
+  }
 }

@@ -1,7 +1,7 @@
 // Follows corrections forward, from an order to those that have taken its place.
-import ./edges { Edges }
+import ./edges { Chain, Edges }
 import ./order { Order, OrderId }
-import ./replay { is_disputed, is_voided, voids }
+import ./replay { is_disputed, is_voided, stands, voids }
 
 pub spec fn is_present(orders: [Order], id: OrderId) -> Bool {
   any order in orders { order.id() == id }
@@ -26,8 +26,6 @@ pub spec fn leads_to(orders: [Order], id: OrderId, target: OrderId, links: Int) 
   }
 }
 
-pub spec data Chain { links: Int }
-
 // Whether the first order is applied, and stands in the target's place.
 pub spec fn replaces(orders: [Order], id: OrderId, target: OrderId) -> Bool {
   is_applied(orders, id) and any chain: Chain {
@@ -42,19 +40,80 @@ pub spec fn means(orders: [Order], name: OrderId, id: OrderId) -> Bool {
     and every other: OrderId { other == id or not replaces(orders, other, name) }
 }
 
+spec fn lists_corrections(corrections: Edges<OrderId>, orders: [Order]) -> Bool {
+  every target: OrderId {
+    every id: OrderId {
+      corrections.has(target, id) == supersedes(orders, id, target)
+    }
+  }
+}
+
+// Whether these are the orders that are neither voided nor disputed, once each.
+pub spec fn are_applied(applied: [Order], orders: [Order]) -> Bool {
+  (every order in applied { stands(orders, order) })
+    and (every order in orders { not stands(orders, order) or applied.has(order) })
+    and every j in 0..applied.size {
+      every i in 0..j { applied[i].id() != applied[j].id() }
+    }
+}
+
+pub spec fn is_name_in(orders: [Order], name: OrderId) -> Bool {
+  any order in orders {
+    order.case_number == name.case_number and order.concurrent_with.has(name.number)
+  }
+}
+
+// Whether this is the index of the order that a name means, or none if it means none.
+pub spec fn is_meaning(meaning: Size?, orders: [Order], applied: [Order], name: OrderId) -> Bool {
+  at = meaning else return every id: OrderId { not means(orders, name, id) }
+  at < applied.size and means(orders, name, applied[at].id())
+}
+
 // Returns an edge from each superseded number to each order that supersedes it.
 fn corrections_in(orders: [Order]) -> Edges<OrderId> {
+  claim lists_corrections(result, orders)
+
   var corrections = Edges<OrderId>()
-  for order in orders {
-    for number in order.supersedes { corrections.add(order.peer(number), order.id()) }
+  for at, order in orders {
+    invariant lists_corrections(corrections, orders[..at])
+
+    add_correction(edit corrections, order)
   }
 
   corrections
 }
 
+fn add_correction(edit corrections: Edges<OrderId>, order: Order) {
+  claim every target: OrderId {
+    every id: OrderId {
+      corrections.has(target, id)
+        == ((old corrections).has(target, id) or (order.id() == id and voids(order, target)))
+    }
+  }
+
+  for at, number in order.supersedes {
+    invariant every target: OrderId {
+      every id: OrderId {
+        corrections.has(target, id)
+          == ((old corrections).has(target, id)
+            or (order.id() == id
+              and target.case_number == order.case_number
+              and order.supersedes[..at].has(target.number)))
+      }
+    }
+
+    corrections.add(order.peer(number), order.id())
+  }
+}
+
 // For each name in an applied order's "Concurrent with" line, returns the index in `applied` of the
 // order that it means. A name that means none is left out.
 pub fn find_meanings(orders: [Order], applied: [Order]) -> Map<OrderId, Size> {
+  proved require are_applied(applied, orders)
+  claim every name: OrderId {
+    if is_name_in(applied, name) { is_meaning(result.get(name), orders, applied, name) }
+  }
+
   names = names_in(applied)
   var meanings = Map<OrderId, Size>()
   if names.is_empty() { return meanings }
@@ -62,13 +121,25 @@ pub fn find_meanings(orders: [Order], applied: [Order]) -> Map<OrderId, Size> {
   corrections = corrections_in(orders)
   positions = positions_in(applied)
   for name in names {
-    if meaning_of(name, corrections, positions) is some(at) { meanings[name] = at }
+    invariant every done in names {
+      if _rest.has(done) {
+        not meanings.has(done)
+      } else {
+        is_meaning(meanings.get(done), orders, applied, done)
+      }
+    }
+
+    meaning = meaning_of(name, corrections, positions)
+    proof sole_heir_is_meant(corrections, positions, orders, applied, name, meaning)
+    if meaning is some(at) { meanings[name] = at }
   }
 
   meanings
 }
 
 fn names_in(orders: [Order]) -> Set<OrderId> {
+  claim every name: OrderId { result.has(name) == is_name_in(orders, name) }
+
   var names = Set<OrderId>()
   for order in orders {
     for number in order.concurrent_with { names.add(order.peer(number)) }
@@ -77,26 +148,154 @@ fn names_in(orders: [Order]) -> Set<OrderId> {
   names
 }
 
+spec fn lists_positions(positions: Map<OrderId, Size>, applied: [Order]) -> Bool {
+  (every id, at in positions { at < applied.size and applied[at].id() == id })
+    and every order in applied { positions.has(order.id()) }
+}
+
 fn positions_in(applied: [Order]) -> Map<OrderId, Size> {
+  claim lists_positions(result, applied)
+
   var positions = Map<OrderId, Size>()
   for at, order in applied { positions[order.id()] = at }
   positions
 }
 
+spec fn is_only_one_reached(
+  corrections: Edges<OrderId>,
+  positions: Map<OrderId, Size>,
+  name: OrderId,
+  id: OrderId,
+) -> Bool {
+  positions.has(id) and corrections.reaches(name, id) and every other: OrderId {
+    if positions.has(other) and corrections.reaches(name, other) { other == id }
+  }
+}
+
+spec fn is_sole_heir(
+  heir: Size?,
+  corrections: Edges<OrderId>,
+  positions: Map<OrderId, Size>,
+  name: OrderId,
+) -> Bool {
+  at = heir
+    else return every id: OrderId { not is_only_one_reached(corrections, positions, name, id) }
+  any id: OrderId {
+    positions.get(id) == at and is_only_one_reached(corrections, positions, name, id)
+  }
+}
+
 // Nothing supersedes an applied order, so its own number leads only to itself.
 fn meaning_of(name: OrderId, corrections: Edges<OrderId>, positions: Map<OrderId, Size>) -> Size? {
-  var meaning: Size? = none
-  for id in corrections.reached_from([name]) {
-    at = positions.get(id) else continue
-    if meaning is not none { return none }
-    meaning = at
+  claim is_sole_heir(result, corrections, positions, name)
+
+  var heir: OrderId? = none
+  reached = corrections.reached_from([name])
+  for id in reached {
+    invariant every done in reached {
+      (positions.has(done) and not _rest.has(done)) == (heir == done)
+    }
+
+    invariant if heir is some(found) { reached.has(found) }
+
+    if not positions.has(id) { continue }
+    if heir is not none { return none }
+    heir = id
   }
 
-  meaning
+  positions[try heir]
 }
 
 // Returns each order that gives credit, and each that corrections lead to from one that does.
 pub fn descended_from_credit(orders: [Order]) -> Set<OrderId> {
+  claim every id: OrderId {
+    if is_applied(orders, id) {
+      result.has(id) == any order in orders {
+        order.credit > 0 and (order.id() == id or replaces(orders, id, order.id()))
+      }
+    }
+  }
+
   credited = orders.filter_map(order => if order.credit > 0 { order.id() } else { none })
-  if credited.is_empty() { Set() } else { corrections_in(orders).reached_from(credited) }
+  if credited.is_empty() { return Set() }
+
+  corrections = corrections_in(orders)
+  prove every id: OrderId {
+    every target: OrderId {
+      if is_applied(orders, id) {
+        corrections.reaches(target, id) == (target == id or replaces(orders, id, target))
+      }
+    }
+  } by {
+    reaching_is_replacing(corrections, orders, target, id)
+  }
+
+  corrections.reached_from(credited)
+}
+
+proof fn paths_are_chains(
+  corrections: Edges<OrderId>,
+  orders: [Order],
+  target: OrderId,
+  id: OrderId,
+  links: Int,
+) {
+  require lists_corrections(corrections, orders)
+  claim corrections.has_path(target, id, links) == leads_to(orders, id, target, links)
+  decreases links
+
+  if links > 0 {
+    prove every next: OrderId {
+      corrections.has_path(next, id, links - 1) == leads_to(orders, id, next, links - 1)
+    } by {
+      paths_are_chains(corrections, orders, next, id, links - 1)
+    }
+  }
+}
+
+proof fn reaching_is_replacing(
+  corrections: Edges<OrderId>,
+  orders: [Order],
+  target: OrderId,
+  id: OrderId,
+) {
+  require lists_corrections(corrections, orders), is_applied(orders, id)
+  claim corrections.reaches(target, id) == (target == id or replaces(orders, id, target))
+
+  edges.reaches_itself(corrections, id)
+  prove every chain: Chain {
+    corrections.has_path(target, id, chain.links) == leads_to(orders, id, target, chain.links)
+  } by {
+    paths_are_chains(corrections, orders, target, id, chain.links)
+  }
+}
+
+proof fn sole_heir_is_meant(
+  corrections: Edges<OrderId>,
+  positions: Map<OrderId, Size>,
+  orders: [Order],
+  applied: [Order],
+  name: OrderId,
+  heir: Size?,
+) {
+  require lists_corrections(corrections, orders), lists_positions(positions, applied)
+  require are_applied(applied, orders), is_sole_heir(heir, corrections, positions, name)
+  claim is_meaning(heir, orders, applied, name)
+
+  prove every id: OrderId { positions.has(id) == is_applied(orders, id) }
+  prove every id: OrderId {
+    if is_applied(orders, id) {
+      corrections.reaches(name, id) == (name == id or replaces(orders, id, name))
+    }
+  } by {
+    reaching_is_replacing(corrections, orders, name, id)
+  }
+
+  prove every id: OrderId {
+    if replaces(orders, id, name) { is_voided(orders, name) }
+  }
+
+  prove every id: OrderId {
+    is_only_one_reached(corrections, positions, name, id) == means(orders, name, id)
+  }
 }

@@ -7,6 +7,9 @@ pub data Sentence { days: Int, start: Day, end: Day }
 
 // The number of days in a range on which any of the terms is served.
 spec fn days_served(terms: [Term], start: Int, end: Int) -> Int {
+  claim 0 <= result <= max(end - start, 0)
+  decreases end - start
+
   if end <= start { return 0 }
   days_served(terms, start, end - 1)
     + if any term in terms { is_served_on(term, end - 1) } { 1 } else { 0 }
@@ -37,8 +40,17 @@ pub fn add_up(terms: [Term]) -> Sentence? {
   spans = spans_served(terms)
   start = (try spans.first()).start
   var days = 0, end = start
-  for span in spans {
+  for at, span in spans {
+    invariant start <= end and days == days_served(terms, start, end)
+    invariant every i in 0..at { spans[i].end <= end }
+    invariant if at == 0 {
+      end == start
+    } else {
+      days > 0 and any i in 0..at { spans[i].end == end }
+    }
+
     if span.end <= end { continue }
+    proof span_adds_its_days(terms, start, end, max(span.start, end), span.end)
     days += span.end - max(span.start, end)
     end = span.end
   }
@@ -48,6 +60,16 @@ pub fn add_up(terms: [Term]) -> Sentence? {
 
 // A term that isn't served mustn't make the sentence seem to start sooner or end later.
 fn spans_served(terms: [Term]) -> List<Span> {
+  claim result.sorted((a, b) => a.start < b.start)
+  claim every span in result {
+    span.start < span.end
+      and any term in terms { term.start == span.start and term.release == span.end }
+  }
+
+  claim every term in terms {
+    if term.start < term.release { result.has(Span { start: term.start, end: term.release }) }
+  }
+
   var spans = List<Span>()
   for term in terms {
     if term.start < term.release { spans.push(Span { start: term.start, end: term.release }) }
@@ -55,4 +77,16 @@ fn spans_served(terms: [Term]) -> List<Span> {
 
   spans.sort_by(span => span.start)
   spans
+}
+
+// The count goes on from `end`, past days that aren't served and then through days that are.
+proof fn span_adds_its_days(terms: [Term], start: Int, end: Int, from: Int, to: Int) {
+  require start <= end <= from, end <= to
+  require from == end
+    or every term in terms { term.release <= max(term.start, end) or from <= term.start }
+  require any term in terms { term.start <= from and to <= term.release }
+  claim days_served(terms, start, to) == days_served(terms, start, end) + max(to - from, 0)
+  decreases to - end
+
+  if to > end { span_adds_its_days(terms, start, end, from, to - 1) }
 }
