@@ -54,32 +54,7 @@ proof fn only_members_matter(a: [Order], b: [Order]) {
   require every order in b { a.has(order) }
   claim every doubt: Doubt { is_true_of_orders(a, doubt) == is_true_of_orders(b, doubt) }
 
-  prove every id: OrderId {
-    every target: OrderId {
-      every chain: Chain {
-        leads_to(a, id, target, chain.links) == leads_to(b, id, target, chain.links)
-      }
-    }
-  } by {
-    same_chains(a, b, id, target, chain.links)
-  }
-
-  prove every id: OrderId { is_applied(a, id) == is_applied(b, id) }
-}
-
-proof fn same_chains(a: [Order], b: [Order], id: OrderId, target: OrderId, links: Int) {
-  require every order in a { b.has(order) }
-  require every order in b { a.has(order) }
-  claim leads_to(a, id, target, links) == leads_to(b, id, target, links)
-  decreases links
-
-  if links > 0 {
-    prove every order in a {
-      leads_to(a, id, order.id(), links - 1) == leads_to(b, id, order.id(), links - 1)
-    } by {
-      same_chains(a, b, id, order.id(), links - 1)
-    }
-  }
+  lineage.same_members_mean_the_same(a, b)
 }
 
 pub proof fn replacement_is_in_same_case(orders: [Order], target: OrderId) {
@@ -90,23 +65,8 @@ pub proof fn replacement_is_in_same_case(orders: [Order], target: OrderId) {
   }
 
   prove every id: OrderId {
-    every chain: Chain {
-      if leads_to(orders, id, target, chain.links) { id.case_number == target.case_number }
-    }
+    if replaces(orders, id, target) { id.case_number == target.case_number }
   } by {
-    chain_stays_in_case(orders, id, target, chain.links)
-  }
-}
-
-proof fn chain_stays_in_case(orders: [Order], id: OrderId, target: OrderId, links: Int) {
-  claim if leads_to(orders, id, target, links) { id.case_number == target.case_number }
-  decreases links
-
-  if links > 0 {
-    prove every order in orders {
-      if leads_to(orders, id, order.id(), links - 1) { id.case_number == order.case_number }
-    } by {
-      chain_stays_in_case(orders, id, order.id(), links - 1)
-    }
+    lineage.replacing_stays_in_case(orders, id, target)
   }
 }

@@ -158,7 +158,29 @@ proof fn paths_stay_inside<Node: Key + Copy + Owned>(
   }
 }
 
-pub proof fn path_turns_round<Node: Key + Copy + Owned>(
+pub proof fn reaching_turns_round<Node: Key + Copy + Owned>(
+  edges: Edges<Node>,
+  reversed: Edges<Node>,
+  from: Node,
+  to: Node,
+) {
+  require every a: Node {
+    every b: Node { edges.has(a, b) == reversed.has(b, a) }
+  }
+
+  claim edges.reaches(from, to) == reversed.reaches(to, from)
+
+  prove every chain: Chain {
+    edges.has_path(from, to, chain.links) == reversed.has_path(to, from, chain.links)
+  } by {
+    path_turns_round(edges, reversed, from, to, chain.links)
+
+    // The same goes the other way.
+    path_turns_round(reversed, edges, to, from, chain.links)
+  }
+}
+
+proof fn path_turns_round<Node: Key + Copy + Owned>(
   edges: Edges<Node>,
   reversed: Edges<Node>,
   from: Node,

@@ -299,3 +299,70 @@ proof fn sole_heir_is_meant(
     is_only_one_reached(corrections, positions, name, id) == means(orders, name, id)
   }
 }
+
+pub proof fn same_members_mean_the_same(a: [Order], b: [Order]) {
+  require every order in a { b.has(order) }
+  require every order in b { a.has(order) }
+  claim every id: OrderId { is_applied(a, id) == is_applied(b, id) }
+  claim every order: Order { stands(a, order) == stands(b, order) }
+  claim every id: OrderId {
+    every target: OrderId { replaces(a, id, target) == replaces(b, id, target) }
+  }
+
+  claim every name: OrderId {
+    every id: OrderId { means(a, name, id) == means(b, name, id) }
+  }
+
+  prove every id: OrderId {
+    every target: OrderId {
+      every chain: Chain {
+        leads_to(a, id, target, chain.links) == leads_to(b, id, target, chain.links)
+      }
+    }
+  } by {
+    same_chains(a, b, id, target, chain.links)
+  }
+
+  prove every id: OrderId { is_applied(a, id) == is_applied(b, id) }
+  prove every id: OrderId {
+    every target: OrderId { replaces(a, id, target) == replaces(b, id, target) }
+  }
+}
+
+proof fn same_chains(a: [Order], b: [Order], id: OrderId, target: OrderId, links: Int) {
+  require every order in a { b.has(order) }
+  require every order in b { a.has(order) }
+  claim leads_to(a, id, target, links) == leads_to(b, id, target, links)
+  decreases links
+
+  if links > 0 {
+    prove every order in a {
+      leads_to(a, id, order.id(), links - 1) == leads_to(b, id, order.id(), links - 1)
+    } by {
+      same_chains(a, b, id, order.id(), links - 1)
+    }
+  }
+}
+
+pub proof fn replacing_stays_in_case(orders: [Order], id: OrderId, target: OrderId) {
+  claim if replaces(orders, id, target) { id.case_number == target.case_number }
+
+  prove every chain: Chain {
+    if leads_to(orders, id, target, chain.links) { id.case_number == target.case_number }
+  } by {
+    chain_stays_in_case(orders, id, target, chain.links)
+  }
+}
+
+proof fn chain_stays_in_case(orders: [Order], id: OrderId, target: OrderId, links: Int) {
+  claim if leads_to(orders, id, target, links) { id.case_number == target.case_number }
+  decreases links
+
+  if links > 0 {
+    prove every order in orders {
+      if leads_to(orders, id, order.id(), links - 1) { id.case_number == order.case_number }
+    } by {
+      chain_stays_in_case(orders, id, order.id(), links - 1)
+    }
+  }
+}

@@ -1,0 +1,246 @@
+// Lemmas that tie the links between indexes to what the orders say.
+part of concurrency
+
+proof fn meant_is_named(
+  orders: [Order],
+  applied: [Order],
+  meanings: Map<OrderId, Size>,
+  order: Order,
+  at: Size,
+) {
+  require are_applied(applied, orders), applied.has(order)
+  require every name: OrderId {
+    if is_name_in(applied, name) { is_meaning(meanings.get(name), orders, applied, name) }
+  }
+
+  claim (any number in order.concurrent_with { meanings.get(order.peer(number)) == at })
+    == (at < applied.size and names(orders, order.id(), applied[at].id()))
+
+  prove every number in order.concurrent_with { is_name_in(applied, order.peer(number)) }
+  prove every number in order.concurrent_with {
+    (meanings.get(order.peer(number)) == at)
+      == (at < applied.size and means(orders, order.peer(number), applied[at].id()))
+  }
+
+  prove every other in orders { other.id() != order.id() or other == order }
+}
+
+proof fn named_is_applied_in_case(orders: [Order], id: OrderId, other: OrderId) {
+  claim if names(orders, id, other) {
+    is_applied(orders, other) and id.case_number == other.case_number
+  }
+
+  prove every name: OrderId {
+    if means(orders, name, other) { name.case_number == other.case_number }
+  } by {
+    lineage.replacing_stays_in_case(orders, other, name)
+  }
+}
+
+proof fn paths_follow_names(
+  links: Links,
+  orders: [Order],
+  applied: [Order],
+  from: Size,
+  to: Size,
+  count: Int,
+) {
+  require links.are_of(orders, applied), from < applied.size
+  claim links.named.has_path(from, to, count)
+    == (to < applied.size and follows(orders, applied[from].id(), applied[to].id(), count))
+  decreases count
+
+  if count > 0 {
+    prove every next: Size {
+      if next < applied.size {
+        links.named.has_path(next, to, count - 1)
+          == (to < applied.size
+            and follows(orders, applied[next].id(), applied[to].id(), count - 1))
+      }
+    } by {
+      paths_follow_names(links, orders, applied, next, to, count - 1)
+    }
+
+    prove every next in orders {
+      if names(orders, applied[from].id(), next.id())
+          and to < applied.size
+          and follows(orders, next.id(), applied[to].id(), count - 1) {
+        links.named.has_path(from, to, count)
+      }
+    } by {
+      named_is_applied_in_case(orders, applied[from].id(), next.id())
+      prove applied.has(next)
+      if applied.find(next) is some(index) and Size.of(index) is some(at) {
+        prove links.named.has(from, at)
+      }
+    }
+  }
+}
+
+proof fn names_stay_in_case(orders: [Order], id: OrderId, goal: OrderId, count: Int) {
+  claim if is_applied(orders, id) and follows(orders, id, goal, count) {
+    is_applied(orders, goal) and id.case_number == goal.case_number
+  }
+
+  decreases count
+
+  if count > 0 {
+    prove every next in orders {
+      if names(orders, id, next.id()) and follows(orders, next.id(), goal, count - 1) {
+        is_applied(orders, goal) and id.case_number == goal.case_number
+      }
+    } by {
+      named_is_applied_in_case(orders, id, next.id())
+      names_stay_in_case(orders, next.id(), goal, count - 1)
+    }
+  }
+}
+
+proof fn reaches_agree(links: Links, orders: [Order], applied: [Order], from: Size, to: Size) {
+  require links.are_of(orders, applied), from < applied.size
+  claim links.named.reaches(from, to)
+    == (to < applied.size and reaches(orders, applied[from].id(), applied[to].id()))
+
+  prove every chain: Chain {
+    links.named.has_path(from, to, chain.links)
+      == (to < applied.size and follows(orders, applied[from].id(), applied[to].id(), chain.links))
+  } by {
+    paths_follow_names(links, orders, applied, from, to, chain.links)
+  }
+}
+
+proof fn reaching_stays_in_case(orders: [Order], id: OrderId, goal: OrderId) {
+  require is_applied(orders, id)
+  claim if reaches(orders, id, goal) {
+    is_applied(orders, goal) and id.case_number == goal.case_number
+  }
+
+  prove every chain: Chain {
+    if follows(orders, id, goal, chain.links) {
+      is_applied(orders, goal) and id.case_number == goal.case_number
+    }
+  } by {
+    names_stay_in_case(orders, id, goal, chain.links)
+  }
+}
+
+pub proof fn joining_is_running_together(
+  links: Links,
+  orders: [Order],
+  applied: [Order],
+  a: Size,
+  b: Size,
+) {
+  require links.are_of(orders, applied), a < applied.size
+  claim links.join(a, b)
+    == (b < applied.size and run_together(orders, applied[a].id(), applied[b].id()))
+  claim if links.join(a, b) {
+    b < applied.size and applied[a].case_number == applied[b].case_number
+  }
+
+  prove every from: Size {
+    every to: Size {
+      if from < applied.size {
+        links.named.reaches(from, to)
+          == (to < applied.size and reaches(orders, applied[from].id(), applied[to].id()))
+      }
+    }
+  } by {
+    reaches_agree(links, orders, applied, from, to)
+  }
+
+  if b >= applied.size {
+    prove every to: Size {
+      if links.named.reaches(b, to) { to == b }
+    }
+
+    return
+  }
+
+  (first, second) = (applied[a].id(), applied[b].id())
+  prove every meeting: OrderId {
+    if reaches(orders, first, meeting) and reaches(orders, second, meeting) {
+      links.join(a, b) and first.case_number == second.case_number
+    }
+  } by {
+    reaching_stays_in_case(orders, first, meeting)
+    reaching_stays_in_case(orders, second, meeting)
+    prove any order in applied { order.id() == meeting }
+    if applied.find_where(order => order.id() == meeting) is some(index)
+        and Size.of(index) is some(at) {
+      prove links.named.reaches(a, at) and links.named.reaches(b, at)
+    }
+  }
+}
+
+pub proof fn traced_names_mean_an_order(
+  links: Links,
+  orders: [Order],
+  applied: [Order],
+  name: OrderId,
+) {
+  require links.are_of(orders, applied), is_name_in(applied, name)
+  claim links.is_traced(name) == any id: OrderId { means(orders, name, id) }
+}
+
+pub proof fn same_members_run_together(a: [Order], b: [Order]) {
+  require every order in a { b.has(order) }
+  require every order in b { a.has(order) }
+  claim every id: OrderId {
+    every other: OrderId { run_together(a, id, other) == run_together(b, id, other) }
+  }
+
+  same_names(a, b)
+  prove every id: OrderId {
+    every goal: OrderId {
+      every chain: Chain {
+        follows(a, id, goal, chain.links) == follows(b, id, goal, chain.links)
+      }
+    }
+  } by {
+    same_paths(a, b, id, goal, chain.links)
+  }
+
+  prove every id: OrderId {
+    every goal: OrderId { reaches(a, id, goal) == reaches(b, id, goal) }
+  }
+}
+
+pub proof fn same_members_have_same_links(links: Links, a: [Order], b: [Order], applied: [Order]) {
+  require every order in a { b.has(order) }
+  require every order in b { a.has(order) }
+  require links.are_of(a, applied)
+  claim links.are_of(b, applied)
+
+  lineage.same_members_mean_the_same(a, b)
+  same_names(a, b)
+}
+
+proof fn same_names(a: [Order], b: [Order]) {
+  require every order in a { b.has(order) }
+  require every order in b { a.has(order) }
+  claim every id: OrderId {
+    every other: OrderId { names(a, id, other) == names(b, id, other) }
+  }
+
+  lineage.same_members_mean_the_same(a, b)
+}
+
+proof fn same_paths(a: [Order], b: [Order], id: OrderId, goal: OrderId, count: Int) {
+  require every order in a { b.has(order) }
+  require every order in b { a.has(order) }
+  require every one: OrderId {
+    every other: OrderId { names(a, one, other) == names(b, one, other) }
+  }
+
+  claim follows(a, id, goal, count) == follows(b, id, goal, count)
+  decreases count
+
+  if count > 0 {
+    prove every next in a {
+      follows(a, next.id(), goal, count - 1) == follows(b, next.id(), goal, count - 1)
+    } by {
+      same_paths(a, b, next.id(), goal, count - 1)
+    }
+  }
+}
