@@ -1,14 +1,14 @@
 // Finds reasons for a person to check a case before relying on its sentence. They change no dates.
 part corrections, trace, chains, term_checks
 
-import ./concurrency { Links }
+import ./concurrency { Links, run_together }
 import ./edges { Chain }
 import ./ledger { Ledger, account_for, have_same_orders, is_ledger_of, orders_in }
-import ./lineage { is_applied, is_present, leads_to, replaces, supersedes }
+import ./lineage { is_applied, is_present, leads_to, means, replaces, supersedes }
 import ./mail { Message }
 import ./order { Order, OrderId }
 import ./replay {
-  Term, has_standing_orders, in_replay_order, is_disputed, is_voided, stands, voids,
+  Term, has_standing_orders, in_replay_order, is_disputed, is_voided, orders_of, stands, voids,
 }
 import ./subjects { KnownCases }
 
@@ -68,9 +68,21 @@ spec fn is_true_of_message(messages: [Message], orders: [Order], doubt: Doubt) -
   }
 }
 
+spec fn is_true_of_prose(messages: [Message], orders: [Order], doubt: Doubt) -> Bool {
+  doubt.reason is :unlabeled_terms(at)
+    and at < messages.size
+    and messages[at].has_unlabeled_terms
+    and messages[at].content is :order(order)
+    and order.case_number == doubt.case_number
+    and stands(orders, order)
+}
+
 // Whether what a doubt says is true of the mailbox, whose orders these are.
 pub spec fn is_warranted(messages: [Message], orders: [Order], doubt: Doubt) -> Bool {
-  is_true_of_message(messages, orders, doubt) or is_true_of_orders(orders, doubt)
+  is_true_of_message(messages, orders, doubt)
+    or is_true_of_orders(orders, doubt)
+    or is_true_of_terms(orders, doubt)
+    or is_true_of_prose(messages, orders, doubt)
 }
 
 spec fn has_fork(doubts: [Doubt], case_number: Text) -> Bool {
@@ -97,13 +109,35 @@ pub fn find(messages: [Message], accounts: Ledger) -> List<Doubt> {
 
   claim result.filter(doubt => doubt.is_about_orders())
     == check_corrections(in_replay_order(orders_in(messages)), accounts.terms, accounts.voided_by)
+      + check_terms(in_replay_order(orders_in(messages)), accounts.terms, accounts.links)
 
   proof only_members_matter(orders_in(messages), in_replay_order(orders_in(messages)))
   unread = unread_messages(messages, accounts)
   orders = in_replay_order(orders_in(messages))
+  proof concurrency.same_members_have_same_links(
+    accounts.links,
+    orders_in(messages),
+    orders,
+    orders_of(accounts.terms),
+  )
   about_corrections = check_corrections(orders, accounts.terms, accounts.voided_by)
   about_terms = check_terms(orders, accounts.terms, accounts.links)
-  unread + about_corrections + about_terms + unlabeled_terms(messages, accounts)
+  about_prose = unlabeled_terms(messages, accounts)
+  proof filter_keeps_the_middle(unread, about_corrections, about_terms, about_prose)
+  unread + about_corrections + about_terms + about_prose
+}
+
+proof fn filter_keeps_the_middle(a: [Doubt], b: [Doubt], c: [Doubt], d: [Doubt]) {
+  require every doubt in a { not doubt.is_about_orders() }
+  require every doubt in b { doubt.is_about_orders() }
+  require every doubt in c { doubt.is_about_orders() }
+  require every doubt in d { not doubt.is_about_orders() }
+  claim (a + b + c + d).filter(doubt => doubt.is_about_orders()) == b + c
+
+  prove a.filter(doubt => doubt.is_about_orders()).is_empty()
+  prove b.filter(doubt => doubt.is_about_orders()) == b
+  prove c.filter(doubt => doubt.is_about_orders()) == c
+  prove d.filter(doubt => doubt.is_about_orders()).is_empty()
 }
 
 // Whether it comes from the orders alone, and so names no message.
@@ -143,18 +177,19 @@ pub proof fn doubt_survives_reordering(
   claim if is_warranted(first, these, doubt) { is_in_doubt(second, those, doubt.case_number) }
 
   only_members_matter(these, those)
-  if doubt.reason is :unreadable(at) | :attachment(at)
+  lineage.same_members_mean_the_same(these, those)
+  if doubt.reason is :unreadable(at) | :attachment(at) | :unlabeled_terms(at)
       and at < first.size
       and second.find(first[at]) is some(index)
       and Size.of(index) is some(moved) {
-    reason: Reason = if doubt.reason is :unreadable(_) {
-      :unreadable(moved)
-    } else {
-      :attachment(moved)
+    reason: Reason = match doubt.reason {
+      :unreadable(_) => :unreadable(moved)
+      :attachment(_) => :attachment(moved)
+      else => :unlabeled_terms(moved)
     }
 
-    prove is_true_of_message(first, these, doubt)
-      == is_true_of_message(second, those, Doubt { case_number: doubt.case_number, reason })
+    prove is_warranted(first, these, doubt)
+      == is_warranted(second, those, Doubt { case_number: doubt.case_number, reason })
   }
 }
 
@@ -199,8 +234,24 @@ fn unread_messages(messages: [Message], accounts: Ledger) -> List<Doubt> {
 }
 
 fn unlabeled_terms(messages: [Message], accounts: Ledger) -> List<Doubt> {
+  proved require is_ledger_of(accounts, messages, orders_in(messages))
+  claim every doubt: Doubt {
+    result.has(doubt) == is_true_of_prose(messages, orders_in(messages), doubt)
+  }
+
   var doubts = List<Doubt>()
   for at, message in messages {
+    invariant every doubt: Doubt {
+      doubts.has(doubt)
+        == (doubt.reason is :unlabeled_terms(i)
+          and i < at
+          and is_true_of_prose(messages, orders_in(messages), doubt))
+    }
+
+    prove if message.content is :order(order) {
+      stands(orders_in(messages), order) == (accounts.outcomes[at] is :applied | :duplicate(_, _))
+    }
+
     if message.has_unlabeled_terms
         and accounts.outcomes[at] is :applied | :duplicate(_, _)
         and message.content is :order(order) {

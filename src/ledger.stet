@@ -65,11 +65,13 @@ pub spec fn is_ledger_of(ledger: Ledger, messages: [Message], orders: [Order]) -
     and (every at in 0..messages.size { is_accounted_for(messages, orders, ledger, at) })
     and (every id: OrderId { ledger.voided_by.has(id) == is_voided(orders, id) })
     and has_standing_orders(ledger.terms, orders)
+    and ledger.links.are_of(orders, replay.orders_of(ledger.terms))
 }
 
 pub fn account_for(messages: [Message]) -> Ledger {
   claim result.terms == replay.replay(orders_in(messages)).terms
   claim identical(result.voided_by, replay.replay(orders_in(messages)).voided_by)
+  claim identical(result.links, replay.replay(orders_in(messages)).links)
   claim is_ledger_of(result, messages, orders_in(messages))
 
   // Every term comes from a message that's counted as applied.

@@ -2,6 +2,7 @@
 // and ends.
 import ./calendar { Day }
 import ./concurrency { Links, run_together }
+import ./lineage { are_applied }
 import ./order { Order, OrderId }
 import ./schedule
 
@@ -88,6 +89,21 @@ pub spec fn starts_on_time(orders: [Order], terms: [Term]) -> Bool {
   }
 }
 
+// Whether no day counts toward two terms of one case, unless their orders run together.
+spec fn only_overlap_together(orders: [Order], terms: [Term]) -> Bool {
+  every j, b in terms {
+    every i, a in terms {
+      if i != j
+          and a.order.case_number == b.order.case_number
+          and max(a.start, b.start) < min(a.release, b.release) {
+        run_together(orders, a.order.id(), b.order.id())
+      }
+    }
+  }
+}
+
+pub spec fn orders_of(terms: [Term]) -> [Order] { terms.map(term => term.order) }
+
 pub fn replay(orders: [Order]) -> Replay {
   claim every id: OrderId { result.voided_by.has(id) == is_voided(orders, id) }
   claim every id, number in result.voided_by { is_first_voided_by(orders, id, number) }
@@ -107,30 +123,29 @@ pub fn replay(orders: [Order]) -> Replay {
 
   claim every term in result.terms { has_right_length(term) }
   claim starts_on_time(orders, result.terms)
-
-  // No day is counted toward two terms of one case, unless their orders run together.
-  claim every j, b in result.terms {
-    every i in 0..j {
-      a = result.terms[i]
-      if a.order.case_number == b.order.case_number
-          and max(a.start, b.start) < min(a.release, b.release) {
-        run_together(orders, a.order.id(), b.order.id())
-      }
-    }
-  }
+  claim result.links.are_of(orders, orders_of(result.terms))
+  claim only_overlap_together(orders, result.terms)
 
   sorted = in_replay_order(orders)
   voided_by = find_voided(sorted)
   disputed = find_disputed(sorted)
   standing = sorted.filter(order => not voided_by.has(order.id()) and not disputed.has(order.id()))
+  prove are_applied(standing, sorted)
   links = Links(sorted, standing)
-  Replay { terms: terms_of(standing, links), voided_by, disputed, links }
+  proof concurrency.same_members_have_same_links(links, sorted, orders, standing)
+  prove standing.strictly_sorted((a, b) => a < b)
+  proof sorted_orders_can_be_scheduled(orders, standing, links)
+  terms = terms_of(standing, links)
+  proof terms_start_on_time(orders, standing, links, schedule.find_starts(standing, links), terms)
+  proof only_partners_overlap(orders, terms)
+  prove orders_of(terms) == standing
+  Replay { terms, voided_by, disputed, links }
 }
 
 pub proof fn arrival_is_ignored(first: [Order], second: [Order]) {
   require every order in first { second.has(order) }
   require every order in second { first.has(order) }
-  claim identical(replay(first), replay(second))
+  claim if replay(first) returns these and replay(second) returns those { identical(these, those) }
 
   same_members_sorted(in_replay_order(first), in_replay_order(second), (a, b) => a < b)
 }
@@ -205,7 +220,21 @@ fn find_disputed(orders: [Order]) -> Set<OrderId> {
   disputed
 }
 
+spec fn are_terms_of(terms: [Term], applied: [Order], starts: Map<Size, Day>) -> Bool {
+  terms.size == applied.size and every at: Size {
+    if at < terms.size {
+      terms[at].order == applied[at]
+        and starts.get(at) == terms[at].start
+        and has_right_length(terms[at])
+    }
+  }
+}
+
 fn terms_of(applied: [Order], links: Links) -> List<Term> {
+  proved require schedule.can_be_scheduled(applied, links)
+  claim schedule.find_starts(applied, links) returns _
+  claim are_terms_of(result, applied, schedule.find_starts(applied, links))
+
   starts = schedule.find_starts(applied, links)
   List.filled_by(applied.size, at => {
     (order, start) = (applied[at], starts[at])
@@ -217,4 +246,73 @@ fn terms_of(applied: [Order], links: Links) -> List<Term> {
       concurrent_with: links.numbers_named(applied, at),
     }
   })
+}
+
+proof fn sorted_orders_can_be_scheduled(orders: [Order], applied: [Order], links: Links) {
+  require applied.strictly_sorted((a, b) => a < b), links.are_of(orders, applied)
+  claim schedule.can_be_scheduled(applied, links)
+
+  prove every a: Size {
+    every b: Size {
+      if a < applied.size and links.join(a, b) { schedule.in_same_case(applied, a, b) }
+    }
+  } by {
+    concurrency.joining_is_running_together(links, orders, applied, a, b)
+  }
+
+  prove every k in 0..applied.size {
+    every i in 0..k {
+      if applied[i].case_number == applied[k].case_number {
+        applied[i].effective <= applied[k].effective
+          and every j in i..k { applied[j].case_number == applied[k].case_number }
+      }
+    }
+  } by {
+    prove every j in i..k { applied[j].case_number == applied[k].case_number } by {
+      case_comes_together(applied[i], applied[j], applied[k])
+    }
+
+    case_comes_together(applied[i], applied[i], applied[k])
+  }
+}
+
+proof fn case_comes_together(a: Order, b: Order, c: Order) {
+  claim if (a == b or a < b) and b < c and a.case_number == c.case_number {
+    a.effective <= c.effective and b.case_number == c.case_number
+  }
+}
+
+proof fn terms_start_on_time(
+  orders: [Order],
+  applied: [Order],
+  links: Links,
+  starts: Map<Size, Day>,
+  terms: [Term],
+) {
+  require links.are_of(orders, applied), are_terms_of(terms, applied, starts), terms.size <= 1 << 48
+  require schedule.all_on_time(applied, links, starts)
+  claim starts_on_time(orders, terms)
+
+  prove every a: Size {
+    every b: Size {
+      if a < applied.size and b < applied.size {
+        links.join(a, b) == run_together(orders, applied[a].id(), applied[b].id())
+      }
+    }
+  } by {
+    concurrency.joining_is_running_together(links, orders, applied, a, b)
+  }
+
+  prove every at: Size {
+    every day: Int {
+      if at < terms.size {
+        is_held_up(orders, terms, at, day) == schedule.must_wait(applied, links, starts, at, day)
+      }
+    }
+  }
+}
+
+proof fn only_partners_overlap(orders: [Order], terms: [Term]) {
+  require starts_on_time(orders, terms)
+  claim only_overlap_together(orders, terms)
 }
