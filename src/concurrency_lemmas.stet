@@ -244,3 +244,14 @@ proof fn same_paths(a: [Order], b: [Order], id: OrderId, goal: OrderId, count: I
     }
   }
 }
+
+pub proof fn running_together_takes_a_name(orders: [Order], a: Order, b: Order) {
+  require stands(orders, a), stands(orders, b), a.id() != b.id()
+  claim if run_together(orders, a.id(), b.id()) {
+    not a.concurrent_with.is_empty() or not b.concurrent_with.is_empty()
+  }
+
+  prove every other in orders {
+    (other.id() != a.id() or other == a) and (other.id() != b.id() or other == b)
+  }
+}

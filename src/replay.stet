@@ -142,6 +142,26 @@ pub fn replay(orders: [Order]) -> Replay {
   Replay { terms, voided_by, disputed, links }
 }
 
+// Nobody's sentence is shortened by running two terms at once when neither order asks for it.
+pub proof fn plain_orders_never_overlap(orders: [Order], i: Size, j: Size) {
+  claim if replay(orders) returns replayed and i < j < replayed.terms.size {
+    (a, b) = (replayed.terms[i], replayed.terms[j])
+    if a.order.case_number == b.order.case_number
+        and a.order.concurrent_with.is_empty()
+        and b.order.concurrent_with.is_empty() {
+      min(a.release, b.release) <= max(a.start, b.start)
+    }
+  }
+
+  if replay(orders) returns replayed and i < j < replayed.terms.size {
+    concurrency.running_together_takes_a_name(
+      orders,
+      replayed.terms[i].order,
+      replayed.terms[j].order,
+    )
+  }
+}
+
 pub proof fn arrival_is_ignored(first: [Order], second: [Order]) {
   require every order in first { second.has(order) }
   require every order in second { first.has(order) }

@@ -29,6 +29,36 @@ pub spec fn is_total_of(total: Sentence?, terms: [Term]) -> Bool {
     }
 }
 
+spec fn never_overlap(terms: [Term]) -> Bool {
+  every j, b in terms {
+    every i in 0..j {
+      min(terms[i].release, b.release) <= max(terms[i].start, b.start)
+    }
+  }
+}
+
+// Nobody serves more days than all of their terms have, or fewer than any one has. If no terms
+// overlap, they serve them all.
+pub proof fn total_is_fair(sentence: Sentence, terms: [Term]) {
+  require is_total_of(sentence, terms)
+  claim every term in terms { term.release - term.start <= sentence.days }
+  claim sentence.days <= terms.sum(term => max(term.release - term.start, 0))
+  claim if never_overlap(terms) {
+    sentence.days == terms.sum(term => max(term.release - term.start, 0))
+  }
+
+  prove every term in terms { term.release - term.start <= sentence.days } by {
+    each_term_is_counted(terms, term, sentence.start, sentence.end)
+  }
+
+  days_are_shared_out(terms, sentence.start, sentence.end)
+  sum_same(
+    terms,
+    term => days_within(term, sentence.start, sentence.end),
+    term => max(term.release - term.start, 0),
+  )
+}
+
 type Span { start: Day, end: Day }
 
 pub fn add_up(terms: [Term]) -> Sentence? {
@@ -89,4 +119,50 @@ proof fn span_adds_its_days(terms: [Term], start: Int, end: Int, from: Int, to: 
   decreases to - end
 
   if to > end { span_adds_its_days(terms, start, end, from, to - 1) }
+}
+
+spec fn days_within(term: Term, start: Int, end: Int) -> Int {
+  max(min(term.release, end) - max(term.start, start), 0)
+}
+
+proof fn each_term_is_counted(terms: [Term], term: Term, start: Int, end: Int) {
+  require terms.has(term)
+  claim days_within(term, start, end) <= days_served(terms, start, end)
+  decreases end - start
+
+  if start < end { each_term_is_counted(terms, term, start, end - 1) }
+}
+
+proof fn days_are_shared_out(terms: [Term], start: Int, end: Int) {
+  claim days_served(terms, start, end) <= terms.sum(term => days_within(term, start, end))
+  claim if never_overlap(terms) {
+    days_served(terms, start, end) == terms.sum(term => days_within(term, start, end))
+  }
+
+  decreases terms.size
+
+  if terms.is_empty() {
+    no_terms_have_no_days(terms, start, end)
+  } else {
+    days_are_shared_out(terms[..terms.size - 1], start, end)
+    last_term_adds_its_days(terms, start, end)
+  }
+}
+
+proof fn no_terms_have_no_days(terms: [Term], start: Int, end: Int) {
+  require terms.is_empty()
+  claim days_served(terms, start, end) == 0
+}
+
+proof fn last_term_adds_its_days(terms: [Term], start: Int, end: Int) {
+  require not terms.is_empty()
+
+  spec most = days_served(terms[..terms.size - 1], start, end)
+    + days_within(terms[terms.size - 1], start, end)
+  claim days_served(terms, start, end) <= most
+  claim if never_overlap(terms) { days_served(terms, start, end) == most }
+
+  decreases end - start
+
+  if start < end { last_term_adds_its_days(terms, start, end - 1) }
 }
