@@ -32,11 +32,11 @@ The mailbox is an mbox file, or `-` for standard input. The sample gives this re
 
     5 messages: 3 applied, 1 superseded, 1 unreadable
 
-Messages are numbered from 1. A case's terms run one after another: each starts on its effective
-date, or when the one before it ends if that's later. There's no way to order concurrent terms. The
-end date is the first day not served. A `CHECK` line means that a person should look at the case
-before relying on its dates. An unreadable message is traced to its case by a `Case` line or by its
-subject. That doesn't always work, so read that section too.
+Messages are numbered from 1. Unless they're concurrent, a case's terms run one after another: each
+starts on its effective date, or when the one before it is released if that's later. The release,
+which is the end date if there's no credit, is the first day not served. A `CHECK` line means that a
+person should look at the case before relying on its dates. An unreadable message is traced to its
+case by a `Case` line or by its subject. That doesn't always work, so read that section too.
 
 | Exit code | Meaning |
 |-|-|
@@ -62,12 +62,48 @@ subject or text says something like "supersedes", "amends" or "corrected judgmen
 unreadable. So is one with a second line such as `Also supersedes: 2`. NOTES.md has the exact words,
 and the finer rules.
 
+## Concurrent terms and credit
+
+An order may have either of two more lines. A correction inherits neither, so it must repeat them.
+
+    Concurrent with: 1, 2
+    Credit: 120 days
+
+A term's release is its end less its credit, but never before its start. Spare credit isn't carried
+over. A case with credit has two more columns, and its headline counts each day served once:
+
+    Case CR-9: 245 days after credit, from 2026-01-01 to 2026-09-03
+      Start       End         Days  Credit  Release     Effective   Order
+      2026-01-01  2027-01-01   365     120  2026-09-03  2026-01-01  1 (message 4)
+      2026-01-01  2026-06-30   180     120  2026-03-02  2026-01-01  2 (message 5), concurrent with 1
+
+`Concurrent with` names orders of the same case. A superseded number means the applied order that
+replaces it, if there's exactly one. Two orders run together if following names leads from one to
+the other, or from both to one order. So naming 1 and 2 doesn't make those two run together.
+
+An order that's in effect starts as soon as every term being served runs together with it, even if
+an earlier order is still waiting. When several could start, the first by effective date and then
+by number does, and the rest are considered again that day.
+
+A case gets a `CHECK` line if a name can't be traced, an order has more credit than days, a
+correction drops credit, credit is given on terms that don't run together, or a message speaks of
+credit or concurrent terms with no line for it.
+
 ## Limits
 
 - A correction in other words than those in NOTES.md, or one that's marked only in HTML or in an
   attachment, isn't noticed. It's applied as a new order.
 - Prose isn't compared with a `Supersedes` line that names an order. If the line says 1 and the text
   says that order 2 is replaced too, order 2 is still served.
+- Only the words "credit", "concurrent" and "concurrently" are noticed, in a subject or in unquoted
+  plain text. Other words, such as "time served" or "at the same time", get no `CHECK` line.
+- Prose isn't compared with a `Credit` or `Concurrent with` line. The line is taken as it stands,
+  even if it says "none" and the text says otherwise.
+- Terms of different cases aren't combined. They don't wait for each other or share credit, and an
+  order can't name one in another case.
+- A case in which many thousands of orders all run together is slow: a chain of 5,000 takes about
+  5 seconds, and twice as many take four times as long. The same goes for thousands of names that
+  are each traced through thousands of corrections.
 - Prose and PDFs aren't searched for case numbers. In a subject, a number that's spelled another
   way, such as with a look-alike dash, isn't found.
 - Wording such as "until superseded" gets an order refused, even with `Supersedes: none`.
@@ -81,14 +117,19 @@ The proofs start at the messages as they were read, and stop at the findings tha
 into words. They hold for every mailbox, but don't rule out a crash, such as running out of memory.
 
 **Sentences**
-- The same set of orders gives the same terms and sentences, whatever order they arrived in.
+- The same set of orders gives the same starts, releases and sentences, whatever order they arrived
+  in.
 - An order gets exactly one term, however often it was sent, unless it's voided or a different
   order has its number. Then it gets none, and there are no other terms.
-- A term's end is its start plus its days.
-- A case's terms run by effective date and never overlap. Each starts as soon as its order is in
-  effect and the term before it has ended.
-- A case's sentence has the days of all of its terms and no others. It runs from the first day
-  served to the end of the last, which always leaves time to serve them all.
+- A term's end is its start plus its days. It's served for exactly its days less its own credit, or
+  for none if the credit is larger.
+- No day counts toward two terms of a case unless their orders run together, by the rule above. Two
+  orders that name nothing never share a day.
+- A term starts on the first day that its order is in effect and every term of its case that's
+  being served runs together with it. On that day, only those in earlier rows start before it.
+- A case's sentence counts each day served once, and runs from the first day served to the last
+  release of a term that's served. It's no shorter than any one term after credit, and no longer
+  than their sum, which it equals if none overlap.
 - Every case that has an order is listed once, even if none of its orders is applied.
 
 **Messages**
@@ -114,14 +155,17 @@ into words. They hold for every mailbox, but don't rule out a crash, such as run
 **Only tested**
 - Reading: splitting the mailbox into messages, failing if part of it can't be read, reading an
   order's text and subject, refusing one that seems to be a correction or to hold more than was
-  read, noticing an attached message, and finding the cases that its text or an unreadable one's
-  names. So a correction that's misread as a new order breaks none of the proofs.
+  read, noticing an attached message or words about credit or concurrency, and finding the cases
+  that its text or an unreadable one's names. So a correction that's misread as a new order breaks
+  none of the proofs.
 - That memory stays in proportion to the mailbox.
 - Converting dates to and from day numbers.
-- Wording: turning the findings into text, which includes the count of days between terms.
-- That ties go by order number, that no `CHECK` line is repeated, and that a wrong command exits
-  with 2.
+- Wording: turning the findings into text, which includes the count of days between terms, whether
+  credit is shown, and the list of concurrent orders at the end of a row.
+- That ties go by order number, that `CHECK` lines come in order and none is repeated, and that a
+  wrong command exits with 2.
 
-The tests compare the whole report with a day-by-day model, on generated mailboxes and on every way
-for four orders to supersede each other. They also run the built program on 200,000 orders, and on
-200,000 cases with 20,000 unreadable messages.
+The tests compare the whole report with a day-by-day model, on generated mailboxes, on generated
+cases of six orders with names and credit, and on every way for four orders to supersede each other.
+They also run the built program on 200,000 orders with and without credit and names, on 500 that
+all name each other, and on 200,000 cases with 20,000 unreadable messages.
