@@ -32,7 +32,6 @@ pub fn gather(terms: [Term], doubts_found: [Doubt]) -> List<Case> {
   numbers = sorted_once_each(terms_by_case.keys() + doubts_by_case.keys())
   prove every term in terms { numbers.has(term.order.case_number) }
   prove every doubt in doubts_found { numbers.has(doubt.case_number) }
-  prove every number in numbers { terms_by_case.has(number) or doubts_by_case.has(number) }
   var cases = List<Case>()
   for at, number in numbers {
     invariant cases.size == at and every i in 0..at { cases[i].number == numbers[i] }

@@ -91,10 +91,6 @@ pub fn Links.new(orders: [Order], applied: [Order]) -> Links {
     spec before = named
     for done, other in meant {
       invariant every a: Size {
-        every b: Size { named.has(a, b) == named_by.has(b, a) }
-      }
-
-      invariant every a: Size {
         every b: Size {
           named.has(a, b) == (before.has(a, b) or (a == at and meant[..done].has(b)))
         }
@@ -133,7 +129,6 @@ pub fn Links.partners(self, at: Size) -> Set<Size> {
 
   // This saves most orders two searches.
   if @named.leaving(at).is_empty() and @named_by.leaving(at).is_empty() {
-    proof edges.reaches_itself(@named, at)
     prove every other: Size {
       if @named.reaches(at, other) or @named_by.reaches(at, other) { other == at }
     }

@@ -15,14 +15,6 @@ proof fn meant_is_named(
 
   claim (any number in order.concurrent_with { meanings.get(order.peer(number)) == at })
     == (at < applied.size and names(orders, order.id(), applied[at].id()))
-
-  prove every number in order.concurrent_with { is_name_in(applied, order.peer(number)) }
-  prove every number in order.concurrent_with {
-    (meanings.get(order.peer(number)) == at)
-      == (at < applied.size and means(orders, order.peer(number), applied[at].id()))
-  }
-
-  prove every other in orders { other.id() != order.id() or other == order }
 }
 
 proof fn named_is_applied_in_case(orders: [Order], id: OrderId, other: OrderId) {
@@ -149,13 +141,7 @@ pub proof fn joining_is_running_together(
     reaches_agree(links, orders, applied, from, to)
   }
 
-  if b >= applied.size {
-    prove every to: Size {
-      if links.named.reaches(b, to) { to == b }
-    }
-
-    return
-  }
+  if b >= applied.size { return }
 
   (first, second) = (applied[a].id(), applied[b].id())
   prove every meeting: OrderId {
@@ -165,22 +151,7 @@ pub proof fn joining_is_running_together(
   } by {
     reaching_stays_in_case(orders, first, meeting)
     reaching_stays_in_case(orders, second, meeting)
-    prove any order in applied { order.id() == meeting }
-    if applied.find_where(order => order.id() == meeting) is some(index)
-        and Size.of(index) is some(at) {
-      prove links.named.reaches(a, at) and links.named.reaches(b, at)
-    }
   }
-}
-
-pub proof fn traced_names_mean_an_order(
-  links: Links,
-  orders: [Order],
-  applied: [Order],
-  name: OrderId,
-) {
-  require links.are_of(orders, applied), is_name_in(applied, name)
-  claim links.is_traced(name) == any id: OrderId { means(orders, name, id) }
 }
 
 pub proof fn same_members_run_together(a: [Order], b: [Order]) {
@@ -249,9 +220,5 @@ pub proof fn running_together_takes_a_name(orders: [Order], a: Order, b: Order) 
   require stands(orders, a), stands(orders, b), a.id() != b.id()
   claim if run_together(orders, a.id(), b.id()) {
     not a.concurrent_with.is_empty() or not b.concurrent_with.is_empty()
-  }
-
-  prove every other in orders {
-    (other.id() != a.id() or other == a) and (other.id() != b.id() or other == b)
   }
 }

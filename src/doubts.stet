@@ -135,9 +135,6 @@ proof fn filter_keeps_the_middle(a: [Doubt], b: [Doubt], c: [Doubt], d: [Doubt])
   claim (a + b + c + d).filter(doubt => doubt.is_about_orders()) == b + c
 
   prove a.filter(doubt => doubt.is_about_orders()).is_empty()
-  prove b.filter(doubt => doubt.is_about_orders()) == b
-  prove c.filter(doubt => doubt.is_about_orders()) == c
-  prove d.filter(doubt => doubt.is_about_orders()).is_empty()
 }
 
 // Whether it comes from the orders alone, and so names no message.
@@ -177,7 +174,6 @@ pub proof fn doubt_survives_reordering(
   claim if is_warranted(first, these, doubt) { is_in_doubt(second, those, doubt.case_number) }
 
   only_members_matter(these, those)
-  lineage.same_members_mean_the_same(these, those)
   if doubt.reason is :unreadable(at) | :attachment(at) | :unlabeled_terms(at)
       and at < first.size
       and second.find(first[at]) is some(index)

@@ -97,18 +97,13 @@ proof fn all_are_reached<Node: Key + Copy + Owned>(
         if edges.has_path(start, found[earlier], chain.links) { edges.reaches(start, found[at]) }
       }
     } by {
-      longer = Chain { links: max(chain.links, 0) + 1 }
       path_goes_on(edges, start, found[earlier], found[at], max(chain.links, 0))
-      prove edges.has_path(start, found[at], longer.links)
     }
   }
 }
 
-pub proof fn reaches_itself<Node: Key + Copy + Owned>(edges: Edges<Node>, node: Node) {
+proof fn reaches_itself<Node: Key + Copy + Owned>(edges: Edges<Node>, node: Node) {
   claim edges.reaches(node, node)
-
-  chain = Chain { links: 0 }
-  prove edges.has_path(node, node, chain.links)
 }
 
 proof fn path_goes_on<Node: Key + Copy + Owned>(
@@ -121,8 +116,6 @@ proof fn path_goes_on<Node: Key + Copy + Owned>(
   require links >= 0, edges.has(via, to)
   claim if edges.has_path(from, via, links) { edges.has_path(from, to, links + 1) }
   decreases links
-
-  prove edges.has_path(to, to, 0)
 
   if links > 0 {
     prove every next: Node {

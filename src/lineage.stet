@@ -262,7 +262,6 @@ proof fn reaching_is_replacing(
   require lists_corrections(corrections, orders), is_applied(orders, id)
   claim corrections.reaches(target, id) == (target == id or replaces(orders, id, target))
 
-  edges.reaches_itself(corrections, id)
   prove every chain: Chain {
     corrections.has_path(target, id, chain.links) == leads_to(orders, id, target, chain.links)
   } by {
@@ -294,10 +293,6 @@ proof fn sole_heir_is_meant(
   prove every id: OrderId {
     if replaces(orders, id, name) { is_voided(orders, name) }
   }
-
-  prove every id: OrderId {
-    is_only_one_reached(corrections, positions, name, id) == means(orders, name, id)
-  }
 }
 
 pub proof fn same_members_mean_the_same(a: [Order], b: [Order]) {
@@ -321,11 +316,6 @@ pub proof fn same_members_mean_the_same(a: [Order], b: [Order]) {
     }
   } by {
     same_chains(a, b, id, target, chain.links)
-  }
-
-  prove every id: OrderId { is_applied(a, id) == is_applied(b, id) }
-  prove every id: OrderId {
-    every target: OrderId { replaces(a, id, target) == replaces(b, id, target) }
   }
 }
 

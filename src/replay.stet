@@ -130,14 +130,11 @@ pub fn replay(orders: [Order]) -> Replay {
   voided_by = find_voided(sorted)
   disputed = find_disputed(sorted)
   standing = sorted.filter(order => not voided_by.has(order.id()) and not disputed.has(order.id()))
-  prove are_applied(standing, sorted)
   links = Links(sorted, standing)
   proof concurrency.same_members_have_same_links(links, sorted, orders, standing)
-  prove standing.strictly_sorted((a, b) => a < b)
   proof sorted_orders_can_be_scheduled(orders, standing, links)
   terms = terms_of(standing, links)
   proof terms_start_on_time(orders, standing, links, schedule.find_starts(standing, links), terms)
-  proof only_partners_overlap(orders, terms)
   prove orders_of(terms) == standing
   Replay { terms, voided_by, disputed, links }
 }
@@ -288,17 +285,7 @@ proof fn sorted_orders_can_be_scheduled(orders: [Order], applied: [Order], links
       }
     }
   } by {
-    prove every j in i..k { applied[j].case_number == applied[k].case_number } by {
-      case_comes_together(applied[i], applied[j], applied[k])
-    }
-
-    case_comes_together(applied[i], applied[i], applied[k])
-  }
-}
-
-proof fn case_comes_together(a: Order, b: Order, c: Order) {
-  claim if (a == b or a < b) and b < c and a.case_number == c.case_number {
-    a.effective <= c.effective and b.case_number == c.case_number
+    prove every j in i..k { applied[j].case_number == applied[k].case_number }
   }
 }
 
@@ -330,9 +317,4 @@ proof fn terms_start_on_time(
       }
     }
   }
-}
-
-proof fn only_partners_overlap(orders: [Order], terms: [Term]) {
-  require starts_on_time(orders, terms)
-  claim only_overlap_together(orders, terms)
 }

@@ -121,7 +121,6 @@ fn next_to_start(applied: [Order], starts: Map<Size, Day>, holds: Holds, first: 
 
   var next = first, soonest = holds.first_day(applied, first)
   for at, _ in holds.shorter {
-    invariant in_same_case(applied, next, first) and not starts.has(next)
     invariant soonest == holds.first_day(applied, next)
     invariant comes_by(soonest, next, holds.first_day(applied, first), first)
     invariant every done, _ in holds.shorter {

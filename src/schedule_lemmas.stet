@@ -57,13 +57,6 @@ proof fn new_case_is_not_held(
   require holds.longest == applied[first].effective, holds.shorter.is_empty()
   claim holds.are_right(applied, links, starts, applied[first].case_number)
   claim every at, _ in starts { at < first }
-
-  prove every at, _ in starts { at < first and not in_same_case(applied, at, first) }
-  prove every at: Size {
-    if in_same_case(applied, at, first) {
-      first <= at and holds.first_day(applied, at) == applied[at].effective
-    }
-  }
 }
 
 proof fn soonest_starts_on_time(
@@ -93,7 +86,6 @@ proof fn soonest_starts_on_time(
   claim holds.are_right(applied, links, after, applied[next].case_number)
 
   start = held.first_day(applied, next)
-  prove is_due(applied, links, before, next, start)
   prove every at, day in after { is_first_chance(applied, links, after, at, day) } by {
     start_stays_on_time(applied, links, before, after, next, start, at, day)
   }
@@ -159,7 +151,6 @@ proof fn start_stays_on_time(
   claim is_first_chance(applied, links, after, at, day)
 
   waits_for_one_more(applied, links, before, after, next, start, at)
-  prove is_first_chance(applied, links, before, at, day)
 }
 
 proof fn due_day_moves(
@@ -184,5 +175,6 @@ proof fn due_day_moves(
 
   claim is_due(applied, links, after, at, due)
 
+  // The order's turn came no sooner than this start, so the new term fills all of the added wait.
   waits_for_one_more(applied, links, before, after, next, start, at)
 }

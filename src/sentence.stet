@@ -52,11 +52,6 @@ pub proof fn total_is_fair(sentence: Sentence, terms: [Term]) {
   }
 
   days_are_shared_out(terms, sentence.start, sentence.end)
-  sum_same(
-    terms,
-    term => days_within(term, sentence.start, sentence.end),
-    term => max(term.release - term.start, 0),
-  )
 }
 
 type Span { start: Day, end: Day }
@@ -141,17 +136,10 @@ proof fn days_are_shared_out(terms: [Term], start: Int, end: Int) {
 
   decreases terms.size
 
-  if terms.is_empty() {
-    no_terms_have_no_days(terms, start, end)
-  } else {
+  if not terms.is_empty() {
     days_are_shared_out(terms[..terms.size - 1], start, end)
     last_term_adds_its_days(terms, start, end)
   }
-}
-
-proof fn no_terms_have_no_days(terms: [Term], start: Int, end: Int) {
-  require terms.is_empty()
-  claim days_served(terms, start, end) == 0
 }
 
 proof fn last_term_adds_its_days(terms: [Term], start: Int, end: Int) {

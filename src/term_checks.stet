@@ -43,15 +43,6 @@ fn check_terms(orders: [Order], terms: [Term], links: Links) -> List<Doubt> {
   excess = excess_credit(terms)
   dropped = dropped_credit(orders, terms)
   apart = credit_given_apart(terms, links)
-  prove every doubt: Doubt {
-    untraced.has(doubt) == (doubt.reason is :untraced(_, _) and is_true_of_terms(orders, doubt))
-  } by {
-    untraced_is_true(orders, terms, links, doubt)
-  }
-
-  prove every doubt: Doubt {
-    excess.has(doubt) == (doubt.reason is :excess_credit(_) and is_true_of_terms(orders, doubt))
-  }
 
   prove every doubt: Doubt {
     apart.has(doubt) == (doubt.reason is :credit_apart and is_true_of_terms(orders, doubt))
@@ -74,11 +65,7 @@ fn untraced_names(terms: [Term], links: Links) -> List<Doubt> {
   claim every doubt: Doubt { result.has(doubt) == is_untraced(terms, links, doubt) }
 
   var doubts = List<Doubt>()
-  for at, term in terms {
-    invariant every doubt: Doubt { doubts.has(doubt) == is_untraced(terms[..at], links, doubt) }
-
-    doubts.append(untraced_names_of(term.order, links))
-  }
+  for term in terms { doubts.append(untraced_names_of(term.order, links)) }
 
   doubts
 }
@@ -128,10 +115,6 @@ fn dropped_credit(orders: [Order], terms: [Term]) -> List<Doubt> {
   }
 
   once_credited = lineage.descended_from_credit(orders)
-  prove every term in terms {
-    drops_credit(orders, term.order)
-      == (term.order.credit == 0 and once_credited.has(term.order.id()))
-  }
 
   var doubts = List<Doubt>()
   for at, term in terms {
@@ -182,7 +165,6 @@ fn credit_given_apart(terms: [Term], links: Links) -> List<Doubt> {
           and has_credit_apart(terms, links, doubt.case_number))
     }
 
-    prove every at: Size { credited.has(at) == has_credit_at(terms, at, case_number) }
     if not links.all_run_together(credited) {
       doubts.push(Doubt { case_number, reason: :credit_apart })
     }
@@ -217,18 +199,6 @@ fn credited_by_case(terms: [Term]) -> Map<Text, Set<Size>> {
   credited
 }
 
-proof fn untraced_is_true(orders: [Order], terms: [Term], links: Links, doubt: Doubt) {
-  require has_standing_orders(terms, orders), links.are_of(orders, orders_of(terms))
-  claim is_untraced(terms, links, doubt)
-    == (doubt.reason is :untraced(_, _) and is_true_of_terms(orders, doubt))
-
-  if doubt.reason is :untraced(number, name) and any term in terms {
-    term.order.id() == doubt.order(number) and term.order.concurrent_with.has(name)
-  } {
-    concurrency.traced_names_mean_an_order(links, orders, orders_of(terms), doubt.order(name))
-  }
-}
-
 proof fn apart_is_true(orders: [Order], terms: [Term], links: Links, doubt: Doubt) {
   require has_standing_orders(terms, orders),
     links.are_of(orders, orders_of(terms)),
@@ -246,12 +216,6 @@ proof fn apart_is_true(orders: [Order], terms: [Term], links: Links, doubt: Doub
   } by {
     concurrency.joining_is_running_together(links, orders, orders_of(terms), a, b)
   }
-
-  prove every order in orders {
-    if stands(orders, order) {
-      any at: Size { at < terms.size and terms[at].order == order }
-    }
-  }
 }
 
 proof fn same_members_doubt_the_same_terms(a: [Order], b: [Order]) {
@@ -261,5 +225,4 @@ proof fn same_members_doubt_the_same_terms(a: [Order], b: [Order]) {
 
   lineage.same_members_mean_the_same(a, b)
   concurrency.same_members_run_together(a, b)
-  prove every order: Order { drops_credit(a, order) == drops_credit(b, order) }
 }
