@@ -126,7 +126,8 @@ into words. They hold for every mailbox, but don't rule out a crash, such as run
 - No day counts toward two terms of a case unless their orders run together, by the rule above. Two
   orders that name nothing never share a day.
 - A term starts on the first day that its order is in effect and every term of its case that's
-  being served runs together with it. On that day, only those in earlier rows start before it.
+  being served runs together with it. One that starts that same day only counts if its row is
+  above.
 - A case's sentence counts each day served once, and runs from the first day served to the last
   release of a term that's served. It's no shorter than any one term after credit, and no longer
   than their sum, which it equals if none overlap.
