@@ -1,7 +1,10 @@
 # Notes
 
 ## Open questions about the spec
-None.
+- An order that says "immediately" takes its date from "its first message". Is that the first one
+  sent? If it meant the first in the mailbox, a resent copy that arrived ahead of the original would
+  move the sentence, against rules 1, 10 and 13. So the earliest sent date is used, wherever its
+  message is. The two only differ when a copy is ahead of one with an earlier sent date.
 
 ## Rules that must always hold
 1. The same set of orders gives the same sentences, whatever order they arrived in.
@@ -20,6 +23,9 @@ None.
 12. Each term is served for exactly its days less its own credit, or for none if the credit is
     larger.
 13. The order in which messages arrive changes no start, release or headline.
+14. An effective date is never made up: it's written in the order, or is the sent date of a message
+    that holds that order.
+15. A date that's written in an order is never changed by when its message was sent.
 
 ## Other rules that a user would notice
 - If a correction is itself superseded, the order that it voided doesn't come back. To restore a
@@ -44,7 +50,15 @@ None.
 - A superseded number means the one applied order that replaces it, even if no readable order has
   that number. Any other number means the applied order that has it, or else none.
 - Of several corrections of an order, the report names the first by effective date, then by number.
-- Of several copies of an order, the first is applied and the rest are listed as superseded.
+- Of several copies of an order, the first in the mailbox is applied and the rest are listed as
+  superseded. So a row may name a message that was sent after the one that gave the order its date.
+- Messages that say "immediately", and agree on all other values, all take the earliest of their
+  sent dates. Those are compared as the report shows them, with no regard to times or zones. A
+  message that writes out a date takes no part in that: it's a copy if it writes that earliest date,
+  and otherwise a different order with the same number, even if it was sent first.
+- A message that says "immediately" and has no sent date that can be read is unreadable, even if a
+  copy has one. Any other reason to refuse it is given first. The sent date is the `Date` header's,
+  and never the `From ` line's.
 - Lines that a mail program wrapped as `format=flowed` are joined before they're read.
 - Labels ignore letter case. "Case number", "Order number", "Effective date" and "Supercedes" are
   accepted too. A label that appears twice makes the message unreadable.
@@ -83,8 +97,9 @@ None.
 - An order that only shares its number with a different one is readable for that rule, though it's
   listed as unreadable. Its case is known, and its subject names no other.
 - An attachment is a message if its type says so, or its name ends in `.eml` or `.msg`.
-- The subject and the sent date may be missing, and the date is only shown. The sender isn't
-  checked, and a message that's flagged as deleted is read like any other.
+- The subject may be missing. So may the sent date, which is only shown, unless the order says
+  "immediately". The sender isn't checked, and a message that's flagged as deleted is read like any
+  other.
 - A case gets a `CHECK` line if an unreadable message names it, one of its orders has a message
   attached, a message that's attached to another case's order names it, a correction names an order
   that wasn't found, two applied orders replace the same one, or an order is voided with no applied
