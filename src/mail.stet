@@ -13,7 +13,7 @@ import ./salvage { is_html, rough_text }
 import ./separators
 import ./wording
 
-// The date only helps a person to find the message. No rule depends on it.
+// The date helps a person to find the message, and dates an order that says "immediately".
 pub data Message {
   subject: Text = "",
   sent: time.Date? = none,
@@ -61,6 +61,7 @@ fn read_quoted_message(bytes: [u8]) -> Message {
 fn read_message(bytes: [u8]) -> Message {
   (root, flaws) = mime.parse(bytes, mime.Limits {})
   subject = root.headers.get_text("subject") else ""
+  sent = sent_date(root.headers)
   var has_unlabeled_terms = false
   content = {
     // In an export that stopped early, "Term: 365" may have become "Term: 36".
@@ -68,7 +69,7 @@ fn read_message(bytes: [u8]) -> Message {
     if flaws.first() is some(flaw) { fail Unreadable { reason: "it's damaged: {flaw}" } }
     text = plain_text(root)
     has_unlabeled_terms = wording.has_unlabeled_terms(text, subject)
-    Content.order(wording.read_order(text, subject))
+    Content.order(wording.read_order(text, subject, sent?.day_number()))
   } catch e {
     reason = match e {
       Unreadable(unreadable) => copy unreadable.reason
@@ -80,7 +81,7 @@ fn read_message(bytes: [u8]) -> Message {
 
   Message {
     subject,
-    sent: sent_date(root.headers),
+    sent,
     has_attached_message: root.attachments().any(salvage.is_message),
     has_unlabeled_terms,
     other_cases: other_cases(root, content),

@@ -1,6 +1,6 @@
 // Reads an order from the labeled lines in a message's text.
 import unicode
-import ./calendar
+import ./calendar { Day }
 import ./order { Order }
 import ./prose
 
@@ -33,6 +33,7 @@ pub type Problem =
   | supersedes_itself
   | unlabeled_correction
   | reworded_correction
+  | no_sent_date
 
 pub fn Problem.explain(self) -> Text {
   match self {
@@ -42,16 +43,18 @@ pub fn Problem.explain(self) -> Text {
     :supersedes_itself => "it supersedes its own order number"
     :unlabeled_correction => "it speaks of superseding, but no \"Supersedes:\" line names an order"
     :reworded_correction => "it seems to correct an order, but no \"Supersedes:\" line names one"
+    :no_sent_date => "it takes effect immediately, but has no sent date"
   }
 }
 
-// The subject can only get an order refused. No value is taken from it.
-pub fn read_order(text: Str, subject: Str = "") -> Order {
+// The subject can only get an order refused. No value is taken from it. `sent` is the day on which
+// the message was sent, which is what "immediately" means.
+pub fn read_order(text: Str, subject: Str = "", sent: Day? = none) -> Order {
   own = own_lines(text)
   lines = own.filter_map(labeled)
   case_number = identifier(required(lines, :case_number)) else fail Problem.invalid(:case_number)
   number = identifier(required(lines, :number)) else fail Problem.invalid(:number)
-  effective = calendar.parse(required(lines, :effective)) else fail Problem.invalid(:effective)
+  written = parse_effective(required(lines, :effective)) else fail Problem.invalid(:effective)
   days = parse_days(required(lines, :term)) else fail Problem.invalid(:term)
 
   // Reading a correction as a new order would add its term to the one that it's meant to replace.
@@ -72,6 +75,11 @@ pub fn read_order(text: Str, subject: Str = "") -> Order {
   }
 
   if not is_new and own.count(is_like_supersedes_line) > 1 { fail Problem.repeated(:supersedes) }
+
+  effective = match written {
+    :on(day) => day
+    :immediately => sent else fail Problem.no_sent_date
+  }
 
   Order { case_number, effective, number, days, supersedes, concurrent_with, credit }
 }
@@ -170,6 +178,13 @@ pub fn fits_identifier(c: Char) -> Bool {
 }
 
 fn is_alphanumeric(byte: u8) -> Bool { byte.is_letter() or byte.is_digit() }
+
+type Effective = on(Day) | immediately
+
+fn parse_effective(written: Str) -> Effective? {
+  if written.equals_no_case_ascii("immediately") { return :immediately }
+  :on(try calendar.parse(written))
+}
 
 // Reads "90" or "90 days".
 fn parse_days(written: Str) -> u32? {

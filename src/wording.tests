@@ -228,3 +228,39 @@ test "a labeled line or prose below a list isn't more of it" {
   expect read_order(text) == Order { ..expected, concurrent_with: ["1"], credit: 5 }
   expect read_order("{plain}Concurrent with:\nCredit: 5") == Order { ..expected, credit: 5 }
 }
+
+const immediate = plain.replace("1970-01-11", "immediately")
+
+test "\"immediately\" is the day that the message was sent, which changes no written date" (
+  date: time.Date,
+) {
+  sent = date.day_number()
+  word = each("immediately", "IMMEDIATELY", "\u{a0}ImMediately\t")
+  expect read_order(plain.replace("1970-01-11", word), sent: sent)
+    == Order { ..expected, effective: sent }
+  expect read_order("{plain}It takes effect {word}.\n> Effective: {word}", sent: sent) == expected
+}
+
+test "other words for it are refused, with a sent date or without" {
+  words =
+    each("forthwith", "immediate", "immediately.", "immediately upon arrest", "not immediately")
+  sent = each<Day?>(none, 5)
+  expect read_order(plain.replace("1970-01-11", words), sent: sent) fails Problem.invalid(
+    :effective
+  )
+  expect read_order("{plain}Effective: immediately", sent: sent) fails Problem.repeated(:effective)
+}
+
+test "any other fault is given before a missing sent date" {
+  expect read_order(immediate) fails Problem.no_sent_date
+  expect read_order(immediate.replace("90 days", "long")) fails Problem.invalid(:term)
+  (ending, problem) = each<(Str, Problem)>(
+    ("It supersedes 1.", :unlabeled_correction),
+    ("Supersedes: 2", :supersedes_itself),
+    ("Concurrent with: 1; 3", :invalid(:concurrent)),
+    ("Credit: some", :invalid(:credit)),
+    ("Amends: 1", :reworded_correction),
+    ("Supersedes: 1\nAlso supersedes: 3", :repeated(:supersedes)),
+  )
+  expect read_order("{immediate}{ending}") fails problem
+}
