@@ -6,6 +6,7 @@ import time
 import zone
 import extra/mbox
 import extra/mime
+import ./dating
 import ./flowed
 import ./mentions
 import ./order { Order }
@@ -20,6 +21,7 @@ pub data Message {
   has_attached_message: Bool = false,
   // it speaks of credit or concurrent terms, with no line for it
   has_unlabeled_terms: Bool = false,
+  is_immediate: Bool = false,    // its order says "immediately" in place of a date
   other_cases: List<Text> = [],  // those that an order's attached messages name, apart from its own
   content: Content,
 }
@@ -48,7 +50,7 @@ pub fn read_mailbox(source: fn() -> List<u8>? fails io.Error) -> List<Message> {
     messages.append(separators.messages_in(stored.bytes).map(read_quoted_message))
   }
 
-  messages
+  dating.date_copies(messages)
 }
 
 // Undoes the mailbox's quoting. A line with more than one ">" is a reply's quotation either way.
@@ -62,14 +64,16 @@ fn read_message(bytes: [u8]) -> Message {
   (root, flaws) = mime.parse(bytes, mime.Limits {})
   subject = root.headers.get_text("subject") else ""
   sent = sent_date(root.headers)
-  var has_unlabeled_terms = false
+  var has_unlabeled_terms = false, is_immediate = false
   content = {
     // In an export that stopped early, "Term: 365" may have become "Term: 36".
     if not bytes.ends_with("\n") { fail Unreadable { reason: "it's cut off" } }
     if flaws.first() is some(flaw) { fail Unreadable { reason: "it's damaged: {flaw}" } }
     text = plain_text(root)
     has_unlabeled_terms = wording.has_unlabeled_terms(text, subject)
-    Content.order(wording.read_order(text, subject, sent?.day_number()))
+    reading = wording.read(text, subject, sent?.day_number())
+    is_immediate = reading.is_immediate
+    Content.order(take reading.order)
   } catch e {
     reason = match e {
       Unreadable(unreadable) => copy unreadable.reason
@@ -84,6 +88,7 @@ fn read_message(bytes: [u8]) -> Message {
     sent,
     has_attached_message: root.attachments().any(salvage.is_message),
     has_unlabeled_terms,
+    is_immediate,
     other_cases: other_cases(root, content),
     content,
   }

@@ -645,3 +645,51 @@ test "\"immediately\" needs a sent date, and other wording is refused" with scen
     6 messages: 1 applied, 0 superseded, 5 unreadable
     """)
 }
+
+test "a copy of an immediate order is a copy whenever it was sent" with scenarios {
+  mailbox = sent_on("Mon, 02 Mar", immediate(1, 30))
+    + sent_on("Mon, 09 Mar", order(1, 30, "Immediately"))
+    + sent_on("Tue, 10 Mar", order(1, 30, "2026-03-02"))
+    + sent_on("Tue, 10 Mar", immediate(2, 30))
+  expect_report(mailbox, 0, """
+    SENTENCES
+
+    Case CR-7: 60 days, from 2026-03-02 to 2026-05-01
+      Start       End         Days  Effective   Order
+      2026-03-02  2026-04-01    30  2026-03-02  1 (message 1, sent 2026-03-02)
+      2026-04-01  2026-05-01    30  2026-03-10  2 (message 4, sent 2026-03-10)
+
+    SUPERSEDED
+
+    Message 2, sent 2026-03-09: Sentencing order
+      case CR-7, order 1 (30 days, effective 2026-03-02) is a copy of message 1
+
+    Message 3, sent 2026-03-10: Sentencing order
+      case CR-7, order 1 (30 days, effective 2026-03-02) is a copy of message 1
+
+    4 messages: 2 applied, 2 superseded, 0 unreadable
+    """)
+}
+
+test "a copy that arrives ahead of the original doesn't move the sentence" with scenarios {
+  mailbox = sent_on("Mon, 09 Mar", immediate(1, 30))
+    + sent_on("Mon, 02 Mar", immediate(1, 30))
+    + sent_on("Tue, 10 Mar", order(1, 30, "2026-03-02"))
+  expect_report(mailbox, 0, """
+    SENTENCES
+
+    Case CR-7: 30 days, from 2026-03-02 to 2026-04-01
+      Start       End         Days  Effective   Order
+      2026-03-02  2026-04-01    30  2026-03-02  1 (message 1, sent 2026-03-09)
+
+    SUPERSEDED
+
+    Message 2, sent 2026-03-02: Sentencing order
+      case CR-7, order 1 (30 days, effective 2026-03-02) is a copy of message 1
+
+    Message 3, sent 2026-03-10: Sentencing order
+      case CR-7, order 1 (30 days, effective 2026-03-02) is a copy of message 1
+
+    3 messages: 1 applied, 2 superseded, 0 unreadable
+    """)
+}

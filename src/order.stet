@@ -1,4 +1,5 @@
-// What a sentencing order says. Nothing here depends on how or when it arrived.
+// What a sentencing order says. Nothing here depends on how or when it arrived, though one that
+// says "immediately" is effective on the day that it was first sent.
 import ./calendar { Day }
 
 // Orders are replayed in the order of these fields: by case, then by effective date, and on the

@@ -47,9 +47,12 @@ pub fn Problem.explain(self) -> Text {
   }
 }
 
+// `is_immediate` means that the order says "immediately", and so has its message's sent date.
+pub data Reading { order: Order, is_immediate: Bool }
+
 // The subject can only get an order refused. No value is taken from it. `sent` is the day on which
 // the message was sent, which is what "immediately" means.
-pub fn read_order(text: Str, subject: Str = "", sent: Day? = none) -> Order {
+pub fn read(text: Str, subject: Str, sent: Day?) -> Reading {
   own = own_lines(text)
   lines = own.filter_map(labeled)
   case_number = identifier(required(lines, :case_number)) else fail Problem.invalid(:case_number)
@@ -81,7 +84,8 @@ pub fn read_order(text: Str, subject: Str = "", sent: Day? = none) -> Order {
     :immediately => sent else fail Problem.no_sent_date
   }
 
-  Order { case_number, effective, number, days, supersedes, concurrent_with, credit }
+  order = Order { case_number, effective, number, days, supersedes, concurrent_with, credit }
+  Reading { order, is_immediate: written is :immediately }
 }
 
 // Losing part of this list would make a term wait that the court meant to run at once.

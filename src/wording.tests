@@ -3,6 +3,10 @@ import time
 const plain = "Case: CR-7\nOrder: 2\nEffective: 1970-01-11\nTerm: 90 days\n"
 const expected = Order { case_number: "CR-7", effective: 10, number: "2", days: 90 }
 
+fn read_order(text: Str, subject: Str = "", sent: Day? = none) -> Order {
+  read(text, subject, sent).order
+}
+
 expect read_order(plain) == expected
 
 test "an order reads back as it was written" (
@@ -230,6 +234,8 @@ test "a labeled line or prose below a list isn't more of it" {
 }
 
 const immediate = plain.replace("1970-01-11", "immediately")
+
+expect read(immediate, "", 10).is_immediate and not read(plain, "", 10).is_immediate
 
 test "\"immediately\" is the day that the message was sent, which changes no written date" (
   date: time.Date,
