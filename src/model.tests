@@ -24,15 +24,18 @@ data Draft {
 
 // `forwarding` is an order with another message attached, and `html` is a case's unreadable one.
 // A `scan` names its case only in its subject. A `wordy` order speaks of credit in its prose.
+// Only two kinds have a sent date, and an `immediate` one says "immediately" in place of its date.
 type Letter =
   | plain(Draft)
+  | dated(Draft, sent: Offset)
+  | immediate(Draft, sent: Offset?)
   | wordy(Draft)
   | forwarding(Draft)
   | html(CaseNumber)
   | scan(CaseNumber)
   | chatter
 
-type Sent = new(Letter) | resent(earlier: u8)
+type Sent = new(Letter) | resent(earlier: u8) | resent_as_immediate(earlier: u8, sent: Offset)
 
 // The days from here cross February 29.
 fn date(offset: Int) -> Text {
@@ -47,6 +50,10 @@ fn letters_of(sent: [Sent]) -> List<Letter> {
       :resent(earlier) => if not letters.is_empty() {
         letters.push(letters[Int(earlier) % letters.size])
       }
+      :resent_as_immediate(earlier, day) => if not letters.is_empty()
+          and letters[Int(earlier) % letters.size].draft() is some(draft) {
+        letters.push(:immediate(draft, day))
+      }
     }
   }
 
@@ -57,8 +64,15 @@ fn mailbox(letters: [Letter]) -> Text {
   var text = ""
   for letter in letters {
     text.add("From court@example.org Mon Mar  2 09:00:00 2026\nSubject: {letter.subject()}\n")
+    if letter.sent() is some(day) {
+      text.add(
+        "Date: {if day < 10 { "{20 + day} Feb" } else { "{day - 9} Mar" }} 2028 23:30 -0500\n"
+      )
+    }
+
     text.add(match letter {
-      :plain(draft) => "\n{body(draft)}"
+      :plain(draft) | :dated(draft, _) => "\n{body(draft)}"
+      :immediate(draft, _) => "\n{body(draft).replace(date(draft.effective), "immediately")}"
       :wordy(draft) => "\n{body(draft)}Give credit.\n\n"
       :forwarding(draft) => "Content-Type: multipart/mixed; boundary=b\n\n--b\n\n{body(draft)}"
         + "--b\nContent-Type: message/rfc822\n\nTo: clerk\n\nHello\n--b--\n\n"
@@ -70,12 +84,24 @@ fn mailbox(letters: [Letter]) -> Text {
   text
 }
 
+fn Letter.sent(self) -> Offset? {
+  match self {
+    :dated(_, day) => day
+    :immediate(_, day) => day
+    else => none
+  }
+}
+
+fn position(letters: [Letter], at: Int) -> Text {
+  if letters[at].sent() is some(day) { "{at + 1}, sent {date(day)}" } else { "{at + 1}" }
+}
+
 // An order's subject names the other case, which must make no difference if the order is readable.
 fn Letter.case_in_subject(self) -> Int? {
   match self {
-    :plain(draft) => 3 - draft.case_number
+    :plain(draft) | :immediate(draft, _) => 3 - draft.case_number
     :html(case_number) | :scan(case_number) => case_number
-    :wordy(_) | :forwarding(_) | :chatter => none
+    :dated(_, _) | :wordy(_) | :forwarding(_) | :chatter => none
   }
 }
 
@@ -96,10 +122,38 @@ fn list_line(label: Str, numbers: [Number]) -> Text {
   if numbers.is_empty() { "" } else { "{label}: {numbers.map(number => "{number}").join(", ")}\n" }
 }
 
+fn Letter.draft(self) -> Draft? {
+  match self {
+    :plain(draft) | :wordy(draft) | :forwarding(draft) => draft
+    :dated(draft, _) | :immediate(draft, _) => draft
+    :html(_) | :scan(_) | :chatter => none
+  }
+}
+
+// Gives each letter that says "immediately" the first day on which its order was sent that way.
+fn with_dates(letters: [Letter]) -> List<Letter> {
+  letters.map(letter => {
+    :immediate(draft, some(sent)) = letter else return copy letter
+    for day in 0..sent {
+      is_sent_then = letters.any(other => {
+        other is :immediate(its, some(its_day))
+          and its_day == day
+          and Letter.plain(Draft { ..its, effective: draft.effective }).order() == letter.order()
+      })
+
+      if is_sent_then {
+        return Letter.immediate(Draft { ..draft, effective: day }, sent)
+      }
+    }
+
+    Letter.immediate(Draft { ..draft, effective: sent }, sent)
+  })
+}
+
 // Returns the order that a letter holds, if it can be read.
 fn Letter.order(self) -> Draft? {
-  (:plain(draft) | :wordy(draft) | :forwarding(draft)) = self else return none
-  if draft.supersedes.has(draft.number) { return none }
+  draft = try @draft()
+  if draft.supersedes.has(draft.number) or self is :immediate(_, none) { return none }
   Draft {
     ..draft,
     supersedes: Set.of(draft.supersedes).keys().sorted(),
@@ -111,11 +165,7 @@ fn Letter.order(self) -> Draft? {
 fn Draft.days_credited(self) -> Offset { @credit else 0 }
 
 fn Letter.case_number(self) -> Int? {
-  match self {
-    :plain(draft) | :wordy(draft) | :forwarding(draft) => draft.case_number
-    :html(case_number) => case_number
-    :scan(_) | :chatter => none
-  }
+  if self is :html(case_number) { case_number } else { @draft()?.case_number }
 }
 
 fn Draft.rank(self) -> (Int, Text) { (@effective, "{@number}") }
@@ -130,6 +180,10 @@ type Fate = applied | superseded | unreadable
 fn fate(letters: [Letter], at: Int) -> (Fate, Text) {
   if letters[at] is :scan(_) | :chatter { return (:unreadable, "it has no \"Case:\" line") }
   if letters[at] is :html(_) { return (:unreadable, "it has no plain-text body") }
+  if letters[at] is :immediate(draft, none) and not draft.supersedes.has(draft.number) {
+    return (:unreadable, "it takes effect immediately, but has no sent date")
+  }
+
   order = letters[at].order() else return (:unreadable, "it supersedes its own order number")
   it = "case {order.case_number}, order {order.number} "
     + "({order.days.with_noun("day", "days")}, effective {date(order.effective)})"
@@ -148,13 +202,13 @@ fn fate(letters: [Letter], at: Int) -> (Fate, Text) {
 }
 
 // Returns a case's applied orders and their positions, in the order in which they're served.
-fn applied_in(letters: [Letter], case_number: Int) -> List<(Draft, Int)> {
-  var applied = List<(Draft, Int)>()
+fn applied_in(letters: [Letter], case_number: Int) -> List<(Draft, Text)> {
+  var applied = List<(Draft, Text)>()
   for at, letter in letters {
     if letter.order() is some(order)
         and order.case_number == case_number
         and fate(letters, at).0 is :applied {
-      applied.push((order, at + 1))
+      applied.push((order, position(letters, at)))
     }
   }
 
@@ -214,7 +268,7 @@ fn serve(applied: [Draft], peers: [Draft]) -> (Map<Int, Int>, Map<Int, Int>, Lis
 }
 
 // Returns a case's headline and its table.
-fn expected_sentence(listed: [(Draft, Int)], peers: [Draft]) -> (Text, List<Text>) {
+fn expected_sentence(listed: [(Draft, Text)], peers: [Draft]) -> (Text, List<Text>) {
   if listed.is_empty() { return ("no order is applied", []) }
 
   applied = listed.map(((order, _)) => copy order)
@@ -223,13 +277,13 @@ fn expected_sentence(listed: [(Draft, Int)], peers: [Draft]) -> (Text, List<Text
   var rows: List<Text> = [
     "Start End Days {if has_credit { "Credit Release " } else { "" }}Effective Order",
   ]
-  for at, (order, position) in listed {
+  for at, (order, message) in listed {
     meant = Set.of(order.concurrent_with.filter_map(name => meaning(name, applied, peers)))
     others = meant.keys().filter(number => number != order.number).map(number => "{number}")
     rows.push(
       "{date(starts[at])} {date(starts[at] + order.days)} {order.days} "
         + (if has_credit { "{order.days_credited()} {date(releases[at])} " } else { "" })
-        + "{date(order.effective)} {order.number} (message {position})"
+        + "{date(order.effective)} {order.number} (message {message})"
         + (if others.is_empty() { "" } else { ", concurrent with {others.sorted().join(", ")}" })
     )
   }
@@ -367,7 +421,7 @@ fn expected_lines(letters: [Letter]) -> List<Text> {
     if fates.any(((other, _)) => other == kind) { lines.push(kind.name.upper_ascii()) }
     for at, (other, why) in fates {
       if other == kind {
-        lines.append(["Message {at + 1}: {letters[at].subject()}", why])
+        lines.append(["Message {position(letters, at)}: {letters[at].subject()}", why])
       }
     }
   }
@@ -392,8 +446,9 @@ fn printed_checks(lines: [Text], case_number: Int) -> List<Text> {
   rest[..rest.find_where(line => not line.starts_with("CHECK")) else rest.size].sorted()
 }
 
-fn compare_with_model(letters: [Letter]) {
-  written = run(letters)
+fn compare_with_model(as_sent: [Letter]) {
+  written = run(as_sent)
+  letters = with_dates(as_sent)
   lines = printed_lines(written.text)
   expect lines.filter(line => not line.starts_with("CHECK")) == expected_lines(letters)
 
@@ -446,6 +501,30 @@ test "so do six orders of one case, with any names and credit" (seed: u32) {
     }
 
     compare_with_model(letters)
+  }
+}
+
+// Generated mailboxes seldom have one order in several forms. Here there are just two orders.
+test "so do copies that are sent on any day, with \"immediately\" or a date" (seed: u32) {
+  var rng = random.new(seed)
+  for _ in 0..20 {
+    compare_with_model(List.filled_by(2 + rng.below(5), _ => {
+      draft = Draft {
+        case_number: 1,
+        number: 7 + rng.below(2),
+        effective: 8 + rng.below(2),
+        days: if rng.below(10) == 0 { 4 } else { 5 },
+        supersedes: if rng.below(10) == 0 { [7] } else { [] },
+        credit: if rng.below(2) == 0 { 0 } else { none },
+      }
+
+      sent = Offset(8 + rng.below(4))
+      match rng.below(8) {
+        0 => Letter.dated(draft, sent)
+        1 => Letter.immediate(draft, none)
+        else => Letter.immediate(draft, sent)
+      }
+    }))
   }
 }
 

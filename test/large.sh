@@ -86,6 +86,28 @@ concurrent_mailbox 200000 1 'i - i % 2' i | "$PROGRAM" - > out || code=$?
 expect_line 'Case 1: 9,000,000 days after credit, from 2000-01-01 to 26641-03-01'
 expect_line "  CHECK: credit is given on terms that don't run together"
 
+# Writes 200,000 orders that say "immediately", whose case and number are the given awk expressions
+# of i. They arrive newest first, and each is sent on the first day of the year 2000 + i % 4.
+immediate_mailbox() {
+  awk "BEGIN {
+    for (i = 199999; i >= 0; i--) {
+      print \"From court@example.org Mon Mar  2 09:00:00 2026\nSubject: Order\"
+      print \"Date: 1 Jan \" (2000 + i % 4) \" 09:00:00 -0500\n\"
+      print \"Case: \" ($1) \"\nOrder: \" ($2) \"\nEffective: immediately\nTerm: 1 day\n\"
+    }
+  }"
+}
+
+# Many cases, each with one order.
+immediate_mailbox i 1 | "$PROGRAM" - > out
+expect_line 'Case 199999: 1 day, from 2003-01-01 to 2003-01-02'
+expect_line '200,000 messages: 200,000 applied, 0 superseded, 0 unreadable'
+
+# One order, and its copies.
+immediate_mailbox 1 1 | "$PROGRAM" - > out
+expect_line 'Case 1: 1 day, from 2000-01-01 to 2000-01-02'
+expect_line '200,000 messages: 1 applied, 199,999 superseded, 0 unreadable'
+
 # An order with an attachment of 300 MB.
 {
   printf 'From court@example.org Mon Mar  2 09:00:00 2026\n'
