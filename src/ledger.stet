@@ -107,7 +107,8 @@ spec fn has_orders_of(messages: [Message], others: [Message]) -> Bool {
   }
 }
 
-// Neither the order of the messages, nor their headers, nor what else is in the mailbox matters.
+// Once orders have their dates, neither the order of the messages, nor their headers, nor what else
+// is in the mailbox matters.
 pub proof fn same_orders_give_same_terms(first: [Message], second: [Message]) {
   require have_same_orders(first, second)
   claim account_for(first).terms == account_for(second).terms

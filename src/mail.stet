@@ -30,12 +30,32 @@ pub data Message {
 // subject can't be told until the whole mailbox has been read.
 pub type Content = order(Order) | unreadable(reason: Text, case_numbers: List<Text>)
 
+// Whether a message holds an order that's effective on the day that the message was sent.
+pub spec fn is_effective_as_sent(message: Message) -> Bool {
+  message.content is :order(order)
+    and message.sent is some(date)
+    and order.effective == date.day_number()
+}
+
 type Unreadable { reason: Text }
 
 const byte_order_mark = "\u{feff}"
 
 // Returns every message, in the mailbox's order. `source` gives the next piece of the file.
 pub fn read_mailbox(source: fn() -> List<u8>? fails io.Error) -> List<Message> {
+  claim if succeeds { dating.date_copies returned result }
+
+  // An order that says "immediately" has the sent date of a message that holds it.
+  claim if succeeds {
+    every message in result {
+      if message.is_immediate {
+        any first in result {
+          first.content == message.content and is_effective_as_sent(first)
+        }
+      }
+    }
+  }
+
   var input = streams.Buffer.new()
   _ = input.fill(byte_order_mark.size, () => source())
   if input.buffered().starts_with(byte_order_mark) { input.skip(byte_order_mark.size) }
@@ -47,6 +67,10 @@ pub fn read_mailbox(source: fn() -> List<u8>? fails io.Error) -> List<Message> {
   reader.trusts_content_length = false
   reader.keeps_quoting = true
   while reader.next(() => input.next(() => source())) is some(stored) {
+    invariant every message in messages {
+      not message.is_immediate or is_effective_as_sent(message)
+    }
+
     messages.append(separators.messages_in(stored.bytes).map(read_quoted_message))
   }
 
@@ -55,12 +79,21 @@ pub fn read_mailbox(source: fn() -> List<u8>? fails io.Error) -> List<Message> {
 
 // Undoes the mailbox's quoting. A line with more than one ">" is a reply's quotation either way.
 fn read_quoted_message(bytes: [u8]) -> Message {
+  claim if result.is_immediate { is_effective_as_sent(result) }
+
   // This saves copying a large message for nothing.
   if not bytes.contains("\n>From ") { return read_message(bytes) }
   read_message(bytes.replace("\n>From ", "\nFrom "))
 }
 
 fn read_message(bytes: [u8]) -> Message {
+  claim if result.is_immediate { is_effective_as_sent(result) }
+  claim if result.content is :order(order) {
+    any wording.read(_, _, _) returned reading {
+      reading.order == order and reading.is_immediate == result.is_immediate
+    }
+  }
+
   (root, flaws) = mime.parse(bytes, mime.Limits {})
   subject = root.headers.get_text("subject") else ""
   sent = sent_date(root.headers)

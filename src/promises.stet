@@ -1,5 +1,6 @@
 // What an officer relies on, from the mailbox straight to the findings.
 import ./cases { Case }
+import ./dating { date_copies }
 import ./doubts { Doubt, is_in_doubt, is_replaced, is_warranted }
 import ./findings { examine }
 import ./ledger { have_same_orders, orders_in }
@@ -97,6 +98,26 @@ pub proof fn same_messages_check_same_cases(first: [Message], second: [Message],
 
 spec fn is_checked(cases: [Case], number: Text) -> Bool {
   any case in cases { case.number == number and not case.doubts.is_empty() }
+}
+
+// The claims above start once copies share a date. This one starts before they're given it.
+pub proof fn arrival_moves_no_immediate_order(first: [Message], second: [Message], number: Text) {
+  require every message in first { second.has(message) }
+  require every message in second { first.has(message) }
+  claim if examine(date_copies(first)) returns these
+      and examine(date_copies(second)) returns those {
+    is_checked(these.cases, number) == is_checked(those.cases, number)
+      and every case in these.cases {
+        case.terms.is_empty() or has_same_sentence(those.cases, case)
+      }
+  }
+
+  dating.arrival_is_ignored(first, second)
+  dating.arrival_is_ignored(second, first)
+  if date_copies(first) returns these and date_copies(second) returns those {
+    same_orders_give_same_sentences(these, those)
+    same_messages_check_same_cases(these, those, number)
+  }
 }
 
 // If nobody is told to look, then every message is an order that's being served, or that an order

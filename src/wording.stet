@@ -53,6 +53,14 @@ pub data Reading { order: Order, is_immediate: Bool }
 // The subject can only get an order refused. No value is taken from it. `sent` is the day on which
 // the message was sent, which is what "immediately" means.
 pub fn read(text: Str, subject: Str, sent: Day?) -> Reading {
+  // The date is the one on the Effective line, or the sent date if that line says "immediately".
+  claim if succeeds {
+    own_lines(text).filter_map(labeled).first_where(line => line.field == :effective) is some(line)
+      and result.is_immediate == line.value.equals_no_case_ascii("immediately")
+      and result.order.effective
+        == if result.is_immediate { sent } else { calendar.parse(line.value) }
+  }
+
   own = own_lines(text)
   lines = own.filter_map(labeled)
   case_number = identifier(required(lines, :case_number)) else fail Problem.invalid(:case_number)
@@ -86,6 +94,12 @@ pub fn read(text: Str, subject: Str, sent: Day?) -> Reading {
 
   order = Order { case_number, effective, number, days, supersedes, concurrent_with, credit }
   Reading { order, is_immediate: written is :immediately }
+}
+
+pub proof fn sending_changes_no_written_date(text: Str, subject: Str, first: Day?, second: Day?) {
+  claim if read(text, subject, first) returns this and read(text, subject, second) returns that {
+    this.is_immediate or this.order.effective == that.order.effective
+  }
 }
 
 // Losing part of this list would make a term wait that the court meant to run at once.
