@@ -62,6 +62,20 @@ subject or text says something like "supersedes", "amends" or "corrected judgmen
 unreadable. So is one with a second line such as `Also supersedes: 2`. NOTES.md has the exact words,
 and the finer rules.
 
+## Orders that take effect immediately
+
+    Effective: immediately
+
+The word, alone and in any letter case, means the day on which the message was sent, on the sender's
+own calendar. The order is then treated as if that date had been written, and the report shows the
+date. With no sent date that can be read, the message is unreadable. So is one with other wording,
+such as "forthwith" or "immediately upon arrest".
+
+Sending the order again doesn't move it. Messages that say "immediately" and agree on all other
+values are copies, and take the earliest of their sent dates, wherever that message is in the
+mailbox. One that writes out that date is a copy too. One that writes another date is a different
+order with the same number.
+
 ## Concurrent terms and credit
 
 An order may have either of two more lines. A correction inherits neither, so it must repeat them.
@@ -91,6 +105,8 @@ credit or concurrent terms with no line for it.
 
 ## Limits
 
+- For "immediately", the sent date is trusted, so an order that's mailed days after it was signed
+  needs its date written out. So does one that's resent, if the export lacks its first message.
 - A correction in other words than those in NOTES.md, or one that's marked only in HTML or in an
   attachment, isn't noticed. It's applied as a new order.
 - Prose isn't compared with a `Supersedes` line that names an order. If the line says 1 and the text
@@ -113,8 +129,19 @@ credit or concurrent terms with no line for it.
 
 ## What's proved, and what's tested
 
-The proofs start at the messages as they were read, and stop at the findings that the report puts
-into words. They hold for every mailbox, but don't rule out a crash, such as running out of memory.
+Apart from those about effective dates, the proofs start at the messages as they were read and
+dated. They stop at the findings that the report puts into words. They hold for every mailbox, but
+don't rule out a crash, such as running out of memory.
+
+**Effective dates**
+- An effective date is never made up. It's the one on the order's `Effective` line or, if that says
+  "immediately", the sent date of a message that holds that order. Picking out the line, and reading
+  a date from it or from a `Date` header, are only tested.
+- A written date is never changed by when its message, or any other, was sent.
+- Messages that say "immediately" and agree on all other values all get the earliest of their sent
+  dates, and nothing else about them changes.
+- The order in which those messages arrive changes no start, release or sentence, nor which cases
+  have a `CHECK`.
 
 **Sentences**
 - The same set of orders gives the same starts, releases and sentences, whatever order they arrived
@@ -159,6 +186,8 @@ into words. They hold for every mailbox, but don't rule out a crash, such as run
   read, noticing an attached message or words about credit or concurrency, and finding the cases
   that its text or an unreadable one's names. So a correction that's misread as a new order breaks
   none of the proofs.
+- That "immediately" is accepted whenever there's a sent date, and which reason is given if there's
+  none.
 - That memory stays in proportion to the mailbox.
 - Converting dates to and from day numbers.
 - Wording: turning the findings into text, which includes the count of days between terms, whether
@@ -167,6 +196,7 @@ into words. They hold for every mailbox, but don't rule out a crash, such as run
   wrong command exits with 2.
 
 The tests compare the whole report with a day-by-day model, on generated mailboxes, on generated
-cases of six orders with names and credit, and on every way for four orders to supersede each other.
-They also run the built program on 200,000 orders with and without credit and names, on 500 that
-all name each other, and on 200,000 cases with 20,000 unreadable messages.
+cases of six orders with names and credit, on generated copies of orders that say "immediately", and
+on every way for four orders to supersede each other. They also run the built program on 200,000
+orders with and without credit and names, on 200,000 that say "immediately", on 500 that all name
+each other, and on 200,000 cases with 20,000 unreadable messages.
