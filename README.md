@@ -129,19 +129,20 @@ credit or concurrent terms with no line for it.
 
 ## What's proved, and what's tested
 
-Apart from those about effective dates, the proofs start at the messages as they were read and
-dated. They stop at the findings that the report puts into words. They hold for every mailbox, but
-don't rule out a crash, such as running out of memory.
+The proofs cover what's decided about the messages once they've been read. Reading the mail and
+writing the report's text are only tested, apart from the two steps under "Effective dates". So a
+message that's missed, or a correction that's misread as a new order, breaks none of the proofs.
+The proofs hold for every mailbox, but don't rule out a crash, such as running out of memory.
 
 **Effective dates**
-- An effective date is never made up. It's the one on the order's `Effective` line or, if that says
-  "immediately", the sent date of a message that holds that order. Picking out the line, and reading
-  a date from it or from a `Date` header, are only tested.
-- A written date is never changed by when its message, or any other, was sent.
-- Messages that say "immediately" and agree on all other values all get the earliest of their sent
-  dates, and nothing else about them changes.
-- The order in which those messages arrive changes no start, release or sentence, nor which cases
-  have a `CHECK`.
+
+An effective date is never made up, and a written one is never changed by when a message was sent.
+Two steps of that are proved. That nothing changes a date between them is only tested.
+- When an order's text is read, it gets the date on its `Effective` line. It only gets the sent date
+  if that line says "immediately".
+- When copies are compared, those that say "immediately" and agree on all other values get the
+  earliest of their sent dates, ignoring times and zones. Nothing else changes. The order in which
+  they arrived changes no start, release or sentence, nor which cases have a `CHECK`.
 
 **Sentences**
 - The same set of orders gives the same starts, releases and sentences, whatever order they arrived
@@ -167,31 +168,32 @@ don't rule out a crash, such as running out of memory.
 - A voided order is put down to the earliest correction that names it.
 
 **Review**
-- Every `CHECK` is true, and a case gets one for each reason that NOTES.md lists. Where orders are
-  replaced twice, that's at least one for the case, and not one for each pair.
+- Every `CHECK` is true of the messages as they were read, and a case gets one for each reason that
+  NOTES.md lists. Finding which cases a message's text names, and noticing an attached message or
+  words about credit or concurrency, are only tested.
+- If two applied orders replace the same one, their case gets at least one `CHECK`, though maybe not
+  one for each such pair.
 - If a message holds no readable order, each case that has an order and whose number is in that
   message's subject gets a `CHECK`. What counts there as a space, a capital, a letter or a digit is
   only tested.
 - Which cases have a `CHECK` doesn't depend on arrival, and nor do the checks that name no message.
 - Unless the command is wrong or asks for help, the mailbox is read, and the report is made from
-  all of the messages that were found.
-- If reading fails, nothing is printed and the exit code is 2. If writing fails, it's 3. Otherwise
+  all of the messages that reading gives.
+- If reading fails, there's no report and the exit code is 2. If writing fails, it's 3. Otherwise
   it's 1 when there's an unreadable message or a `CHECK`, and 0 when there's neither.
 - When there's neither, every message holds an order that's applied, or that an applied order has
   replaced, directly or through other corrections.
 
 **Only tested**
-- Reading: splitting the mailbox into messages, failing if part of it can't be read, reading an
-  order's text and subject, refusing one that seems to be a correction or to hold more than was
-  read, noticing an attached message or words about credit or concurrency, and finding the cases
-  that its text or an unreadable one's names. So a correction that's misread as a new order breaks
-  none of the proofs.
+- Splitting the mailbox into messages without losing one, and failing if part of it can't be read.
+- Reading a message's subject, its sent date and its labeled lines, including the dates on them.
+- Refusing an order that seems to be an unlabeled correction, or to hold more than was read.
 - That "immediately" is accepted whenever there's a sent date, and which reason is given if there's
   none.
 - That memory stays in proportion to the mailbox.
 - Converting dates to and from day numbers.
-- Wording: turning the findings into text, which includes the count of days between terms, whether
-  credit is shown, and the list of concurrent orders at the end of a row.
+- Writing the report's text, which includes the count of days between terms, whether credit is
+  shown, and the list of concurrent orders at the end of a row.
 - That ties go by order number, that `CHECK` lines come in order and none is repeated, and that a
   wrong command exits with 2.
 
