@@ -114,3 +114,113 @@ claims cover reading the text, and dating the copies, but not all of the code be
 scratch copy, I had `read_quoted_message` replace written dates with sent dates, and `stet prove`
 still passed all 187 claims. The committed program has no such fault. README.md now says which part
 is proved.
+
+## 2027-01-07, second review, at 6e8bfca
+
+The code hasn't changed since the review above, so I looked where it didn't. I ran the built program
+on over 200 mailboxes written by hand: unusual and damaged MIME structures, attachment names, HTML
+layouts, other kinds of line break, odd `Date` headers, and more ways to lay out a list.
+
+These were all handled rightly:
+- 1,500 random mailboxes from Python's mail library, in eight charsets and three encodings, with LF
+  or CRLF, each gave the same report as its plain form.
+- An export that's cut in the middle of a line never exited with 0. One that was replaced during a
+  run was read whole, and one that was emptied gave exit code 2.
+- Digests, uuencoded `.eml` files and control characters in a subject.
+- Messages nested 45 deep, 4,500 attached messages and a 59 MB thread each took about a second or
+  less. A case of 500 orders that all name each other took 3 seconds, and one of 1,000 took 24.
+
+### Bugs, worst first
+
+Orders are written as in the review above, and order 1 gives 365 days.
+
+**6. A correction is added to the sentence if any text comes between `Supersedes:` and its list.**
+- Input: order 2 gives 90 days. Order 3 gives 180, and ends with these lines. The middle one may
+  also be an underline, `-----------`.
+
+      Supersedes:
+      the following orders:
+      1, 2
+
+- Right: order 3 is unreadable, CR-7 has a `CHECK`, and the exit code is 1, as without the middle
+  line. NOTES.md refuses a line that "seems to go on below", and README.md an order that names
+  nothing on that line but says "supersedes". The court meant 180 days.
+- Seen: `Case CR-7: 635 days`, no `CHECK`, exit code 0.
+- `Concurrent with:` is lost in the same way. And `Supersedes: 1` loses order 2 if `and` and `2`
+  follow on two lines, or if `Order number 2` does: 270 days, exit code 0. `and 2` and `Order 2` are
+  rightly refused. Unlike bug 2, these all have plain numbers.
+
+**7. A labeled line in HTML is missed after `<center>` and some other tags that end a line.**
+- Input: order 1 is the plain part of a `multipart/mixed` message. Its second part is `text/html`:
+
+      <center>Addendum</center>Credit: 120 days<br>
+
+- Right: the message is unreadable and CR-7 has a `CHECK`, as with `<div>` in place of `<center>`.
+  NOTES.md says so of any stretch of HTML that has no plain version and has a labeled line.
+- Seen: `Case CR-7: 365 days`, with no credit, no `CHECK` and exit code 0.
+- An HTML-only correction whose `Case: CR-7<br>` follows `<center>Superior Court</center>` leaves
+  CR-7 with no `CHECK`, though the exit code is 1. So it does with `<address>`, with `<header>` and
+  `<section>`, or with `<dt>Case:</dt><dd>CR-7</dd>` after another entry of a `<dl>`.
+
+**8. A case looks final though a damaged correction has its `Case` line in plain text.**
+- Input: order 1, and then a message with `Content-Type: multipart/mixed; boundary=x`. Its body is
+  just the five lines of order 2, with `Supersedes: 1`, so the boundary never appears.
+- Right: CR-7 has a `CHECK`, as it does when only the closing boundary is missing. NOTES.md says
+  that an unreadable message names a case by a `Case` line in its plain text.
+- Seen: `Case CR-7: 365 days` with no `CHECK`. The message is listed as damaged, and the exit code
+  is 1.
+- The same happens if the parts use another boundary, if the header names none, or if the order's
+  part comes after a closing boundary.
+
+**9. A style sheet in an HTML footer gets a good order refused (minor).**
+- Input: order 1 is the plain part of a `multipart/mixed` message. Its second part is `text/html`:
+
+      <style>
+      .logo {
+      order: 1;
+      border: 0;
+      }
+      </style><p>Confidential.</p>
+
+- Right: 365 days and exit code 0, as without `order: 1;`. A reader sees only "Confidential."
+- Seen: `part of its order is only in HTML`, `Case CR-7: no order is applied`, exit code 1.
+
+**10. An order that's sent in a leap second is dated the next day (minor).**
+- Input: `Effective: immediately`, with `Date: Sat, 31 Dec 2016 23:59:60 +0000`.
+- Right: it starts on 2016-12-31, the day on the sender's calendar.
+- Seen: it starts on 2017-01-01, and the row says `sent 2017-01-01`.
+
+### For the owner to decide
+
+I saw each of these, beyond those above. Most are deliberate or already documented.
+
+A wrong or doubtful sentence, with no `CHECK` and exit code 0:
+- **Anyone who can mail the clerk can void a sentence.** A stranger's order of 0 days with
+  `Supersedes: 1` gives "no days to serve", and the report doesn't show who sent it. It does so even
+  if the clerk has flagged it as deleted. A draft headed "PROPOSED, NOT SIGNED" is applied too.
+- **A correction that drops `Concurrent with` lengthens the sentence.** Order 2 gives 300 days,
+  concurrent with order 1. Order 3 cuts it to 290 and doesn't repeat that line. The sentence goes
+  from 365 days to 655. Dropping credit gets a `CHECK`. Should this?
+- **A mistyped `Supersedes` number voids an order that's issued later.** In March, order 2 says 3
+  for 1, and gets a `CHECK`. In September a real order 3 gives 730 days. It's voided, order 1 is
+  still served, and the `CHECK` disappears.
+- **Order 10 goes before order 9, which can add days.** Orders 1 and 2 give 100 days each from March
+  1. Order 3 gives 300 from June 9, concurrent with 2. That's 400 days, but 500 if the same orders
+  are numbered 9, 10 and 11.
+- **`Supersedes:` with "all earlier orders in this case" below it** is applied as a new order.
+- **`Order: 1 amended` or `Order: 1 - Corrected`** is a new order, which is added to order 1. So is
+  an order that's headed "AMENDED JUDGEMENT", with an E, or has "super-" and "sedes" on two lines.
+- **Lines that change a term are ignored:** `Suspended: 150 days`, `Credits: 30 days`, and
+  `Supersedes order: 2` after `Supersedes: 1`. `Term: 18` with "months" below it is 18 days.
+- **A cut at the end of a line can shorten a term,** if the body is base64 or quoted-printable. 365
+  days became 36, and 3. README.md warns only of a lost `Supersedes` line.
+- **A correction that travels with another case's readable order is missed,** if it's quoted with
+  `>`, or is a PDF and the subject names its case. A `winmail.dat` file gets no `CHECK` either.
+- **A `Supersedes` line after an attached PDF is lost** if a mail server has made the rest of the
+  text into an attachment, `ATT00001.txt`.
+- **An empty input gives "0 messages",** as when the export that's piped in has failed.
+
+Exit code 1, but the case has no `CHECK`:
+- A correction has `Case: CR-07` for CR-7. Only CR-07 gets a `CHECK`, even with CR-7 in the subject.
+- An unreadable correction's lines are numbered (`1. Case: CR-7`), end in U+2028 or a bare CR, or
+  follow its header with no blank line.
