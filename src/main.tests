@@ -354,10 +354,11 @@ test "a name follows corrections, but a correction inherits no lines" with scena
     + email("{order(3, 30, "2026-03-01")}Concurrent with: 2\n")
     + email("{order(4, 300, "2026-02-15")}Supersedes: 1\nCredit: 10 days\n")
     + email("{order(6, 30, "2026-03-01")}Supersedes: 3\n", "Amended order")
-  expect_report(mailbox, 0, """
+  expect_report(mailbox, 1, """
     SENTENCES
 
     Case CR-7: 238 days after credit, from 2026-02-01 to 2026-09-27
+      CHECK: order 6 names no concurrent order, but replaces an order that did
       Start       End         Days  Credit  Release     Effective   Order
       2026-02-01  2026-08-20   200      20  2026-07-31  2026-02-01  5 (message 1)
       2026-03-01  2026-08-28   180       0  2026-08-28  2026-03-01  2 (message 3), concurrent with 5
@@ -691,5 +692,47 @@ test "a copy that arrives ahead of the original doesn't move the sentence" with 
       case CR-7, order 1 (30 days, effective 2026-03-02) is a copy of message 1
 
     3 messages: 1 applied, 2 superseded, 0 unreadable
+    """)
+}
+
+// Returns an order that's effective on 2026-03-01, and may have more lines.
+fn in_march(case_number: Str, number: Int, days: Int, lines: Str = "") -> Text {
+  email("{order(number, days, "2026-03-01", case_number)}{lines}\n")
+}
+
+test "a correction that drops \"Concurrent with\" gets a CHECK line" with scenarios {
+  mailbox = in_march("CR-7", 1, 365)
+    + in_march("CR-7", 2, 300, "Concurrent with: 1")
+    + in_march("CR-7", 3, 290, "Supersedes: 2")
+    + in_march("CR-8", 1, 365)
+    + in_march("CR-8", 2, 300, "Concurrent with: 1")
+    + in_march("CR-8", 3, 290, "Supersedes: 2\nConcurrent with: 1")
+    + in_march("CR-8", 4, 360, "Supersedes: 1")
+  expect_report(mailbox, 1, """
+    SENTENCES
+
+    Case CR-7: 655 days, from 2026-03-01 to 2027-12-16
+      CHECK: order 3 names no concurrent order, but replaces an order that did
+      Start       End         Days  Effective   Order
+      2026-03-01  2027-03-01   365  2026-03-01  1 (message 1)
+      2027-03-01  2027-12-16   290  2026-03-01  3 (message 3)
+
+    Case CR-8: 360 days, from 2026-03-01 to 2027-02-24
+      Start       End         Days  Effective   Order
+      2026-03-01  2026-12-16   290  2026-03-01  3 (message 6), concurrent with 4
+      2026-03-01  2027-02-24   360  2026-03-01  4 (message 7)
+
+    SUPERSEDED
+
+    Message 2: Sentencing order
+      case CR-7, order 2 (300 days, effective 2026-03-01) was voided by order 3
+
+    Message 4: Sentencing order
+      case CR-8, order 1 (365 days, effective 2026-03-01) was voided by order 4
+
+    Message 5: Sentencing order
+      case CR-8, order 2 (300 days, effective 2026-03-01) was voided by order 3
+
+    7 messages: 4 applied, 3 superseded, 0 unreadable
     """)
 }
