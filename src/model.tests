@@ -393,6 +393,10 @@ fn checks_on_terms(applied: [Draft], peers: [Draft]) -> List<Text> {
     if order.days_credited() == 0 and replaced.any(peer => peer.days_credited() > 0) {
       checks.push("{it} gives no credit, but replaces an order that did")
     }
+
+    if order.concurrent_with.is_empty() and replaced.any(peer => peer.concurrent_with.size > 0) {
+      checks.push("{it} names no concurrent order, but replaces an order that did")
+    }
   }
 
   reach =
@@ -525,6 +529,34 @@ test "so do copies that are sent on any day, with \"immediately\" or a date" (se
         else => Letter.immediate(draft, sent)
       }
     }))
+  }
+}
+
+// Returns the date on which the first case's sentence ends.
+fn sentence_end(text: Str) -> Text {
+  (text.cut_text(" to ").1 else panic("it has a headline")).first_bytes(10)
+}
+
+test "corrections that cut a term never make the sentence end later, unless there's a CHECK line" (
+  seed: u32,
+) {
+  var rng = random.new(seed)
+  for _ in 0..20 {
+    other = Draft { case_number: 1, number: 7, effective: rng.below(13), days: 9, supersedes: [] }
+    var draft = Draft { ..other, number: 8, effective: rng.below(13), credit: rng.below(3) }
+    if rng.below(2) == 0 { draft.concurrent_with = [7] }
+    var letters: List<Letter> = [:plain(other), :plain(draft)]
+    before = run(letters)
+    for number in 9..=11 {
+      draft.supersedes = [draft.number]
+      draft.number = number
+      draft.days = draft.days - rng.below(3)
+      if rng.below(3) == 0 { draft.concurrent_with = [] }
+      if rng.below(3) == 0 { draft.credit = none }
+      letters.push(:plain(draft))
+      after = run(letters)
+      expect after.needs_review or sentence_end(after.text) <= sentence_end(before.text)
+    }
   }
 }
 

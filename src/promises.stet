@@ -4,6 +4,7 @@ import ./dating { date_copies }
 import ./doubts { Doubt, is_in_doubt, is_replaced, is_warranted }
 import ./findings { examine }
 import ./ledger { have_same_orders, orders_in }
+import ./lineage { replaces }
 import ./mail { Message }
 import ./order { Order }
 import ./replay { Term, has_standing_orders, stands }
@@ -71,6 +72,25 @@ pub proof fn named_case_never_looks_final(messages: [Message], at: Size, order: 
 
   doubt = Doubt { case_number: order.case_number, reason: :unreadable(at) }
   if examine(messages) returns _ { prove is_warranted(messages, orders_in(messages), doubt) }
+}
+
+// A term that was concurrent never turns into one that names no order, in a case that looks final.
+pub proof fn concurrency_is_never_lost_in_silence(
+  messages: [Message],
+  order: Order,
+  earlier: Order,
+) {
+  claim if examine(messages) returns found and looks_final(found.cases, messages, order, earlier) {
+    earlier.concurrent_with.is_empty() or not order.concurrent_with.is_empty()
+  }
+}
+
+// Whether an applied order replaces the earlier one, and its case has no CHECK line.
+spec fn looks_final(cases: [Case], messages: [Message], order: Order, earlier: Order) -> Bool {
+  orders_in(messages).has(order)
+    and orders_in(messages).has(earlier)
+    and replaces(orders_in(messages), order.id(), earlier.id())
+    and not is_checked(cases, order.case_number)
 }
 
 pub proof fn same_messages_check_same_cases(first: [Message], second: [Message], number: Text) {
