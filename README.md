@@ -100,8 +100,8 @@ an earlier order is still waiting. When several could start, the first by effect
 by number does, and the rest are considered again that day.
 
 A case gets a `CHECK` line if a name can't be traced, an order has more credit than days, a
-correction drops credit, credit is given on terms that don't run together, or a message speaks of
-credit or concurrent terms with no line for it.
+correction drops credit or all of its names, credit is given on terms that don't run together, or a
+message speaks of credit or concurrent terms with no line for it.
 
 ## Limits
 

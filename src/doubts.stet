@@ -22,6 +22,7 @@ pub type Reason =
   | untraced(number: Text, name: Text)
   | excess_credit(number: Text)
   | dropped_credit(number: Text)
+  | dropped_names(number: Text)
   | credit_apart
   | unlabeled_terms(at: Size)
 
@@ -39,6 +40,8 @@ pub fn Reason.explain(self) -> Text {
       "order {number} is concurrent with order {name}, which can't be traced to one applied order"
     :excess_credit(number) => "order {number} has more credit than days"
     :dropped_credit(number) => "order {number} gives no credit, but replaces an order that did"
+    :dropped_names(number) =>
+      "order {number} names no concurrent order, but replaces an order that did"
     :credit_apart => "credit is given on terms that don't run together"
     :unlabeled_terms(at) =>
       "message {at + 1} speaks of credit or concurrent terms, but has no line for it"

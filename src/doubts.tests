@@ -157,9 +157,11 @@ test "doubts about names and credit come after the others, a kind at a time" {
   ]
 }
 
-test "only the applied order is doubted, however far back the credit was" {
-  expect reasons([with_lines("1", 99, ["9"]), message("2", ["1"]), message("3", ["2"])])
-    == ["order 3 gives no credit, but replaces an order that did"]
+test "only the applied order is doubted, however far back the credit or the name was" {
+  expect reasons([with_lines("1", 99, ["9"]), message("2", ["1"]), message("3", ["2"])]) == [
+    "order 3 gives no credit, but replaces an order that did",
+    "order 3 names no concurrent order, but replaces an order that did",
+  ]
 }
 
 test "every two terms with credit have to run together" {

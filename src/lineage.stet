@@ -206,18 +206,16 @@ fn meaning_of(name: OrderId, corrections: Edges<OrderId>, positions: Map<OrderId
   positions[try heir]
 }
 
-// Returns each order that gives credit, and each that corrections lead to from one that does.
-pub fn descended_from_credit(orders: [Order]) -> Set<OrderId> {
+// Returns the ancestors, and each order that corrections lead to from one of them.
+pub fn descended_from(orders: [Order], ancestors: [OrderId]) -> Set<OrderId> {
   claim every id: OrderId {
     if is_applied(orders, id) {
-      result.has(id) == any order in orders {
-        order.credit > 0 and (order.id() == id or replaces(orders, id, order.id()))
-      }
+      result.has(id)
+        == any ancestor in ancestors { ancestor == id or replaces(orders, id, ancestor) }
     }
   }
 
-  credited = orders.filter_map(order => if order.credit > 0 { order.id() } else { none })
-  if credited.is_empty() { return Set() }
+  if ancestors.is_empty() { return Set() }
 
   corrections = corrections_in(orders)
   prove every id: OrderId {
@@ -230,7 +228,7 @@ pub fn descended_from_credit(orders: [Order]) -> Set<OrderId> {
     reaching_is_replacing(corrections, orders, target, id)
   }
 
-  corrections.reached_from(credited)
+  corrections.reached_from(ancestors)
 }
 
 proof fn paths_are_chains(

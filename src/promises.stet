@@ -83,6 +83,11 @@ pub proof fn concurrency_is_never_lost_in_silence(
   claim if examine(messages) returns found and looks_final(found.cases, messages, order, earlier) {
     earlier.concurrent_with.is_empty() or not order.concurrent_with.is_empty()
   }
+
+  doubt = Doubt { case_number: order.case_number, reason: :dropped_names(order.number) }
+  if examine(messages) returns found and looks_final(found.cases, messages, order, earlier) {
+    prove not is_warranted(messages, orders_in(messages), doubt)
+  }
 }
 
 // Whether an applied order replaces the earlier one, and its case has no CHECK line.

@@ -14,6 +14,9 @@ spec fn is_true_of_terms(orders: [Order], doubt: Doubt) -> Bool {
     :dropped_credit(number) => any order in orders {
       stands(orders, order) and order.id() == doubt.order(number) and drops_credit(orders, order)
     }
+    :dropped_names(number) => any order in orders {
+      stands(orders, order) and order.id() == doubt.order(number) and drops_names(orders, order)
+    }
     :credit_apart => any a in orders {
       any b in orders {
         is_credited_in(orders, a, doubt.case_number)
@@ -31,6 +34,12 @@ spec fn drops_credit(orders: [Order], order: Order) -> Bool {
   }
 }
 
+spec fn drops_names(orders: [Order], order: Order) -> Bool {
+  order.concurrent_with.is_empty() and any earlier in orders {
+    not earlier.concurrent_with.is_empty() and replaces(orders, order.id(), earlier.id())
+  }
+}
+
 spec fn is_credited_in(orders: [Order], order: Order, case_number: Text) -> Bool {
   stands(orders, order) and order.case_number == case_number and order.credit > 0
 }
@@ -42,6 +51,7 @@ fn check_terms(orders: [Order], terms: [Term], links: Links) -> List<Doubt> {
   untraced = untraced_names(terms, links)
   excess = excess_credit(terms)
   dropped = dropped_credit(orders, terms)
+  unnamed = dropped_names(orders, terms)
   apart = credit_given_apart(terms, links)
 
   prove every doubt: Doubt {
@@ -50,7 +60,7 @@ fn check_terms(orders: [Order], terms: [Term], links: Links) -> List<Doubt> {
     apart_is_true(orders, terms, links, doubt)
   }
 
-  untraced + excess + dropped + apart
+  untraced + excess + dropped + unnamed + apart
 }
 
 spec fn is_untraced(terms: [Term], links: Links, doubt: Doubt) -> Bool {
@@ -114,7 +124,8 @@ fn dropped_credit(orders: [Order], terms: [Term]) -> List<Doubt> {
     result.has(doubt) == (doubt.reason is :dropped_credit(_) and is_true_of_terms(orders, doubt))
   }
 
-  once_credited = lineage.descended_from_credit(orders)
+  credited = orders.filter_map(order => if order.credit > 0 { order.id() } else { none })
+  once_credited = lineage.descended_from(orders, credited)
 
   var doubts = List<Doubt>()
   for at, term in terms {
@@ -127,6 +138,34 @@ fn dropped_credit(orders: [Order], terms: [Term]) -> List<Doubt> {
 
     if term.order.credit == 0 and once_credited.has(term.order.id()) {
       doubts.push(doubt_about(term.order.id(), :dropped_credit(term.order.number)))
+    }
+  }
+
+  doubts
+}
+
+// Nor does it inherit names, so a term that was concurrent may now be added to the sentence.
+fn dropped_names(orders: [Order], terms: [Term]) -> List<Doubt> {
+  proved require has_standing_orders(terms, orders)
+  claim every doubt: Doubt {
+    result.has(doubt) == (doubt.reason is :dropped_names(_) and is_true_of_terms(orders, doubt))
+  }
+
+  concurrent =
+    orders.filter_map(order => if order.concurrent_with.is_empty() { none } else { order.id() })
+  once_concurrent = lineage.descended_from(orders, concurrent)
+
+  var doubts = List<Doubt>()
+  for at, term in terms {
+    invariant every doubt: Doubt {
+      doubts.has(doubt)
+        == (doubt.reason is :dropped_names(number) and any i in 0..at {
+          terms[i].order.id() == doubt.order(number) and drops_names(orders, terms[i].order)
+        })
+    }
+
+    if term.order.concurrent_with.is_empty() and once_concurrent.has(term.order.id()) {
+      doubts.push(doubt_about(term.order.id(), :dropped_names(term.order.number)))
     }
   }
 
