@@ -550,7 +550,7 @@ test "it can be superseded, and can supersede" with scenarios {
     + sent_on("Mon, 06 Apr", "{order(2, 180, "2026-02-15")}Supersedes: 1\n")
     + sent_on("Tue, 07 Apr", order(1, 365, "2026-03-01", "CR-8"))
     + sent_on("Wed, 08 Apr", "{immediate(2, 30, "CR-8")}Supersedes: 1\n", "Amended order")
-  expect_report(mailbox, 0, """
+  expect_report(mailbox, 1, """
     SENTENCES
 
     Case CR-7: 180 days, from 2026-02-15 to 2026-08-14
@@ -558,6 +558,7 @@ test "it can be superseded, and can supersede" with scenarios {
       2026-02-15  2026-08-14   180  2026-02-15  2 (message 2, sent 2026-04-06)
 
     Case CR-8: 30 days, from 2026-04-08 to 2026-05-08
+      CHECK: order 2 takes effect after an order that it replaces, but gives no credit
       Start       End         Days  Effective   Order
       2026-04-08  2026-05-08    30  2026-04-08  2 (message 4, sent 2026-04-08)
 
@@ -734,5 +735,71 @@ test "a correction that drops \"Concurrent with\" gets a CHECK line" with scenar
       case CR-8, order 2 (300 days, effective 2026-03-01) was voided by order 3
 
     7 messages: 4 applied, 3 superseded, 0 unreadable
+    """)
+}
+
+test "a correction that restarts a term with no credit gets a CHECK line" with scenarios {
+  mailbox = email(order(1, 365))
+    + sent_on("Mon, 01 Jun", "{immediate(2, 365)}Supersedes: 1\n")
+    + sentenced("CR-8", 1, 365)
+    + sent_on("Mon, 01 Jun", "{immediate(2, 365, "CR-8")}Supersedes: 1\nCredit: 151 days\n")
+    + sentenced("CR-9", 1, 365)
+    + email("{order(2, 0, "2026-06-01", "CR-9")}Supersedes: 1\n")
+  expect_report(mailbox, 1, """
+    SENTENCES
+
+    Case CR-7: 365 days, from 2026-06-01 to 2027-06-01
+      CHECK: order 2 takes effect after an order that it replaces, but gives no credit
+      Start       End         Days  Effective   Order
+      2026-06-01  2027-06-01   365  2026-06-01  2 (message 2, sent 2026-06-01)
+
+    Case CR-8: 214 days after credit, from 2026-06-01 to 2027-01-01
+      Start       End         Days  Credit  Release     Effective   Order
+      2026-06-01  2027-06-01   365     151  2027-01-01  2026-06-01  2 (message 4, sent 2026-06-01)
+
+    Case CR-9: no days to serve
+      Start       End         Days  Effective   Order
+      2026-06-01  2026-06-01     0  2026-06-01  2 (message 6)
+
+    SUPERSEDED
+
+    Message 1: Sentencing order
+      case CR-7, order 1 (365 days, effective 2026-01-01) was voided by order 2
+
+    Message 3: Sentencing order
+      case CR-8, order 1 (365 days, effective 2026-01-01) was voided by order 2
+
+    Message 5: Sentencing order
+      case CR-9, order 1 (365 days, effective 2026-01-01) was voided by order 2
+
+    6 messages: 3 applied, 3 superseded, 0 unreadable
+    """)
+}
+
+test "what's lost through another correction gets its CHECK lines, in order" with scenarios {
+  mailbox = email("{order(4, 20, "2026-06-01")}Supersedes: 3\nConcurrent with: none\nCredit: 0\n")
+    + email(order(1, 100))
+    + email("{order(2, 50, "2026-03-01")}Credit: 5 days\nConcurrent with: 1\n")
+    + email("{order(3, 40, "2026-06-01")}Supersedes: 2\n")
+  expect_report(mailbox, 1, """
+    SENTENCES
+
+    Case CR-7: 120 days, from 2026-01-01 to 2026-06-21, not counting 51 days between terms
+      CHECK: order 4 gives no credit, but replaces an order that did
+      CHECK: order 4 names no concurrent order, but replaces an order that did
+      CHECK: order 4 takes effect after an order that it replaces, but gives no credit
+      Start       End         Days  Effective   Order
+      2026-01-01  2026-04-11   100  2026-01-01  1 (message 2)
+      2026-06-01  2026-06-21    20  2026-06-01  4 (message 1)
+
+    SUPERSEDED
+
+    Message 3: Sentencing order
+      case CR-7, order 2 (50 days, effective 2026-03-01) was voided by order 3
+
+    Message 4: Sentencing order
+      case CR-7, order 3 (40 days, effective 2026-06-01) was voided by order 4
+
+    4 messages: 2 applied, 2 superseded, 0 unreadable
     """)
 }
