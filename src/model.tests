@@ -397,6 +397,11 @@ fn checks_on_terms(applied: [Draft], peers: [Draft]) -> List<Text> {
     if order.concurrent_with.is_empty() and replaced.any(peer => peer.concurrent_with.size > 0) {
       checks.push("{it} names no concurrent order, but replaces an order that did")
     }
+
+    is_later = replaced.any(peer => order.effective > peer.effective)
+    if order.days >= 1 and order.days_credited() == 0 and is_later {
+      checks.push("{it} takes effect after an order that it replaces, but gives no credit")
+    }
   }
 
   reach =
@@ -553,6 +558,9 @@ test "corrections that cut a term never make the sentence end later, unless ther
       draft.days = draft.days - rng.below(3)
       if rng.below(3) == 0 { draft.concurrent_with = [] }
       if rng.below(3) == 0 { draft.credit = none }
+
+      // A later date with credit is taken as the court's own count of the days served.
+      if draft.days_credited() == 0 and rng.below(2) == 0 { draft.effective = rng.below(13) }
       letters.push(:plain(draft))
       after = run(letters)
       expect after.needs_review or sentence_end(after.text) <= sentence_end(before.text)

@@ -90,6 +90,19 @@ pub proof fn concurrency_is_never_lost_in_silence(
   }
 }
 
+// Days that were served never count for nothing in a case that looks final: a correction that gives
+// no credit, and no more days, is due to end no later than any order that it replaces.
+pub proof fn time_served_is_never_lost_in_silence(
+  messages: [Message],
+  order: Order,
+  earlier: Order,
+) {
+  require order.credit == 0, 0 < order.days <= earlier.days
+  claim if examine(messages) returns found and looks_final(found.cases, messages, order, earlier) {
+    order.effective + order.days <= earlier.effective + earlier.days - earlier.credit
+  }
+}
+
 // Whether an applied order replaces the earlier one, and its case has no CHECK line.
 spec fn looks_final(cases: [Case], messages: [Message], order: Order, earlier: Order) -> Bool {
   orders_in(messages).has(order)
