@@ -109,9 +109,11 @@
 - After those, a case gets a `CHECK` line for each name in a `Concurrent with` line that means no
   order, each order with more credit than days, and each that gives no credit but replaces an order
   of which any version did. Next is each order with no `Concurrent with` name that replaces an order
-  of which any version had one, even a name that means no order.
-  It gets one if two orders with credit don't run together, even if one has no days to serve. All of
-  these only concern applied orders, and each kind goes by the rows.
+  of which any version had one, even a name that means no order. Then comes each order of one day or
+  more, with no credit, whose effective date is later than that of any version of an order that it
+  replaces, even if that order's term hadn't begun. A case also gets one if two orders with credit
+  don't run together, even if one has no days to serve. All of these only concern applied orders,
+  and each kind goes by the rows.
 - Last comes a `CHECK` line for each message that holds an applied order or its copy, and whose
   subject or unquoted plain text has the whole word "credit" with no `Credit` line, or "concurrent"
   or "concurrently" with no `Concurrent with` line. A word ends at punctuation, so "non-concurrent"

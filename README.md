@@ -101,7 +101,9 @@ by number does, and the rest are considered again that day.
 
 A case gets a `CHECK` line if a name can't be traced, an order has more credit than days, a
 correction drops credit or all of its names, credit is given on terms that don't run together, or a
-message speaks of credit or concurrent terms with no line for it.
+message speaks of credit or concurrent terms with no line for it. It also gets one if a correction
+of one day or more takes effect after an order that it replaces, and gives no credit for the days
+between.
 
 ## Limits
 
@@ -115,6 +117,8 @@ message speaks of credit or concurrent terms with no line for it.
   plain text. Other words, such as "time served" or "at the same time", get no `CHECK` line.
 - Prose isn't compared with a `Credit` or `Concurrent with` line. The line is taken as it stands,
   even if it says "none" and the text says otherwise.
+- A later correction that gives any credit gets no `CHECK` line for restarting the term, even if
+  more days were served. Nor does one that keeps only some of its `Concurrent with` names.
 - Terms of different cases aren't combined. They don't wait for each other or share credit, and an
   order can't name one in another case.
 - A case in which many thousands of orders all run together is slow: a chain of 5,000 takes about

@@ -23,6 +23,7 @@ pub type Reason =
   | excess_credit(number: Text)
   | dropped_credit(number: Text)
   | dropped_names(number: Text)
+  | restarted(number: Text)
   | credit_apart
   | unlabeled_terms(at: Size)
 
@@ -42,6 +43,8 @@ pub fn Reason.explain(self) -> Text {
     :dropped_credit(number) => "order {number} gives no credit, but replaces an order that did"
     :dropped_names(number) =>
       "order {number} names no concurrent order, but replaces an order that did"
+    :restarted(number) =>
+      "order {number} takes effect after an order that it replaces, but gives no credit"
     :credit_apart => "credit is given on terms that don't run together"
     :unlabeled_terms(at) =>
       "message {at + 1} speaks of credit or concurrent terms, but has no line for it"

@@ -164,6 +164,47 @@ test "only the applied order is doubted, however far back the credit or the name
   ]
 }
 
+fn on_day(effective: Int, plain: Message) -> Message {
+  :order(order) = plain.content else panic("it holds an order")
+  Message { content: :order(Order { ..order, effective }) }
+}
+
+test "what corrections lose is listed a kind at a time, and each kind by the rows" {
+  messages = [
+    with_lines("1", 5, ["6"]),
+    with_lines("2", 5, ["6"]),
+    on_day(9, message("3", ["1"])),
+    on_day(8, message("4", ["2"])),
+    with_lines("5", 5),
+    with_lines("6", 5),
+  ]
+  expect reasons(each(copy messages[..], messages.reversed())) == [
+    "order 4 gives no credit, but replaces an order that did",
+    "order 3 gives no credit, but replaces an order that did",
+    "order 4 names no concurrent order, but replaces an order that did",
+    "order 3 names no concurrent order, but replaces an order that did",
+    "order 4 takes effect after an order that it replaces, but gives no credit",
+    "order 3 takes effect after an order that it replaces, but gives no credit",
+    "credit is given on terms that don't run together",
+  ]
+}
+
+test "a restart goes by the earliest version that's replaced, even through a circle" {
+  replaced = [
+    on_day(5, message("1", ["2"])),
+    on_day(3, message("1")),
+    on_day(9, message("2", ["1"])),
+  ]
+  day = each(2, 3, 4, 10)
+  found = reasons(replaced[..] + [on_day(day, message("3", ["2"]))])
+  expect found
+    == if day > 3 {
+      ["order 3 takes effect after an order that it replaces, but gives no credit"]
+    } else {
+      []
+    }
+}
+
 test "every two terms with credit have to run together" {
   expect reasons([with_lines("1", 0), with_lines("2", 5, ["1"]), with_lines("3", 5, ["1"])])
     .is_empty()

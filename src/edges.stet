@@ -45,6 +45,12 @@ pub fn Edges.leaving(self, from: Node) -> List<Node> {
   @targets.get(from) else []
 }
 
+pub fn Edges.has_any_from(self, from: Node) -> Bool {
+  claim result == any to: Node { @has(from, to) }
+
+  @targets.get(from) is some(targets) and targets.first() is not none
+}
+
 // Returns the starts, and every node that they lead to.
 pub fn Edges.reached_from(self, starts: [Node]) -> Set<Node> {
   claim every node: Node {
@@ -69,6 +75,123 @@ pub fn Edges.reached_from(self, starts: [Node]) -> Set<Node> {
   }
 
   reached
+}
+
+// Each start has a rank. Returns the least rank among the starts that lead to each node.
+pub fn Edges.least_ranks(self, starts: [(Node, Int)]) -> Map<Node, Int> {
+  claim every node, rank in result {
+    any start in starts { start.1 == rank and @reaches(start.0, node) }
+  }
+
+  claim every start in starts {
+    every node: Node {
+      if @reaches(start.0, node) { is_ranked_by(result, node, start.1) }
+    }
+  }
+
+  // With the least first, a node never needs another rank, so each edge is followed only once.
+  sorted = starts.sorted_by(start => start.1)
+  var ranks = Map<Node, Int>()
+  for at, start in sorted {
+    invariant every node, rank in ranks {
+      any i in 0..at { sorted[i].1 == rank and @reaches(sorted[i].0, node) }
+    }
+
+    invariant every i in 0..at { is_ranked_by(ranks, sorted[i].0, sorted[i].1) }
+    invariant @never_raise(ranks)
+
+    @spread(edit ranks, start.0, start.1)
+  }
+
+  prove every start in starts {
+    every node: Node {
+      every chain: Chain {
+        if @has_path(start.0, node, chain.links) { is_ranked_by(ranks, node, start.1) }
+      }
+    }
+  } by {
+    paths_never_raise(self, ranks, start.0, node, start.1, chain.links)
+  }
+
+  ranks
+}
+
+// Whether the node has a rank, which is no more than this.
+pub spec fn is_ranked_by<Node: Key + Copy + Owned>(
+  ranks: Map<Node, Int>,
+  node: Node,
+  most: Int,
+) -> Bool {
+  ranks.get(node) is some(rank) and rank <= most
+}
+
+// Whether each edge from a node with a rank leads to one whose rank is no higher.
+spec fn Edges.never_raise(self, ranks: Map<Node, Int>) -> Bool {
+  every node, rank in ranks {
+    every next: Node {
+      if @has(node, next) { is_ranked_by(ranks, next, rank) }
+    }
+  }
+}
+
+// Gives the rank to the start and all that it leads to, apart from those that already have one.
+fn Edges.spread(self, edit ranks: Map<Node, Int>, start: Node, rank: Int) {
+  proved require @never_raise(ranks) and every _, given in ranks { given <= rank }
+  claim @never_raise(ranks) and is_ranked_by(ranks, start, rank)
+  claim every node, given in old ranks { ranks.get(node) == given }
+  claim every node, given in ranks {
+    (old ranks).has(node) or (given == rank and @reaches(start, node))
+  }
+
+  reached = graph.reachable([start], node => if ranks.has(node) { [] } else { @leaving(node) })
+  prove every node in reached { @reaches(start, node) } by {
+    if reached.keys().find(node) is some(at) { all_are_reached(self, reached.keys(), [start], at) }
+  }
+
+  prove every node in reached {
+    every next: Node {
+      if not ranks.has(node) and @has(node, next) { reached.has(next) }
+    }
+  }
+
+  for node in reached {
+    invariant every other: Node {
+      ranks.get(other)
+        == if (old ranks).has(other) or not reached.has(other) or _rest.has(other) {
+          (old ranks).get(other)
+        } else {
+          rank
+        }
+    }
+
+    if not ranks.has(node) { ranks[node] = rank }
+  }
+}
+
+proof fn paths_never_raise<Node: Key + Copy + Owned>(
+  edges: Edges<Node>,
+  ranks: Map<Node, Int>,
+  from: Node,
+  to: Node,
+  most: Int,
+  links: Int,
+) {
+  require edges.never_raise(ranks)
+  claim if is_ranked_by(ranks, from, most) and edges.has_path(from, to, links) {
+    is_ranked_by(ranks, to, most)
+  }
+
+  decreases links
+
+  if links > 0 {
+    prove every next: Node {
+      if is_ranked_by(ranks, next, most) and edges.has_path(next, to, links - 1) {
+        is_ranked_by(ranks, to, most)
+      }
+    } by {
+      paths_never_raise(edges, ranks, next, to, most, links - 1)
+    }
+  }
 }
 
 proof fn all_are_reached<Node: Key + Copy + Owned>(

@@ -231,6 +231,37 @@ pub fn descended_from(orders: [Order], ancestors: [OrderId]) -> Set<OrderId> {
   corrections.reached_from(ancestors)
 }
 
+// For each applied order that replaces others, returns the earliest effective date of any version
+// of them.
+pub fn first_effective_days(orders: [Order]) -> Map<OrderId, Int> {
+  claim every id: OrderId {
+    every day: Int {
+      if is_applied(orders, id) {
+        (result.get(id) is some(first) and first < day) == any earlier in orders {
+          earlier.effective < day and replaces(orders, id, earlier.id())
+        }
+      }
+    }
+  }
+
+  corrections = corrections_in(orders)
+  prove every id: OrderId {
+    every target: OrderId {
+      if is_applied(orders, id) {
+        corrections.reaches(target, id) == (target == id or replaces(orders, id, target))
+      }
+    }
+  } by {
+    reaching_is_replacing(corrections, orders, target, id)
+  }
+
+  voided = orders.filter_map(order => {
+    if corrections.has_any_from(order.id()) { (order.id(), Int(order.effective)) } else { none }
+  })
+
+  corrections.least_ranks(voided)
+}
+
 proof fn paths_are_chains(
   corrections: Edges<OrderId>,
   orders: [Order],

@@ -101,6 +101,13 @@ pub proof fn time_served_is_never_lost_in_silence(
   claim if examine(messages) returns found and looks_final(found.cases, messages, order, earlier) {
     order.effective + order.days <= earlier.effective + earlier.days - earlier.credit
   }
+
+  dropped = Doubt { case_number: order.case_number, reason: :dropped_credit(order.number) }
+  restarted = Doubt { case_number: order.case_number, reason: :restarted(order.number) }
+  if examine(messages) returns found and looks_final(found.cases, messages, order, earlier) {
+    prove not is_warranted(messages, orders_in(messages), dropped)
+    prove not is_warranted(messages, orders_in(messages), restarted)
+  }
 }
 
 // Whether an applied order replaces the earlier one, and its case has no CHECK line.

@@ -1,4 +1,5 @@
-// Finds the doubts that come from the applied orders' "Concurrent with" and "Credit" lines.
+// Finds the doubts that come from the applied orders' "Concurrent with" and "Credit" lines, or the
+// lack of them.
 part of doubts
 
 spec fn is_true_of_terms(orders: [Order], doubt: Doubt) -> Bool {
@@ -16,6 +17,9 @@ spec fn is_true_of_terms(orders: [Order], doubt: Doubt) -> Bool {
     }
     :dropped_names(number) => any order in orders {
       stands(orders, order) and order.id() == doubt.order(number) and drops_names(orders, order)
+    }
+    :restarted(number) => any order in orders {
+      stands(orders, order) and order.id() == doubt.order(number) and restarts(orders, order)
     }
     :credit_apart => any a in orders {
       any b in orders {
@@ -40,6 +44,12 @@ spec fn drops_names(orders: [Order], order: Order) -> Bool {
   }
 }
 
+spec fn restarts(orders: [Order], order: Order) -> Bool {
+  order.days > 0 and order.credit == 0 and any earlier in orders {
+    earlier.effective < order.effective and replaces(orders, order.id(), earlier.id())
+  }
+}
+
 spec fn is_credited_in(orders: [Order], order: Order, case_number: Text) -> Bool {
   stands(orders, order) and order.case_number == case_number and order.credit > 0
 }
@@ -52,6 +62,7 @@ fn check_terms(orders: [Order], terms: [Term], links: Links) -> List<Doubt> {
   excess = excess_credit(terms)
   dropped = dropped_credit(orders, terms)
   unnamed = dropped_names(orders, terms)
+  restarted = restarted_terms(orders, terms)
   apart = credit_given_apart(terms, links)
 
   prove every doubt: Doubt {
@@ -60,7 +71,7 @@ fn check_terms(orders: [Order], terms: [Term], links: Links) -> List<Doubt> {
     apart_is_true(orders, terms, links, doubt)
   }
 
-  untraced + excess + dropped + unnamed + apart
+  untraced + excess + dropped + unnamed + restarted + apart
 }
 
 spec fn is_untraced(terms: [Term], links: Links, doubt: Doubt) -> Bool {
@@ -166,6 +177,34 @@ fn dropped_names(orders: [Order], terms: [Term]) -> List<Doubt> {
 
     if term.order.concurrent_with.is_empty() and once_concurrent.has(term.order.id()) {
       doubts.push(doubt_about(term.order.id(), :dropped_names(term.order.number)))
+    }
+  }
+
+  doubts
+}
+
+// An order is voided whole, so the days that were served under it only count as credit.
+fn restarted_terms(orders: [Order], terms: [Term]) -> List<Doubt> {
+  proved require has_standing_orders(terms, orders)
+  claim every doubt: Doubt {
+    result.has(doubt) == (doubt.reason is :restarted(_) and is_true_of_terms(orders, doubt))
+  }
+
+  first_days = lineage.first_effective_days(orders)
+
+  var doubts = List<Doubt>()
+  for at, term in terms {
+    invariant every doubt: Doubt {
+      doubts.has(doubt)
+        == (doubt.reason is :restarted(number) and any i in 0..at {
+          terms[i].order.id() == doubt.order(number) and restarts(orders, terms[i].order)
+        })
+    }
+
+    order = term.order
+    is_later = first_days.get(order.id()) is some(first) and first < order.effective
+    if is_later and order.days > 0 and order.credit == 0 {
+      doubts.push(doubt_about(order.id(), :restarted(order.number)))
     }
   }
 

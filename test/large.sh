@@ -39,6 +39,15 @@ mailbox 1 i 'i == 0 ? "none" : i < 100000 ? i - 1 : 99999' | "$PROGRAM" - > out 
 expect_line '  CHECK: orders 100000 and 199999 both replace order 99999, and both are applied'
 expect_line '200,000 messages: 100,000 applied, 100,000 superseded, 0 unreadable'
 
+# One case, in which each order corrects the one before. Only the first has a name or an early date.
+code=0
+mailbox 1 i 'i == 0 ? "none\nConcurrent with: 0" : i - 1' |
+  awk '/^Concurrent/ { is_first = 1 } is_first { sub("2000-01-01", "1999-01-01") } { print }' |
+  "$PROGRAM" - > out || code=$?
+[ "$code" = 1 ] || { echo "expected exit code 1, but got $code"; exit 1; }
+expect_line '  CHECK: order 199999 names no concurrent order, but replaces an order that did'
+expect_line '  CHECK: order 199999 takes effect after an order that it replaces, but gives no credit'
+
 # 200,000 cases, and 20,000 messages that name one of them only in their subject.
 code=0
 {
