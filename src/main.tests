@@ -803,3 +803,38 @@ test "what's lost through another correction gets its CHECK lines, in order" wit
     4 messages: 2 applied, 2 superseded, 0 unreadable
     """)
 }
+
+test "a superseding order isn't excused by an indictment or information after it" with scenarios {
+  mailbox = in_march("CR-7", 1, 365)
+    + email(order(2, 180, "2026-03-01"), "Superseding judgment on Indictment 26-114")
+    + in_march("CR-7", 3, 180, "This is a superseding order. For information, call the clerk.")
+    + in_march("CR-7", 4, 180, "SUPERSEDING ORDER\n\nIndictment: 26-114")
+    + in_march("CR-8", 1, 30, "On count 2 of the superseding felony information.")
+  expect_report(mailbox, 1, """
+    SENTENCES
+
+    Case CR-7: 365 days, from 2026-03-01 to 2027-03-01
+      CHECK: message 2 is about this case, but is unreadable
+      CHECK: message 3 is about this case, but is unreadable
+      CHECK: message 4 is about this case, but is unreadable
+      Start       End         Days  Effective   Order
+      2026-03-01  2027-03-01   365  2026-03-01  1 (message 1)
+
+    Case CR-8: 30 days, from 2026-03-01 to 2026-03-31
+      Start       End         Days  Effective   Order
+      2026-03-01  2026-03-31    30  2026-03-01  1 (message 5)
+
+    UNREADABLE
+
+    Message 2: Superseding judgment on Indictment 26-114
+      it speaks of superseding, but no "Supersedes:" line names an order
+
+    Message 3: Sentencing order
+      it speaks of superseding, but no "Supersedes:" line names an order
+
+    Message 4: Sentencing order
+      it speaks of superseding, but no "Supersedes:" line names an order
+
+    5 messages: 2 applied, 0 superseded, 3 unreadable
+    """)
+}
