@@ -223,6 +223,39 @@ test "any line that says it's a correction gets an order refused, and no other l
   }
 }
 
+// The kinds of word that may come after "superseding".
+table Sequel | words: Str {
+  ruling     | "order orders judgment judgments sentence sentences"
+  charge     | "indictment indictments information complaint"
+  other      | "on for felony 2 sentencing disorder"
+}
+
+test "\"superseding\" is only excused if a charge comes soon, and before any ruling" (
+  picks: [u8; 4],
+  gaps: [u8; 4],
+  is_upper: Bool,
+  place: Place,
+) {
+  refused = Content.unreadable(
+    "it speaks of superseding, but no \"Supersedes:\" line names an order",
+    ["CR-7"],
+  )
+  breaks = if place is :first_line | :last_line { "\n\n(" } else { ", " }
+  for shape in 0..81 {
+    sequels = [1, 3, 9, 27].map(unit => Sequel.all[shape / unit % 3])
+    var line = "A superseding"
+    for at, sequel in sequels {
+      words = sequel.words.words().list()
+      line.add([" ", ". ", "-", breaks][Int(gaps[at]) % 4])
+      line.add(words[Int(picks[at]) % words.size])
+    }
+
+    is_of_a_charge = sequels is [:charge, ..] | [:other, :charge, ..] | [:other, :other, :charge, _]
+    read = contents(saying(if is_upper { line.upper_ascii() } else { line }, place))
+    expect read == if is_of_a_charge or place is :quotation { [expected] } else { [refused] }
+  }
+}
+
 test "a subject says as much about a correction as a line of the text does" {
   line = each(
     "Supersedes order 1",
