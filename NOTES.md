@@ -66,8 +66,9 @@
   digits, spaces and `-./:_`, begin and end with a letter or a digit, and can't be "none".
 - A `Supersedes` line that's blank or says "none" supersedes nothing. An order that supersedes
   nothing is unreadable if its subject or its other text has any form of "supersede", apart from a
-  supersedeas or a superseding indictment, information or complaint. So is one that supersedes
-  itself.
+  supersedeas or a superseding indictment, information or complaint. That charge must be among the
+  next three words, with no "order", "judgment" or "sentence", or a plural of one, before it, even
+  on another line. An order that supersedes itself is unreadable too.
 - An order that supersedes nothing is also unreadable if its subject or a line of its unquoted plain
   text has the whole word "amends", "replaces", "corrects" or "vacates", or has "amended" or
   "corrected" with "order", "judgment" or "sentence" among the next two words, in any letter case.

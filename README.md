@@ -111,6 +111,9 @@ between.
   needs its date written out. So does one that's resent, if the export lacks its first message.
 - A correction in other words than those in NOTES.md, or one that's marked only in HTML or in an
   attachment, isn't noticed. It's applied as a new order.
+- A superseding indictment, information or complaint doesn't count as a correction, unless "order",
+  "judgment" or "sentence", or a plural, comes between the two words. Other wording can still be
+  missed, such as "superseding decree on indictment", or "judgement" with an E in that place.
 - Prose isn't compared with a `Supersedes` line that names an order. If the line says 1 and the text
   says that order 2 is replaced too, order 2 is still served.
 - Only the words "credit", "concurrent" and "concurrently" are noticed, in a subject or in unquoted

@@ -9,12 +9,18 @@ pub fn speaks_of_superseding(lines: [Str]) -> Bool {
     if not superseding_stems.any(stem => word.contains(stem)) { continue }
 
     // Ordinary orders mention a supersedeas bond, or a superseding felony indictment.
-    is_ordinary = word.ends_with("deas")
-      or (word.ends_with("ding") and words[at + 1..].first_items(3).any(next => charges.has(next)))
+    is_ordinary =
+      word.ends_with("deas") or (word.ends_with("ding") and begins_with_charge(words[at + 1..]))
     if not is_ordinary { return true }
   }
 
   false
+}
+
+// In "superseding judgment on the indictment", it's the judgment that supersedes.
+fn begins_with_charge(words: [Text]) -> Bool {
+  at = words.first_items(3).find_where(word => charges.has(word)) else return false
+  not words[..at].any(word => rulings.has(word.trim_suffix("s")))
 }
 
 const superseding_stems: List<Text> = ["supersed", "superced", "supersess", "supercess"]
