@@ -838,3 +838,74 @@ test "a superseding order isn't excused by an indictment or information after it
     5 messages: 2 applied, 0 superseded, 3 unreadable
     """)
 }
+
+test "an order isn't applied without the end of its list" with scenarios {
+  numbered = "Case: CR-8\nEffective: 2026-03-01\nOrder: SO-"
+  mailbox = in_march("CR-7", 1, 365)
+    + in_march("CR-7", 2, 90)
+    + in_march("CR-7", 3, 180, "Supersedes:\nthe following orders:\n1, 2")
+    + in_march("CR-7", 4, 180, "Concurrent with:\n-----------\n1, 2")
+    + in_march("CR-7", 5, 180, "Supersedes: 1\nand\n2")
+    + in_march("CR-7", 6, 180, "Supersedes: 1\nOrder number 2")
+    + email("{numbered}1\nTerm: 365 days\n")
+    + email("{numbered}2\nTerm: 90 days\n")
+    + email("{numbered}3\nTerm: 180 days\nSupersedes: SO-1\n            SO-2\n")
+  expect_report(mailbox, 1, """
+    SENTENCES
+
+    Case CR-7: 455 days, from 2026-03-01 to 2027-05-30
+      CHECK: message 3 is about this case, but is unreadable
+      CHECK: message 4 is about this case, but is unreadable
+      CHECK: message 5 is about this case, but is unreadable
+      CHECK: message 6 is about this case, but is unreadable
+      Start       End         Days  Effective   Order
+      2026-03-01  2027-03-01   365  2026-03-01  1 (message 1)
+      2027-03-01  2027-05-30    90  2026-03-01  2 (message 2)
+
+    Case CR-8: 455 days, from 2026-03-01 to 2027-05-30
+      CHECK: message 9 is about this case, but is unreadable
+      Start       End         Days  Effective   Order
+      2026-03-01  2027-03-01   365  2026-03-01  SO-1 (message 7)
+      2027-03-01  2027-05-30    90  2026-03-01  SO-2 (message 8)
+
+    UNREADABLE
+
+    Message 3: Sentencing order
+      its "Supersedes:" line should give order numbers on that line, with commas between them
+
+    Message 4: Sentencing order
+      its "Concurrent with:" line should give order numbers on that line, with commas between them
+
+    Message 5: Sentencing order
+      its "Supersedes:" line should give order numbers on that line, with commas between them
+
+    Message 6: Sentencing order
+      its "Supersedes:" line should give order numbers on that line, with commas between them
+
+    Message 9: Sentencing order
+      its "Supersedes:" line should give order numbers on that line, with commas between them
+
+    9 messages: 4 applied, 0 superseded, 5 unreadable
+    """)
+}
+
+test "a courtroom or a signature below a list isn't more of it" with scenarios {
+  mailbox = in_march("CR-7", 1, 365, "Supersedes:\n\nSo ordered.\nCourtroom 4")
+    + in_march("CR-7", 2, 180, "Supersedes: 1\nCourtroom 4\n\nA. Smith\n555-0100")
+    + in_march("CR-7", 3, 30, "Supersedes:\nJudge: A. Smith")
+  expect_report(mailbox, 0, """
+    SENTENCES
+
+    Case CR-7: 210 days, from 2026-03-01 to 2026-09-27
+      Start       End         Days  Effective   Order
+      2026-03-01  2026-08-28   180  2026-03-01  2 (message 2)
+      2026-08-28  2026-09-27    30  2026-03-01  3 (message 3)
+
+    SUPERSEDED
+
+    Message 1: Sentencing order
+      case CR-7, order 1 (365 days, effective 2026-03-01) was voided by order 2
+
+    3 messages: 2 applied, 1 superseded, 0 unreadable
+    """)
+}
