@@ -272,6 +272,51 @@ test "a subject says as much about a correction as a line of the text does" {
     == contents(saying(line, :last_line, form_line))
 }
 
+// The kinds of line that may come below a list of order numbers.
+table Below | lines: Str {
+  numbers   | "2|- 3, 4.|SO-2|and so-2,\u{a0}SO-3|Order number 2|Orders No. 2/A and 26CF_b|(no.2)"
+  digits    | "Courtroom 4|SO-2 of March|Judge: Smith, room 4|2 or 3|SO 2"
+  words     | "the following orders:|-----------|and|Order number|A|-- "
+  empty     | "|\t|\u{a0}"
+  quoted    | "> 2|>|> Term: 5"
+  labeled   | "Credit: 0"
+}
+
+test "whatever comes below a list, an order is refused just when the list may go on" (
+  picks: [u8; 3],
+  is_concurrent: Bool,
+  form: u8,
+  is_flowed: Bool,
+) {
+  label = if is_concurrent { "Concurrent with:" } else { "Supersedes:" }
+  listed = ["", " 1", " SO-1", " none"][Int(form) % 4]
+  kind = if is_flowed { "text/plain; format=flowed" } else { "text/plain" }
+  start = "{separator}Content-Type: {kind}\n\n{body}{label}{listed}\n"
+  refused = Content.unreadable(
+    "its \"{label}\" line should give order numbers on that line, with commas between them",
+    ["CR-7"],
+  )
+  otherwise = contents(start)
+  expect otherwise is [:order(_)]
+  for shape in 0..216 {
+    kinds = [1, 6, 36].map(unit => Below.all[shape / unit % 6])
+    if kinds.count(below => below is :labeled) > 1 { continue }
+
+    var file = copy start, has_gap = false, has_text = false, has_ended = false, goes_on = false
+    for at, below in kinds {
+      lines = below.lines.split('|').list()
+      file.add("{lines[Int(picks[at]) % lines.size]}\n")
+      if below is :labeled { has_ended = true }
+      if below is :empty { has_gap = true }
+      if has_ended or below is :empty | :quoted or (has_gap and has_text) { continue }
+      if below is :numbers or (below is :digits and listed == "") { goes_on = true }
+      has_text = true
+    }
+
+    expect contents(file) == if goes_on { [refused] } else { otherwise }
+  }
+}
+
 test "a whole word about credit or concurrency is noticed, unless it has its own line" {
   (line, needs) = each(
     ("With CREDIT.", "Credit"),
