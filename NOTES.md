@@ -80,8 +80,11 @@
 - The same goes for a `Concurrent with` line that names an order, and another line such as
   `Also concurrent with: 2`.
 - A message is unreadable if its `Supersedes` or `Concurrent with` line seems to go on below: the
-  next text is just order numbers, or has a digit when the line is blank. A labeled line there
-  doesn't count.
+  next text, or any line directly below, up to an empty or labeled one, is just order numbers, or
+  has a digit when the label's line is blank. A labeled line doesn't count, and only an order's own
+  labels make one. A quoted line is passed over, and doesn't end the search.
+- There, any word with a digit is a number, and "and", "order", "orders", "no" and "number" may
+  stand beside it. Only spaces divide those words, so "SO-2" is one, and so is a phone number.
 - A message begins at an unquoted `From ` line that has a time and a year or only an address, or
   that's followed by a mail header. The mailbox must begin with one of the first two kinds, which
   may come after a UTF-8 byte order mark.

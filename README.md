@@ -59,8 +59,9 @@ optional, and may list several of the same case's orders with commas between the
 
 A correction must name all that it replaces on that one line. If it names nothing there, but its
 subject or text says something like "supersedes", "amends" or "corrected judgment", it's listed as
-unreadable. So is one with a second line such as `Also supersedes: 2`. NOTES.md has the exact words,
-and the finer rules.
+unreadable. So is one with a second line such as `Also supersedes: 2`, or whose list seems to go on
+below. Leave an empty line between a list and a signature, since a phone number looks like an order
+number. NOTES.md has the exact words, and the finer rules.
 
 ## Orders that take effect immediately
 
@@ -116,6 +117,9 @@ between.
   missed, such as "superseding decree on indictment", or "judgement" with an E in that place.
 - Prose isn't compared with a `Supersedes` line that names an order. If the line says 1 and the text
   says that order 2 is replaced too, order 2 is still served.
+- A list that goes on below its label's line can still be missed if its order numbers have no digit,
+  such as `A`, or if it's in other wording, such as "as well as order 2" below `Supersedes: 1`. After
+  an empty line, only the very next text is looked at, and only if none came before the gap.
 - Only the words "credit", "concurrent" and "concurrently" are noticed, in a subject or in unquoted
   plain text. Other words, such as "time served" or "at the same time", get no `CHECK` line.
 - Prose isn't compared with a `Credit` or `Concurrent with` line. The line is taken as it stands,

@@ -10,7 +10,9 @@ pub fn unwrap(text: Str, headers: mime.Headers) -> Text {
   var joined = ""
   for line in text.lines() {
     if line.starts_with(">") or line == signature_mark {
-      joined.add("\n{line}\n")
+      // This ends a wrapped line, but mustn't add an empty one, which would seem to end a list.
+      if not joined.is_empty() and not joined.ends_with("\n") { joined.add("\n") }
+      joined.add("{line}\n")
       continue
     }
 

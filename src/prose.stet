@@ -53,13 +53,17 @@ const corrected_adjectives: List<Text> = ["amended", "corrected"]
 const correcting_words: List<Text> = correcting_verbs + corrected_adjectives
 const rulings: List<Text> = ["order", "judgment", "sentence"]
 
-// Whether the line that comes after a list of order numbers seems to hold more of it.
+// Whether a line below a list of order numbers seems to hold more of it.
 pub fn continues_list(line: Str, listed: Str) -> Bool {
-  has_digit(line)
-    and (listed.is_empty() or words_in(line).all(word => has_digit(word) or list_words.has(word)))
+  has_digit(line) and (listed.is_empty() or unicode.words(line).all(fits_list))
 }
 
-const list_words: List<Text> = ["and", "order", "orders", "no"]
+// A number isn't broken at its punctuation, since "SO-2" is one.
+fn fits_list(word: Str) -> Bool {
+  has_digit(word) or words_in(word).all(piece => list_words.has(piece))
+}
+
+const list_words: List<Text> = ["and", "order", "orders", "no", "number"]
 
 pub fn may_speak_of_terms(text: Str) -> Bool { may_have(text, term_stems) }
 pub fn speaks_of_credit(line: Str) -> Bool { has_any_word(line, credit_words) }

@@ -136,9 +136,9 @@ fn is_unlabeled(own: [Str], subject: Str, field: Field, speaks_of_it: fn(Str) ->
 
 type Line { field: Field, value: Str }
 
-// Leaves out blank lines, and those that a reply quotes.
+// Leaves out the lines that a reply quotes.
 fn own_lines(text: Str) -> List<Str> {
-  text.lines().map(unicode.trim).filter(line => not line.is_empty() and not line.starts_with(">"))
+  text.lines().map(unicode.trim).filter(line => not line.starts_with(">"))
 }
 
 fn labeled(line: Str) -> Line? {
@@ -171,9 +171,15 @@ fn speaks_of_superseding(lines: [Str]) -> Bool {
   prose.speaks_of_superseding(lines.filter(line => not has_label(line, :supersedes)))
 }
 
+// Looks at the next text, even after a gap, and at the lines directly below the label's.
 fn list_goes_on(lines: [Str], field: Field, listed: Str) -> Bool {
   at = lines.find_where(line => has_label(line, field)) else return false
-  lines.get(at + 1) is some(next) and labeled(next) is none and prose.continues_list(next, listed)
+  below = lines[at + 1..]
+  next = below.first_where(line => not line.is_empty()) else return false
+  if labeled(next) is not none { return false }
+
+  end = below.find_where(line => line.is_empty() or labeled(line) is not none) else below.size
+  prose.continues_list(next, listed) or below[..end].any(line => prose.continues_list(line, listed))
 }
 
 // A number is repeated for each order that it supersedes, so a long one would multiply the report.

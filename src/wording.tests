@@ -149,8 +149,17 @@ test "a second list of superseded orders is never ignored, whatever its label or
   word = each("supersedes", "SUPERCEDES", "Super\u{ad}sedes")
   rest = each(": 3", " :3, 4", "**: order 3: count 2", ":", ":\n3")
   var lines = "{plain}Supersedes: 1\nRegards".lines().map(line => copy line)
-  lines.insert(each(0..=6), "{lead}{word}{rest}")
-  expect read_order(lines.join("\n")) fails Problem.repeated(:supersedes)
+  at = each(0..=6)
+  lines.insert(at, "{lead}{word}{rest}")
+
+  // A number on a line of its own below the first list is another reason, which is given first.
+  problem: Problem = if at > 4 and rest == ":\n3" {
+    :invalid(:supersedes)
+  } else {
+    :repeated(:supersedes)
+  }
+
+  expect read_order(lines.join("\n")) fails problem
 }
 
 test "other lines beside a Supersedes line aren't taken for a second one" {
