@@ -909,3 +909,42 @@ test "a courtroom or a signature below a list isn't more of it" with scenarios {
     3 messages: 2 applied, 1 superseded, 0 unreadable
     """)
 }
+
+test "a note beside the number doesn't hide an unreadable message's case" with scenarios {
+  mailbox = "{separator}Subject: Sentencing order\nContent-Type: text/html\n\n"
+    + "<p>Case: CR-7 - State v. Doe</p><p>Order: 2</p><p>Effective: 2026-03-01</p>\n"
+    + "<p>Term: 180 days</p><p>Supersedes: 1</p>\n\n"
+    + in_march("CR-7", 1, 365)
+    + in_march("CR-8", 1, 30)
+    + email("Case: (amended) cr-8\nNot CR-7.\n")
+    + email("Case: (amended) CR-80\n")
+  expect_report(mailbox, 1, """
+    SENTENCES
+
+    Case CR-7: 365 days, from 2026-03-01 to 2027-03-01
+      CHECK: message 1 is about this case, but is unreadable
+      Start       End         Days  Effective   Order
+      2026-03-01  2027-03-01   365  2026-03-01  1 (message 2)
+
+    Case CR-7 - STATE V. DOE: no order is applied
+      CHECK: message 1 is about this case, but is unreadable
+
+    Case CR-8: 30 days, from 2026-03-01 to 2026-03-31
+      CHECK: message 4 is about this case, but is unreadable
+      Start       End         Days  Effective   Order
+      2026-03-01  2026-03-31    30  2026-03-01  1 (message 3)
+
+    UNREADABLE
+
+    Message 1: Sentencing order
+      it has no plain-text body
+
+    Message 4: Sentencing order
+      its "Case:" line should give a case number
+
+    Message 5: Sentencing order
+      its "Case:" line should give a case number
+
+    5 messages: 2 applied, 0 superseded, 3 unreadable
+    """)
+}
