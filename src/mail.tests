@@ -411,6 +411,55 @@ test "however a Case line is written and laid out, an unreadable message names t
   expect contents("{separator}{message}") is [:unreadable(_, ["2026 CF-12"])]
 }
 
+// What may stand on a Case line. CR-7, CR-8 and CR 9 have orders.
+table Jotting | text: Str        | names: Str {
+  seven       | "CR-7"           | "CR-7"
+  eight       | "(cr-8)"         | "CR-8"
+  nine        | "CR\u{a0} 9"     | "CR 9"
+  suffixed    | "CR-7-A"         | "CR-7"
+  longer      | "CR-70"          | ""
+  prefixed    | "XCR-8"          | ""
+  party       | "- State v. Doe" | ""
+  remark      | "(amended)"      | ""
+  number_sign | "No."            | ""
+  conjunction | "and"            | ""
+}
+
+type Jottings = List<Jotting> where 1 <= it.size <= 4
+
+// The places that are searched for a Case line.
+type Spot = own_text | text_file | attached_to_note | attached_to_order
+
+fn Spot.mailbox(self, message: Str) -> Text {
+  match self {
+    :own_text => "{separator}{message}"
+    :text_file => with_parts(["\nSee below.", "Content-Disposition: attachment\n{message}"])
+    :attached_to_note => with_parts(["\nSee below.", Wrapper.encoded.attach(message)])
+    :attached_to_order => with_parts(["\n{body}", Wrapper.inline.attach(message)])
+  }
+}
+
+test "whatever is beside it on a Case line, a known case gets one CHECK line, and no other does" (
+  jottings: Jottings,
+  rendering: Rendering,
+  spot: Spot,
+  is_first: Bool,
+) {
+  known = ["CR-7", "CR-8", "CR 9"]
+  orders = known.map(number => "{separator}To: clerk\n\n{body.replace("CR-7", number)}\n").join("")
+  line = "Case:{rendering.between}{jottings.map(jotting => jotting.text).join(" ")}"
+  file = spot.mailbox(
+    "Content-Type: text/{rendering.kind}\n\n{rendering.before}{line}{rendering.after}\n"
+  )
+  written = report.write(read_all(if is_first { file + orders } else { orders + file }))
+  for number in known {
+    is_named = jottings.any(jotting => jotting.names == number)
+      or (spot is :attached_to_order and number == "CR-7")
+    entry = written.text.split_text("\n\n").first_where(text => text.starts_with("Case {number}: "))
+    expect entry?.count("CHECK") == if is_named { 1 } else { 0 }
+  }
+}
+
 test "an export that stops inside a term doesn't shorten it" {
   expect contents("{separator}To: clerk\n\n{body.trim_suffix("5\n")}")
     == [:unreadable("it's cut off", ["CR-7"])]
