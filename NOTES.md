@@ -16,8 +16,8 @@
    runs together with it, and never before.
 7. A run never exits with 0 if a message is unreadable or a case has a `CHECK` line.
 8. An order that says it's a correction, in one of the ways below, is never applied as a new order.
-9. If a message holds no readable order, and its subject names a case that has an order, that case
-   never looks final.
+9. If a message holds no readable order, and its subject or a `Case` line names a case that has an
+   order, that case never looks final.
 10. The order in which messages arrive doesn't change which cases have a `CHECK` line.
 11. No day counts toward two terms of a case unless their orders run together.
 12. Each term is served for exactly its days less its own credit, or for none if the credit is
@@ -98,6 +98,10 @@
   readable order in the mailbox has that case number, even a voided one. Letter case and repeated
   spaces are ignored. No letter or digit, of any alphabet, may come right before or after the
   number, so "CR-70" doesn't name CR-7, but "CR-7-A" does. A message gives a case one such `CHECK`.
+- By that same rule, a `Case` line also names each such case whose number is anywhere in its value,
+  or on the next line if it has none. That goes for the lines in an unreadable message, and those in
+  a message that's attached to an order. A value that could be a case number still names that case
+  as well, so `Case: CR-7 - State v. Doe` lists both CR-7 and "CR-7 - STATE V. DOE".
 - An order that only shares its number with a different one is readable for that rule, though it's
   listed as unreadable. Its case is known, and its subject names no other.
 - An attachment is a message if its type says so, or its name ends in `.eml` or `.msg`.

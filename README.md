@@ -132,7 +132,7 @@ between.
   5 seconds, and twice as many take four times as long. The same goes for thousands of names that
   are each traced through thousands of corrections.
 - Prose and PDFs aren't searched for case numbers. In a subject, a number that's spelled another
-  way, such as with a look-alike dash, isn't found.
+  way, such as with a look-alike dash, isn't found. Nor may it be among other words on a `Case` line.
 - Wording such as "until superseded" gets an order refused, even with `Supersedes: none`.
 - The export must be whole, and must quote its `From ` lines. If it stops at the end of a line, or a
   body has an unquoted line such as "From 09:00 on 1 March 2026", an order can lose its `Supersedes`
@@ -185,8 +185,9 @@ Two steps of that are proved. That nothing changes a date between them is only t
 - If two applied orders replace the same one, their case gets at least one `CHECK`, though maybe not
   one for each such pair.
 - If a message holds no readable order, each case that has an order and whose number is in that
-  message's subject gets a `CHECK`. What counts there as a space, a capital, a letter or a digit is
-  only tested.
+  message's subject gets a `CHECK`. So does each whose number is on a `Case` line that was found in
+  it, or in a message that's attached to an order. Finding those lines is only tested, and so is
+  what counts as a space, a capital, a letter or a digit.
 - Which cases have a `CHECK` doesn't depend on arrival, and nor do the checks that name no message.
 - Unless the command is wrong or asks for help, the mailbox is read, and the report is made from
   all of the messages that reading gives.

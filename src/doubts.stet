@@ -55,21 +55,27 @@ spec fn has_case(orders: [Order], case_number: Text) -> Bool {
   any order in orders { order.case_number == case_number }
 }
 
+pub spec fn is_on_case_line(message: Message, case_number: Text) -> Bool {
+  any value in message.case_values { subjects.names(value, case_number) }
+}
+
 spec fn is_true_of_message(messages: [Message], orders: [Order], doubt: Doubt) -> Bool {
   match doubt.reason {
     :unreadable(at) => at < messages.size and match messages[at].content {
       :unreadable(_, case_numbers) => case_numbers.has(doubt.case_number)
         or (has_case(orders, doubt.case_number)
-          and subjects.names(messages[at].subject, doubt.case_number))
+          and (subjects.names(messages[at].subject, doubt.case_number)
+            or is_on_case_line(messages[at], doubt.case_number)))
       :order(order) => order.case_number == doubt.case_number
         and is_disputed(orders, order.id())
         and not is_voided(orders, order.id())
     }
     :attachment(at) => at < messages.size
       and (messages[at].other_cases.has(doubt.case_number)
-        or (messages[at].has_attached_message
-          and messages[at].content is :order(order)
-          and order.case_number == doubt.case_number))
+        or (messages[at].content is :order(order)
+          and ((messages[at].has_attached_message and order.case_number == doubt.case_number)
+            or (has_case(orders, doubt.case_number)
+              and is_on_case_line(messages[at], doubt.case_number)))))
     else => false
   }
 }
@@ -218,18 +224,20 @@ fn unread_messages(messages: [Message], accounts: Ledger) -> List<Doubt> {
       doubts.push(doubt_about(order.id(), :unreadable(at)))
     }
 
-    if message.content is :unreadable(_, case_numbers) {
-      doubts.append(doubts_about_named(case_numbers, known.named_in(message.subject), at))
+    var in_attached = Set<Text>()
+    on_case_lines = known.named_in_any(message.case_values)
+    match message.content {
+      :unreadable(_, case_numbers) => {
+        named = known.named_in(message.subject).union(on_case_lines)
+        doubts.append(doubts_about_named(case_numbers, named, :unreadable(at)))
+      }
+      :order(order) => {
+        in_attached = on_case_lines
+        if message.has_attached_message { in_attached.add(order.case_number) }
+      }
     }
 
-    if message.has_attached_message and message.content is :order(order) {
-      doubts.push(doubt_about(order.id(), :attachment(at)))
-    }
-
-    doubts.append(message.other_cases.map(case_number => Doubt {
-      case_number,
-      reason: :attachment(at),
-    }))
+    doubts.append(doubts_about_named(message.other_cases, in_attached, :attachment(at)))
   }
 
   doubts
@@ -264,16 +272,16 @@ fn unlabeled_terms(messages: [Message], accounts: Ledger) -> List<Doubt> {
   doubts
 }
 
-// A case that's named in both places gets one doubt.
-fn doubts_about_named(in_text: [Text], in_subject: Set<Text>, at: Size) -> List<Doubt> {
+// A case that's named in both ways gets one doubt.
+fn doubts_about_named(guessed: [Text], known: Set<Text>, reason: Reason) -> List<Doubt> {
   claim every doubt: Doubt {
     result.has(doubt)
-      == (doubt.reason == :unreadable(at)
-        and (in_text.has(doubt.case_number) or in_subject.has(doubt.case_number)))
+      == (doubt.reason == reason
+        and (guessed.has(doubt.case_number) or known.has(doubt.case_number)))
   }
 
-  named = Set.of(in_text).union(in_subject)
-  named.keys().map(case_number => Doubt { case_number, reason: :unreadable(at) })
+  named = Set.of(guessed).union(known)
+  named.keys().map(case_number => Doubt { case_number, reason })
 }
 
 fn cases_with_orders(messages: [Message]) -> Set<Text> {

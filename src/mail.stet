@@ -23,11 +23,14 @@ pub data Message {
   has_unlabeled_terms: Bool = false,
   is_immediate: Bool = false,    // its order says "immediately" in place of a date
   other_cases: List<Text> = [],  // those that an order's attached messages name, apart from its own
+  // the values of the Case lines anywhere in an unreadable message, or in an order's attached ones
+  case_values: List<Text> = [],
   content: Content,
 }
 
 // `case_numbers` are the cases that an unreadable message's text seems to be about. Those in its
-// subject can't be told until the whole mailbox has been read.
+// subject, or among other words on a Case line, can't be told until the whole mailbox has been
+// read.
 pub type Content = order(Order) | unreadable(reason: Text, case_numbers: List<Text>)
 
 // Whether a message holds an order that's effective on the day that the message was sent.
@@ -97,7 +100,7 @@ fn read_message(bytes: [u8]) -> Message {
   (root, flaws) = mime.parse(bytes, mime.Limits {})
   subject = root.headers.get_text("subject") else ""
   sent = sent_date(root.headers)
-  var has_unlabeled_terms = false, is_immediate = false
+  var has_unlabeled_terms = false, is_immediate = false, case_values = List<Text>()
   content = {
     // In an export that stopped early, "Term: 365" may have become "Term: 36".
     if not bytes.ends_with("\n") { fail Unreadable { reason: "it's cut off" } }
@@ -106,6 +109,7 @@ fn read_message(bytes: [u8]) -> Message {
     has_unlabeled_terms = wording.has_unlabeled_terms(text, subject)
     reading = wording.read(text, subject, sent?.day_number())
     is_immediate = reading.is_immediate
+    case_values = mentions.case_values(salvage.attached_text(root))
     Content.order(take reading.order)
   } catch e {
     reason = match e {
@@ -113,7 +117,8 @@ fn read_message(bytes: [u8]) -> Message {
       wording.Problem(problem) => problem.explain()
     }
 
-    Content.unreadable(reason, mentions.case_numbers(salvage.whole_text(root)))
+    case_values = mentions.case_values(salvage.whole_text(root))
+    Content.unreadable(reason, mentions.case_numbers(case_values))
   }
 
   Message {
@@ -122,7 +127,8 @@ fn read_message(bytes: [u8]) -> Message {
     has_attached_message: root.attachments().any(salvage.is_message),
     has_unlabeled_terms,
     is_immediate,
-    other_cases: other_cases(root, content),
+    other_cases: other_cases(case_values, content),
+    case_values,
     content,
   }
 }
@@ -149,9 +155,9 @@ fn plain_text(root: mime.Part) -> Text {
   texts.join("\n")
 }
 
-fn other_cases(root: mime.Part, content: Content) -> List<Text> {
+fn other_cases(case_values: [Text], content: Content) -> List<Text> {
   :order(order) = content else return []
-  mentions.case_numbers(salvage.attached_text(root)).filter(number => number != order.case_number)
+  mentions.case_numbers(case_values).filter(number => number != order.case_number)
 }
 
 // The date is the one on the sender's own calendar.

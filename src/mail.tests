@@ -84,7 +84,7 @@ test "an attached message is noticed, but isn't read" {
     .replace("alternative", "mixed")
     .replace(html, "Content-Type: message/rfc822\n\nTo: clerk\n\n{body}")
   expect read_all("{separator}{mixed}")
-    == [Message { has_attached_message: true, content: expected }]
+    == [Message { has_attached_message: true, case_values: ["CR-7"], content: expected }]
 }
 
 test "any kind of attached message is noticed, and no other attachment is" {

@@ -6,25 +6,31 @@ import ./wording { identifier }
 
 const case_labels: List<Text> = ["case", "case number", "case no"]
 
-pub fn case_numbers(text: Str) -> List<Text> {
+// Returns what each Case line says after its label.
+pub fn case_values(text: Str) -> List<Text> {
   lines = text.lines().map(unicode.trim).filter(line => not line.is_empty())
-  var numbers = Set<Text>()
+  var values = Set<Text>()
   for at, line in lines {
     (label, some(value)) = line.cut(':') else continue
     if not case_labels.has(words_in(label).join(" ")) { continue }
-    numbers.extend(numbers_in(value))
+    values.add(unicode.trim(value))
 
     // A table's cells may have come out on lines of their own.
     if words_in(value).is_empty() and lines.get(at + 1) is some(next) and not next.contains(": ") {
-      numbers.extend(numbers_in(next))
+      values.add(next)
     }
   }
 
-  numbers.keys()
+  values.keys()
+}
+
+// Returns what looks like a case number in those values, whether or not that case has an order.
+pub fn case_numbers(values: [Text]) -> List<Text> {
+  Set.of(values.flat_map(value => numbers_in(value))).keys()
 }
 
 fn numbers_in(value: Str) -> List<Text> {
-  if identifier(unicode.trim(value)) is some(number) { return [number] }
+  if identifier(value) is some(number) { return [number] }
 
   // The words of a note or a name beside the number have no digits, or are in parentheses.
   unicode
@@ -47,6 +53,6 @@ fn in_ascii_spelling(text: Str) -> Text {
   spelled
 }
 
-expect case_numbers("Case: b\nOrder: 1\nCase: ?\nCase: A\nCase: B") == ["B", "A"]
-expect case_numbers("Case: CR-7. , CR-8 (of March 2)") == ["CR-7", "CR-8"]
-expect case_numbers("Case:\nOrder: 2\nIn any case: 3") == []
+expect case_numbers(case_values("Case: b\nOrder: 1\nCase: ?\nCase: A\nCase: B")) == ["B", "A"]
+expect case_numbers(case_values("Case: CR-7. , CR-8 (of March 2)")) == ["CR-7", "CR-8"]
+expect case_numbers(case_values("Case:\nOrder: 2\nIn any case: 3")) == []

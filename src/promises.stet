@@ -1,7 +1,7 @@
 // What an officer relies on, from the mailbox straight to the findings.
 import ./cases { Case }
 import ./dating { date_copies }
-import ./doubts { Doubt, is_in_doubt, is_replaced, is_warranted }
+import ./doubts { Doubt, Reason, is_in_doubt, is_on_case_line, is_replaced, is_warranted }
 import ./findings { examine }
 import ./ledger { have_same_orders, orders_in }
 import ./lineage { replaces }
@@ -71,6 +71,17 @@ pub proof fn named_case_never_looks_final(messages: [Message], at: Size, order: 
   claim if examine(messages) returns found { is_checked(found.cases, order.case_number) }
 
   doubt = Doubt { case_number: order.case_number, reason: :unreadable(at) }
+  if examine(messages) returns _ { prove is_warranted(messages, orders_in(messages), doubt) }
+}
+
+// Nor does it if its number is anywhere on a Case line that was found outside of a readable order.
+pub proof fn case_line_is_never_ignored(messages: [Message], at: Size, order: Order) {
+  require at < messages.size, is_on_case_line(messages[at], order.case_number)
+  require any message in messages { message.content == :order(order) }
+  claim if examine(messages) returns found { is_checked(found.cases, order.case_number) }
+
+  reason: Reason = if messages[at].content is :order(_) { :attachment(at) } else { :unreadable(at) }
+  doubt = Doubt { case_number: order.case_number, reason }
   if examine(messages) returns _ { prove is_warranted(messages, orders_in(messages), doubt) }
 }
 

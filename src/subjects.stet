@@ -1,4 +1,5 @@
-// Finds the cases whose numbers are in a message's subject.
+// Finds the cases whose numbers are in a message's subject. A Case line is searched in the same
+// way.
 import unicode
 
 // Whether the number is in the subject, with no letter or digit right before or after it.
@@ -42,6 +43,16 @@ pub fn KnownCases.named_in(self, subject: Str) -> Set<Text> {
     if can_start(text, start) { named.add_all(@starting_at(text, start)) }
   }
 
+  named
+}
+
+pub fn KnownCases.named_in_any(self, texts: [Text]) -> Set<Text> {
+  claim every number: Text {
+    result.has(number) == (@numbers.has(number) and any text in texts { names(text, number) })
+  }
+
+  var named = Set<Text>()
+  for text in texts { named.add_all(@named_in(text)) }
   named
 }
 

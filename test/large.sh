@@ -65,6 +65,16 @@ code=0
 grep -A 1 '^Case CR-199990:' out | grep -q 'CHECK: message 20000 ' || { echo "CR-199990 looks final"; exit 1; }
 expect_line '220,000 messages: 200,000 applied, 0 superseded, 20,000 unreadable'
 
+# The same cases, and one unreadable message with all of them on its Case line.
+code=0
+{
+  printf 'From court@example.org Mon Mar  2 09:00:00 2026\nSubject: Orders\n\nCase: (amended)'
+  awk 'BEGIN { for (i = 0; i < 200000; i++) printf " CR-%d and", i; print " others\n" }'
+  mailbox '"CR-" i' 1 '"none"'
+} | "$PROGRAM" - > out || code=$?
+[ "$code" = 1 ] || { echo "expected exit code 1, but got $code"; exit 1; }
+[ "$(grep -c 'CHECK: message 1 ' out)" = 200000 ] || { echo "expected 200,000 CHECK lines"; exit 1; }
+
 # Writes this many orders of 100 days with 10 days' credit. Each one's case is an awk expression of
 # i, and it's concurrent with the orders from one such expression up to, but not including, another.
 concurrent_mailbox() {
