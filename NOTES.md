@@ -1,10 +1,7 @@
 # Notes
 
 ## Open questions about the spec
-- An order that says "immediately" takes its date from "its first message". Is that the first one
-  sent? If it meant the first in the mailbox, a resent copy that arrived ahead of the original would
-  move the sentence, against rules 1, 10 and 13. So the earliest sent date is used, wherever its
-  message is. The two only differ when a copy is ahead of one with an earlier sent date.
+None.
 
 ## Rules that must always hold
 1. The same set of orders gives the same sentences, whatever order they arrived in.

@@ -72,10 +72,11 @@ own calendar. The order is then treated as if that date had been written, and th
 date. With no sent date that can be read, the message is unreadable. So is one with other wording,
 such as "forthwith" or "immediately upon arrest".
 
-Sending the order again doesn't move it. Messages that say "immediately" and agree on all other
-values are copies, and take the earliest of their sent dates, wherever that message is in the
-mailbox. One that writes out that date is a copy too. One that writes another date is a different
-order with the same number.
+Messages that say "immediately" and agree on all other values are copies, and take the earliest of
+their sent dates, wherever that message is in the mailbox. So sending the order again never makes it
+later. But a resend from another time zone, where it's still the day before, can move the order back
+a day. A message that writes out that earliest date is a copy too. One that writes another date is a
+different order with the same number.
 
 ## Concurrent terms and credit
 

@@ -1,4 +1,4 @@
-// Gives all copies of an order that says "immediately" one date, so resending it moves nothing.
+// Gives all copies of an order that says "immediately" one date, so resending never delays it.
 import ./calendar { Day }
 import ./mail { Message }
 import ./order { Order }

@@ -696,6 +696,25 @@ test "a copy that arrives ahead of the original doesn't move the sentence" with 
     """)
 }
 
+test "a resend from a time zone where it's the day before moves the order back" with scenarios {
+  mailbox = dated_email("Tue, 3 Mar 2026 00:30:00 +0000", immediate(1, 30))
+    + dated_email("Mon, 2 Mar 2026 20:15:00 -0500", immediate(1, 30))
+  expect_report(mailbox, 0, """
+    SENTENCES
+
+    Case CR-7: 30 days, from 2026-03-02 to 2026-04-01
+      Start       End         Days  Effective   Order
+      2026-03-02  2026-04-01    30  2026-03-02  1 (message 1, sent 2026-03-03)
+
+    SUPERSEDED
+
+    Message 2, sent 2026-03-02: Sentencing order
+      case CR-7, order 1 (30 days, effective 2026-03-02) is a copy of message 1
+
+    2 messages: 1 applied, 1 superseded, 0 unreadable
+    """)
+}
+
 // Returns an order that's effective on 2026-03-01, and may have more lines.
 fn in_march(case_number: Str, number: Int, days: Int, lines: Str = "") -> Text {
   email("{order(number, days, "2026-03-01", case_number)}{lines}\n")
