@@ -23,6 +23,7 @@ None.
 14. An effective date is never made up: it's written in the order, or is the sent date of a message
     that holds that order.
 15. A date that's written in an order is never changed by when its message was sent.
+16. Each `CHECK` line is true, and changes no date.
 
 ## Other rules that a user would notice
 - If a correction is itself superseded, the order that it voided doesn't come back. To restore a
@@ -95,12 +96,12 @@ None.
   readable order in the mailbox has that case number, even a voided one. Letter case and repeated
   spaces are ignored. No letter or digit, of any alphabet, may come right before or after the
   number, so "CR-70" doesn't name CR-7, but "CR-7-A" does. A message gives a case one such `CHECK`.
-- By that same rule, a `Case` line also names each such case whose number is anywhere in its value,
-  or on the next line if it has none. That goes for the lines in an unreadable message, and those in
-  a message that's attached to an order. A value that could be a case number still names that case
-  as well, so `Case: CR-7 - State v. Doe` lists both CR-7 and "CR-7 - STATE V. DOE".
 - An order that only shares its number with a different one is readable for that rule, though it's
   listed as unreadable. Its case is known, and its subject names no other.
+- By the rule for subjects, a `Case` line also names each case that has an order and whose number is
+  in its value, or on the next line if it has none. That goes for the lines in an unreadable
+  message, and in one that's attached to an order. A value that could be a case number names that
+  case as well, so `Case: CR-7 - State v. Doe` lists both CR-7 and "CR-7 - STATE V. DOE".
 - An attachment is a message if its type says so, or its name ends in `.eml` or `.msg`.
 - The subject may be missing. So may the sent date, which is only shown, unless the order says
   "immediately". The sender isn't checked, and a message that's flagged as deleted is read like any
@@ -108,7 +109,7 @@ None.
 - A case gets a `CHECK` line if an unreadable message names it, one of its orders has a message
   attached, a message that's attached to another case's order names it, a correction names an order
   that wasn't found, two applied orders replace the same one, or an order is voided with no applied
-  order in its place. A `CHECK` line changes no dates.
+  order in its place.
 - An order replaces those that it supersedes, and all that they replace. If several pairs of applied
   orders replace the same order, the `CHECK` lines may name only some of the pairs.
 - After those, a case gets a `CHECK` line for each name in a `Concurrent with` line that means no

@@ -104,8 +104,7 @@ by number does, and the rest are considered again that day.
 A case gets a `CHECK` line if a name can't be traced, an order has more credit than days, a
 correction drops credit or all of its names, credit is given on terms that don't run together, or a
 message speaks of credit or concurrent terms with no line for it. It also gets one if a correction
-of one day or more takes effect after an order that it replaces, and gives no credit for the days
-between.
+of one day or more takes effect after an order that it replaces, and gives no credit.
 
 ## Limits
 
@@ -119,8 +118,8 @@ between.
 - Prose isn't compared with a `Supersedes` line that names an order. If the line says 1 and the text
   says that order 2 is replaced too, order 2 is still served.
 - A list that goes on below its label's line can still be missed if its order numbers have no digit,
-  such as `A`, or if it's in other wording, such as "as well as order 2" below `Supersedes: 1`. After
-  an empty line, only the very next text is looked at, and only if none came before the gap.
+  such as `A`, or if it's in other wording, such as "as well as order 2" below `Supersedes: 1`.
+  Text after an empty line is only looked at if it's the first text below the label.
 - Only the words "credit", "concurrent" and "concurrently" are noticed, in a subject or in unquoted
   plain text. Other words, such as "time served" or "at the same time", get no `CHECK` line.
 - Prose isn't compared with a `Credit` or `Concurrent with` line. The line is taken as it stands,
@@ -133,7 +132,8 @@ between.
   5 seconds, and twice as many take four times as long. The same goes for thousands of names that
   are each traced through thousands of corrections.
 - Prose and PDFs aren't searched for case numbers. In a subject, a number that's spelled another
-  way, such as with a look-alike dash, isn't found. Nor may it be among other words on a `Case` line.
+  way, such as with a look-alike dash, isn't found. On a `Case` line it can be missed if there are
+  other words beside it.
 - Wording such as "until superseded" gets an order refused, even with `Supersedes: none`.
 - The export must be whole, and must quote its `From ` lines. If it stops at the end of a line, or a
   body has an unquoted line such as "From 09:00 on 1 March 2026", an order can lose its `Supersedes`
@@ -185,6 +185,9 @@ Two steps of that are proved. That nothing changes a date between them is only t
   words about credit or concurrency, are only tested.
 - If two applied orders replace the same one, their case gets at least one `CHECK`, though maybe not
   one for each such pair.
+- In a case with no `CHECK`, an applied order that replaces one with a `Concurrent with` name has a
+  name too. One that gives no credit, and has at least one day but no more than an order that it
+  replaces, would end no later than that order's release, if both started on their effective dates.
 - If a message holds no readable order, each case that has an order and whose number is in that
   message's subject gets a `CHECK`. So does each whose number is on a `Case` line that was found in
   it, or in a message that's attached to an order. Finding those lines is only tested, and so is
@@ -214,4 +217,5 @@ The tests compare the whole report with a day-by-day model, on generated mailbox
 cases of six orders with names and credit, on generated copies of orders that say "immediately", and
 on every way for four orders to supersede each other. They also run the built program on 200,000
 orders with and without credit and names, on 200,000 that say "immediately", on 500 that all name
-each other, and on 200,000 cases with 20,000 unreadable messages.
+each other, on a chain of 200,000 corrections that loses a name and an early date, and on 200,000
+cases with 20,000 unreadable messages, or with one whose `Case` line names them all.

@@ -98,6 +98,8 @@ pub fn Edges.least_ranks(self, starts: [(Node, Int)]) -> Map<Node, Int> {
     }
 
     invariant every i in 0..at { is_ranked_by(ranks, sorted[i].0, sorted[i].1) }
+
+    // This is why a later start can stop at the nodes that already have a rank.
     invariant @never_raise(ranks)
 
     @spread(edit ranks, start.0, start.1)

@@ -29,8 +29,7 @@ pub data Message {
 }
 
 // `case_numbers` are the cases that an unreadable message's text seems to be about. Those in its
-// subject, or among other words on a Case line, can't be told until the whole mailbox has been
-// read.
+// subject, or among other words on a Case line, can't be told until the whole mailbox is read.
 pub type Content = order(Order) | unreadable(reason: Text, case_numbers: List<Text>)
 
 // Whether a message holds an order that's effective on the day that the message was sent.

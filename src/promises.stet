@@ -101,8 +101,8 @@ pub proof fn concurrency_is_never_lost_in_silence(
   }
 }
 
-// Days that were served never count for nothing in a case that looks final: a correction that gives
-// no credit, and no more days, is due to end no later than any order that it replaces.
+// In a case that looks final, a correction that gives no credit, and no more days, is due to end no
+// later than any order that it replaces. That's before either of them waits for another term.
 pub proof fn time_served_is_never_lost_in_silence(
   messages: [Message],
   order: Order,

@@ -1,5 +1,4 @@
-// Finds the cases whose numbers are in a message's subject. A Case line is searched in the same
-// way.
+// Finds the cases whose numbers are in a message's subject, or by the same rule on a Case line.
 import unicode
 
 // Whether the number is in the subject, with no letter or digit right before or after it.
