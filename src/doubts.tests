@@ -224,3 +224,27 @@ test "prose about credit comes last, and counts in an applied order or a copy, b
     "message 3 speaks of credit or concurrent terms, but has no line for it",
   ]
 }
+
+test "doubts about messages go by their positions, whatever their kinds" {
+  forwarding = Message { ..message("1"), has_attached_message: true }
+  scan = Message { subject: "Re: a", content: :unreadable("why", []) }
+  expect reasons([forwarding, scan, message("1", days: 2)]) == [
+    "message 1 is about this case, but is unreadable",
+    "message 1 has another message attached, which wasn't read",
+    "message 2 is about this case, but is unreadable",
+    "message 3 is about this case, but is unreadable",
+  ]
+}
+
+test "a number that two versions of an order both supersede is doubted once" {
+  versions = [message("1", ["7", "8"]), message("1", ["7"], days: 2)]
+  expect reasons(versions[..] + [message("2", ["1"]), message("3", ["1", "7", "8"])]) == [
+    "order 1 supersedes order 7, which wasn't found",
+    "order 1 supersedes order 8, which wasn't found",
+    "order 3 supersedes order 7, which wasn't found",
+    "order 3 supersedes order 8, which wasn't found",
+    "orders 2 and 3 both replace order 8, and both are applied",
+    "orders 2 and 3 both replace order 7, and both are applied",
+    "orders 2 and 3 both replace order 1, and both are applied",
+  ]
+}

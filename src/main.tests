@@ -163,11 +163,15 @@ test "a correction isn't applied without its \"Also supersedes\" line" with scen
     """)
 }
 
-fn email_with_pdf(subject: Str) -> Text {
+// Returns a message whose plain text is followed by one more MIME part.
+fn email_with_part(body: Str, part: Str, subject: Str = "Sentencing order") -> Text {
   "{separator}Subject: {subject}\nContent-Type: multipart/mixed; boundary=b\n\n"
-    + "--b\nContent-Type: text/plain\n\nPlease see attached.\n"
-    + "--b\nContent-Type: application/pdf\nContent-Disposition: attachment; filename=order.pdf\n\n"
-    + "%PDF-1.4\n--b--\n\n"
+    + "--b\nContent-Type: text/plain\n\n{body}--b\n{part}\n--b--\n\n"
+}
+
+fn email_with_pdf(subject: Str) -> Text {
+  headers = "Content-Type: application/pdf\nContent-Disposition: attachment; filename=order.pdf"
+  email_with_part("Please see attached.\n", "{headers}\n\n%PDF-1.4", subject)
 }
 
 const two_cases = email(order(1, 365)) + email(order(1, 30, "2026-02-01", "CR-8"))
@@ -966,4 +970,246 @@ test "a note beside the number doesn't hide an unreadable message's case" with s
 
     5 messages: 2 applied, 0 superseded, 3 unreadable
     """)
+}
+
+test "encoded, two-part and flowed messages are read from an export with CR LF" with scenarios {
+  mailbox = "{separator}Subject: =?utf-8?Q?State_v._Pe=C3=B1a?=\n"
+    + "Date: Mon, 02 Mar 2026 09:00:00 -0500\nContent-Transfer-Encoding: base64\n\n"
+    + "Q2FzZTogQ1ItNwpPcmRlcjogMQpFZmZlY3RpdmU6IDIwMjYtMDMtMDEKVGVybTogMzY1IGRheXMK\n\n"
+    + "{separator}Subject: Sentencing order\nDate: Tue, 10 Mar 2026 09:00:00 -0500\n"
+    + "Content-Type: multipart/alternative; boundary=b\n\n"
+    + "--b\nContent-Type: text/plain\nContent-Transfer-Encoding: quoted-printable\n\n"
+    + order(2, 90, "2026-03-10").replace("90", "9=\n0")
+    + "--b\nContent-Type: text/html\n\n<p>Term: 9</p>\n--b--\n\n"
+    + "{separator}Subject: Sentencing order\nDate: Mon, 06 Apr 2026 09:00:00 -0500\n"
+    + "Content-Type: text/plain; format=flowed\n\n{order(3, 180, "2026-02-15")}Supersedes: \n1\n\n"
+  expect_report(mailbox.replace("\n", "\r\n"), 0, """
+    SENTENCES
+
+    Case CR-7: 270 days, from 2026-02-15 to 2026-11-12
+      Start       End         Days  Effective   Order
+      2026-02-15  2026-08-14   180  2026-02-15  3 (message 3, sent 2026-04-06)
+      2026-08-14  2026-11-12    90  2026-03-10  2 (message 2, sent 2026-03-10)
+
+    SUPERSEDED
+
+    Message 1, sent 2026-03-02: State v. Peña
+      case CR-7, order 1 (365 days, effective 2026-03-01) was voided by order 3
+
+    3 messages: 2 applied, 1 superseded, 0 unreadable
+    """)
+}
+
+test "an attached message gets a CHECK line for each case that it names" with scenarios {
+  attached = "Content-Type: message/rfc822\n\nSubject: Orders\n\n"
+    + "Case: CR-7\nCase: (amended) CR-8\nCase: CR-9\nCase: (amended) CR-90"
+  mailbox = email_with_part(order(1, 365, "2026-03-01"), attached)
+    + email(order(1, 30, "2026-03-01", "CR-8"))
+    + email(order(1, 10, "2026-03-01", "CR-80"), "Order in CR-8")
+  expect_report(mailbox, 1, """
+    SENTENCES
+
+    Case CR-7: 365 days, from 2026-03-01 to 2027-03-01
+      CHECK: message 1 has another message attached, which wasn't read
+      Start       End         Days  Effective   Order
+      2026-03-01  2027-03-01   365  2026-03-01  1 (message 1)
+
+    Case CR-8: 30 days, from 2026-03-01 to 2026-03-31
+      CHECK: message 1 has another message attached, which wasn't read
+      Start       End         Days  Effective   Order
+      2026-03-01  2026-03-31    30  2026-03-01  1 (message 2)
+
+    Case CR-80: 10 days, from 2026-03-01 to 2026-03-11
+      Start       End         Days  Effective   Order
+      2026-03-01  2026-03-11    10  2026-03-01  1 (message 3)
+
+    Case CR-9: no order is applied
+      CHECK: message 1 has another message attached, which wasn't read
+
+    3 messages: 3 applied, 0 superseded, 0 unreadable
+    """)
+}
+
+test "a mistyped number, or a circle of corrections, gets a CHECK line" with scenarios {
+  mailbox = in_march("CR-7", 1, 100)
+    + in_march("CR-7", 2, 50, "Supersedes: 01")
+    + in_march("CR-8", 1, 30, "Supersedes: 2")
+    + in_march("CR-8", 2, 40, "Supersedes: 1")
+    + in_march("CR-8", 3, 20, "Supersedes: 3")
+  expect_report(mailbox, 1, """
+    SENTENCES
+
+    Case CR-7: 150 days, from 2026-03-01 to 2026-07-29
+      CHECK: order 2 supersedes order 01, which wasn't found
+      Start       End         Days  Effective   Order
+      2026-03-01  2026-06-09   100  2026-03-01  1 (message 1)
+      2026-06-09  2026-07-29    50  2026-03-01  2 (message 2)
+
+    Case CR-8: no order is applied
+      CHECK: message 5 is about this case, but is unreadable
+      CHECK: order 1 is voided, but no applied order replaces it
+      CHECK: order 2 is voided, but no applied order replaces it
+
+    SUPERSEDED
+
+    Message 3: Sentencing order
+      case CR-8, order 1 (30 days, effective 2026-03-01) was voided by order 2
+
+    Message 4: Sentencing order
+      case CR-8, order 2 (40 days, effective 2026-03-01) was voided by order 1
+
+    UNREADABLE
+
+    Message 5: Sentencing order
+      it supersedes its own order number
+
+    5 messages: 2 applied, 2 superseded, 1 unreadable
+    """)
+}
+
+test "an order with two faults is refused for the one that comes first" with scenarios {
+  mailbox = in_march("CR-7", 1, 10, "Supersedes:\n9\n\nThis supersedes it.")
+    + in_march("CR-7", 2, 10, "Supersedes: 2\nand 9")
+    + in_march("CR-7", 3, 10, "Supersedes: 3\nConcurrent with: 1; 2")
+    + in_march("CR-7", 4, 10, "Supersedes: 9\nAlso supersedes: 8\nConcurrent with: 1; 2")
+    + in_march("CR-7", 5, 10, "Concurrent with: 1\nAlso concurrent with: 2\nCredit: some")
+    + in_march("CR-7", 6, 10, "Supersedes: 9\nAlso supersedes: 8\nCredit: some")
+    + email("{order(7, 10, "2026-03-01")}Credit: some\n", "Amended order")
+    + email("{immediate(8, 10)}Supersedes: 9\nAlso supersedes: 7\n")
+  expect_report(mailbox, 1, """
+    SENTENCES
+
+    Case CR-7: no order is applied
+      CHECK: message 1 is about this case, but is unreadable
+      CHECK: message 2 is about this case, but is unreadable
+      CHECK: message 3 is about this case, but is unreadable
+      CHECK: message 4 is about this case, but is unreadable
+      CHECK: message 5 is about this case, but is unreadable
+      CHECK: message 6 is about this case, but is unreadable
+      CHECK: message 7 is about this case, but is unreadable
+      CHECK: message 8 is about this case, but is unreadable
+
+    UNREADABLE
+
+    Message 1: Sentencing order
+      it speaks of superseding, but no "Supersedes:" line names an order
+
+    Message 2: Sentencing order
+      its "Supersedes:" line should give order numbers on that line, with commas between them
+
+    Message 3: Sentencing order
+      it supersedes its own order number
+
+    Message 4: Sentencing order
+      its "Concurrent with:" line should give order numbers on that line, with commas between them
+
+    Message 5: Sentencing order
+      it has more than one "Concurrent with:" line
+
+    Message 6: Sentencing order
+      its "Credit:" line should give a whole number of days
+
+    Message 7: Amended order
+      its "Credit:" line should give a whole number of days
+
+    Message 8: Sentencing order
+      it has more than one "Supersedes:" line
+
+    8 messages: 0 applied, 0 superseded, 8 unreadable
+    """)
+}
+
+test "an order that's partly in HTML, or cut off, gets its case a CHECK line" with scenarios {
+  html = "Content-Type: text/html\n\n<p>Supersedes: 1</p>"
+  mailbox = in_march("CR-7", 1, 365)
+    + email_with_part(order(2, 180, "2026-03-01"), html)
+    + in_march("CR-8", 1, 365).cut_text("5 days").0
+  expect_report(mailbox, 1, """
+    SENTENCES
+
+    Case CR-7: 365 days, from 2026-03-01 to 2027-03-01
+      CHECK: message 2 is about this case, but is unreadable
+      Start       End         Days  Effective   Order
+      2026-03-01  2027-03-01   365  2026-03-01  1 (message 1)
+
+    Case CR-8: no order is applied
+      CHECK: message 3 is about this case, but is unreadable
+
+    UNREADABLE
+
+    Message 2: Sentencing order
+      part of its order is only in HTML
+
+    Message 3: Sentencing order
+      it's cut off
+
+    3 messages: 1 applied, 0 superseded, 2 unreadable
+    """)
+}
+
+test "a correction is compared with each version of a disputed order" with scenarios {
+  mailbox = email("{order(9, 20, "2026-06-01")}Supersedes: 2\n")
+    + email("{order(10, 30, "2026-06-01")}Supersedes: 1\n")
+    + email("{order(1, 100, "2026-03-01")}Credit: 5 days\n")
+    + email("{order(1, 100, "2026-06-01")}Concurrent with: 2\n")
+    + email("{order(2, 50)}Concurrent with: 1\n")
+  expect_report(mailbox, 1, """
+    SENTENCES
+
+    Case CR-7: 50 days, from 2026-06-01 to 2026-07-21
+      CHECK: order 10 gives no credit, but replaces an order that did
+      CHECK: order 10 names no concurrent order, but replaces an order that did
+      CHECK: order 9 names no concurrent order, but replaces an order that did
+      CHECK: order 10 takes effect after an order that it replaces, but gives no credit
+      CHECK: order 9 takes effect after an order that it replaces, but gives no credit
+      Start       End         Days  Effective   Order
+      2026-06-01  2026-07-01    30  2026-06-01  10 (message 2)
+      2026-07-01  2026-07-21    20  2026-06-01  9 (message 1)
+
+    SUPERSEDED
+
+    Message 3: Sentencing order
+      case CR-7, order 1 (100 days, effective 2026-03-01) was voided by order 10
+
+    Message 4: Sentencing order
+      case CR-7, order 1 (100 days, effective 2026-06-01) was voided by order 10
+
+    Message 5: Sentencing order
+      case CR-7, order 2 (50 days, effective 2026-01-01) was voided by order 9
+
+    5 messages: 2 applied, 3 superseded, 0 unreadable
+    """)
+}
+
+test "\"From root\" begins a message, and a quoted \"From\" line is read as text" with scenarios {
+  mailbox = in_march("CR-7", 1, 30)
+    + "From root\nTo: clerk@court.example\n\n{order(1, 30, "2026-03-01")}\n"
+    + in_march("CR-7", 2, 10, "\n>From today, this supersedes order 1.")
+  expect_report(mailbox, 1, """
+    SENTENCES
+
+    Case CR-7: 30 days, from 2026-03-01 to 2026-03-31
+      CHECK: message 3 is about this case, but is unreadable
+      Start       End         Days  Effective   Order
+      2026-03-01  2026-03-31    30  2026-03-01  1 (message 1)
+
+    SUPERSEDED
+
+    Message 2: (no subject)
+      case CR-7, order 1 (30 days, effective 2026-03-01) is a copy of message 1
+
+    UNREADABLE
+
+    Message 3: Sentencing order
+      it speaks of superseding, but no "Supersedes:" line names an order
+
+    3 messages: 1 applied, 1 superseded, 1 unreadable
+    """)
+}
+
+test "a file that holds a bare order isn't taken for a mailbox" with scenarios {
+  scenarios.run(main, autostart: false, files: [("orders.txt", order(1, 365).bytes)], () => {
+    expect run_command("orders.txt")
+      == CommandResult { exit_code: 2, stderr: "replay-orders: this isn't an mbox file\n" }
+  })
 }
