@@ -10,7 +10,7 @@ import ./order { Order, OrderId }
 import ./replay {
   Term, has_standing_orders, in_replay_order, is_disputed, is_voided, orders_of, stands, voids,
 }
-import ./subjects { KnownCases }
+import ./known_cases { KnownCases }
 
 // Messages are named by their index, from 0, and orders by their number in the doubt's case.
 pub type Reason =
@@ -56,7 +56,7 @@ spec fn has_case(orders: [Order], case_number: Text) -> Bool {
 }
 
 pub spec fn is_on_case_line(message: Message, case_number: Text) -> Bool {
-  any value in message.case_values { subjects.names(value, case_number) }
+  any value in message.case_values { known_cases.names(value, case_number) }
 }
 
 spec fn is_true_of_message(messages: [Message], orders: [Order], doubt: Doubt) -> Bool {
@@ -64,7 +64,7 @@ spec fn is_true_of_message(messages: [Message], orders: [Order], doubt: Doubt) -
     :unreadable(at) => at < messages.size and match messages[at].content {
       :unreadable(_, case_numbers) => case_numbers.has(doubt.case_number)
         or (has_case(orders, doubt.case_number)
-          and (subjects.names(messages[at].subject, doubt.case_number)
+          and (known_cases.names(messages[at].subject, doubt.case_number)
             or is_on_case_line(messages[at], doubt.case_number)))
       :order(order) => order.case_number == doubt.case_number
         and is_disputed(orders, order.id())

@@ -9,7 +9,7 @@ import ./mail { Message }
 import ./order { Order }
 import ./replay { Term, has_standing_orders, stands }
 import ./sentence { Sentence, is_total_of }
-import ./subjects
+import ./known_cases
 
 pub proof fn same_orders_give_same_sentences(first: [Message], second: [Message]) {
   require have_same_orders(first, second)
@@ -67,7 +67,7 @@ pub proof fn every_case_is_listed(messages: [Message]) {
 pub proof fn named_case_never_looks_final(messages: [Message], at: Size, order: Order) {
   require at < messages.size, messages[at].content is :unreadable(_, _)
   require any message in messages { message.content == :order(order) }
-  require subjects.names(messages[at].subject, order.case_number)
+  require known_cases.names(messages[at].subject, order.case_number)
   claim if examine(messages) returns found { is_checked(found.cases, order.case_number) }
 
   doubt = Doubt { case_number: order.case_number, reason: :unreadable(at) }

@@ -1,11 +1,11 @@
-// Finds the cases whose numbers are in a message's subject, or by the same rule on a Case line.
+// Searches a text, such as a subject or a Case line's value, for the cases that have an order.
 import unicode
 
-// Whether the number is in the subject, with no letter or digit right before or after it.
-pub spec fn names(subject: Str, number: Str) -> Bool {
+// Whether the number is in the text, with no letter or digit right before or after it.
+pub spec fn names(text: Str, number: Str) -> Bool {
   opaque
 
-  any start in 0..spelled(subject).size { stands_at(spelled(subject), start, number) }
+  any start in 0..spelled(text).size { stands_at(spelled(text), start, number) }
 }
 
 spec fn stands_at(text: Str, start: Int, number: Str) -> Bool {
@@ -26,12 +26,12 @@ pub fn KnownCases.new(take numbers: Set<Text>) -> KnownCases {
   KnownCases { numbers, sizes }
 }
 
-pub fn KnownCases.named_in(self, subject: Str) -> Set<Text> {
+pub fn KnownCases.named_in(self, written: Str) -> Set<Text> {
   claim every number: Text {
-    result.has(number) == (@numbers.has(number) and names(subject, number))
+    result.has(number) == (@numbers.has(number) and names(written, number))
   }
 
-  text = spelled(subject)
+  text = spelled(written)
   var named = Set<Text>()
   for start in 0..text.size {
     invariant every number: Text {
@@ -76,7 +76,7 @@ fn KnownCases.starting_at(self, text: Str, start: Size) -> Set<Text> {
 }
 
 // Case numbers are kept in capitals, with single spaces.
-fn spelled(subject: Str) -> Text { unicode.words(subject).join(" ").upper_ascii() }
+fn spelled(text: Str) -> Text { unicode.words(text).join(" ").upper_ascii() }
 
 fn can_start(text: Str, at: Int) -> Bool {
   var before = text.slice(0, at) else return false
