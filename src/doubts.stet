@@ -3,14 +3,15 @@ part corrections, trace, chains, term_checks
 
 import ./concurrency { Links, run_together }
 import ./edges { Chain }
+import ./known_cases { KnownCases }
 import ./ledger { Ledger, account_for, have_same_orders, is_ledger_of, orders_in }
 import ./lineage { is_applied, is_present, leads_to, means, replaces, supersedes }
 import ./mail { Message }
+import ./mentions
 import ./order { Order, OrderId }
 import ./replay {
   Term, has_standing_orders, in_replay_order, is_disputed, is_voided, orders_of, stands, voids,
 }
-import ./known_cases { KnownCases }
 
 // Messages are named by their index, from 0, and orders by their number in the doubt's case.
 pub type Reason =
@@ -59,23 +60,26 @@ pub spec fn is_on_case_line(message: Message, case_number: Text) -> Bool {
   any value in message.case_values { known_cases.names(value, case_number) }
 }
 
+// A case with no order is only named if its number is all that a value seems to give.
+spec fn is_named_by_case_lines(message: Message, orders: [Order], case_number: Text) -> Bool {
+  mentions.case_numbers(message.case_values).has(case_number)
+    or (has_case(orders, case_number) and is_on_case_line(message, case_number))
+}
+
 spec fn is_true_of_message(messages: [Message], orders: [Order], doubt: Doubt) -> Bool {
   match doubt.reason {
     :unreadable(at) => at < messages.size and match messages[at].content {
-      :unreadable(_, case_numbers) => case_numbers.has(doubt.case_number)
+      :unreadable(_) => is_named_by_case_lines(messages[at], orders, doubt.case_number)
         or (has_case(orders, doubt.case_number)
-          and (known_cases.names(messages[at].subject, doubt.case_number)
-            or is_on_case_line(messages[at], doubt.case_number)))
+          and known_cases.names(messages[at].subject, doubt.case_number))
       :order(order) => order.case_number == doubt.case_number
         and is_disputed(orders, order.id())
         and not is_voided(orders, order.id())
     }
     :attachment(at) => at < messages.size
-      and (messages[at].other_cases.has(doubt.case_number)
-        or (messages[at].content is :order(order)
-          and ((messages[at].has_attached_message and order.case_number == doubt.case_number)
-            or (has_case(orders, doubt.case_number)
-              and is_on_case_line(messages[at], doubt.case_number)))))
+      and messages[at].content is :order(order)
+      and ((messages[at].has_attached_message and order.case_number == doubt.case_number)
+        or is_named_by_case_lines(messages[at], orders, doubt.case_number))
     else => false
   }
 }
@@ -224,20 +228,17 @@ fn unread_messages(messages: [Message], accounts: Ledger) -> List<Doubt> {
       doubts.push(doubt_about(order.id(), :unreadable(at)))
     }
 
-    var in_attached = Set<Text>()
-    on_case_lines = known.named_in_any(message.case_values)
+    var named = named_by_case_lines(message, known)
     match message.content {
-      :unreadable(_, case_numbers) => {
-        named = known.named_in(message.subject).union(on_case_lines)
-        doubts.append(doubts_about_named(case_numbers, named, :unreadable(at)))
+      :unreadable(_) => {
+        named.add_all(known.named_in(message.subject))
+        doubts.append(doubts_about_cases(named, :unreadable(at)))
       }
       :order(order) => {
-        in_attached = on_case_lines
-        if message.has_attached_message { in_attached.add(order.case_number) }
+        if message.has_attached_message { named.add(order.case_number) }
+        doubts.append(doubts_about_cases(named, :attachment(at)))
       }
     }
-
-    doubts.append(doubts_about_named(message.other_cases, in_attached, :attachment(at)))
   }
 
   doubts
@@ -272,16 +273,18 @@ fn unlabeled_terms(messages: [Message], accounts: Ledger) -> List<Doubt> {
   doubts
 }
 
-// A case that's named in both ways gets one doubt.
-fn doubts_about_named(guessed: [Text], known: Set<Text>, reason: Reason) -> List<Doubt> {
+fn named_by_case_lines(message: Message, known: KnownCases) -> Set<Text> {
+  var named = known.named_in_any(message.case_values)
+  named.extend(mentions.case_numbers(message.case_values))
+  named
+}
+
+fn doubts_about_cases(case_numbers: Set<Text>, reason: Reason) -> List<Doubt> {
   claim every doubt: Doubt {
-    result.has(doubt)
-      == (doubt.reason == reason
-        and (guessed.has(doubt.case_number) or known.has(doubt.case_number)))
+    result.has(doubt) == (doubt.reason == reason and case_numbers.has(doubt.case_number))
   }
 
-  named = Set.of(guessed).union(known)
-  named.keys().map(case_number => Doubt { case_number, reason })
+  case_numbers.keys().map(case_number => Doubt { case_number, reason })
 }
 
 fn cases_with_orders(messages: [Message]) -> Set<Text> {

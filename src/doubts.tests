@@ -15,7 +15,7 @@ test "ordinary corrections raise no doubt" {
 }
 
 test "an unreadable message casts doubt on the case that it names" {
-  messages = [message("1"), Message { content: :unreadable("why", ["B"]) }]
+  messages = [message("1"), Message { case_values: ["B"], content: :unreadable("why") }]
   expect find(messages, ledger.account_for(messages))
     == [Doubt { case_number: "B", reason: :unreadable(1) }]
   expect reasons(messages) == ["message 2 is about this case, but is unreadable"]
@@ -106,7 +106,7 @@ test "a subject casts one doubt on each known case that it spells out, and on no
 
     at = Size(Int(position) % (known.size + 1))
     subject = pieces.map(piece => piece.written).join("")
-    messages.insert(at, Message { subject, content: :unreadable("why", []) })
+    messages.insert(at, Message { subject, content: :unreadable("why") })
     found = find(messages, ledger.account_for(messages))
     expect found.all(doubt => doubt.reason == :unreadable(at))
     expect found.map(doubt => copy doubt.case_number).sorted()
@@ -115,7 +115,7 @@ test "a subject casts one doubt on each known case that it spells out, and on no
 }
 
 test "a case whose only orders are voided or disputed can still be named by a subject" {
-  scan = Message { subject: "Re: a", content: :unreadable("why", []) }
+  scan = Message { subject: "Re: a", content: :unreadable("why") }
   orders = each([message("1", ["2"]), message("2", ["1"])], [message("1"), message("1", days: 2)])
   expect reasons(orders + [scan]).has("message 3 is about this case, but is unreadable")
 }
@@ -227,7 +227,7 @@ test "prose about credit comes last, and counts in an applied order or a copy, b
 
 test "doubts about messages go by their positions, whatever their kinds" {
   forwarding = Message { ..message("1"), has_attached_message: true }
-  scan = Message { subject: "Re: a", content: :unreadable("why", []) }
+  scan = Message { subject: "Re: a", content: :unreadable("why") }
   expect reasons([forwarding, scan, message("1", days: 2)]) == [
     "message 1 is about this case, but is unreadable",
     "message 1 has another message attached, which wasn't read",

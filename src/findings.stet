@@ -19,7 +19,7 @@ pub data Findings {
 
 // Whether a message holds no order, or some case deserves a CHECK line.
 pub spec fn calls_for_review(messages: [Message], orders: [Order]) -> Bool {
-  (any message in messages { message.content is :unreadable(_, _) })
+  (any message in messages { message.content is :unreadable(_) })
     or any doubt: Doubt { is_warranted(messages, orders, doubt) }
 }
 
@@ -130,7 +130,7 @@ proof fn filtering_keeps_order(terms: [Term], number: Text) {
 
 proof fn review_matches(messages: [Message], orders: [Order], accounts: Ledger) {
   require is_ledger_of(accounts, messages, orders)
-  claim if any message in messages { message.content is :unreadable(_, _) } {
+  claim if any message in messages { message.content is :unreadable(_) } {
     any outcome in accounts.outcomes { outcome is :unreadable(_) }
   }
 

@@ -55,7 +55,7 @@ pub spec fn is_accounted_for(
     :disputed(order) => content == :order(order)
       and is_disputed(orders, order.id())
       and not is_voided(orders, order.id())
-    :unreadable(reason) => content is :unreadable(given, _) and given == reason
+    :unreadable(reason) => content == :unreadable(reason)
   }
 }
 
@@ -142,7 +142,7 @@ fn outcome_of(
   first_message: Map<OrderId, Size>,
 ) -> Outcome {
   match message.content {
-    :unreadable(reason, _) => :unreadable(reason)
+    :unreadable(reason) => :unreadable(reason)
     :order(order) => {
       id = order.id()
       if replayed.voided_by.get(id) is some(number) { return :voided(order, number) }

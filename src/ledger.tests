@@ -7,10 +7,7 @@ fn outcomes(orders: [Order]) -> List<Outcome> {
 }
 
 test "a message that holds no order keeps its place" {
-  messages = [
-    Message { content: :unreadable("why", []) },
-    Message { content: :order(order("1", 9)) },
-  ]
+  messages = [Message { content: :unreadable("why") }, Message { content: :order(order("1", 9)) }]
   expect account_for(messages).outcomes == [:unreadable("why"), :applied]
 }
 

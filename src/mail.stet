@@ -19,18 +19,16 @@ pub data Message {
   subject: Text = "",
   sent: time.Date? = none,
   has_attached_message: Bool = false,
-  // it speaks of credit or concurrent terms, with no line for it
+  // its order speaks of credit or concurrent terms, with no line for it
   has_unlabeled_terms: Bool = false,
-  is_immediate: Bool = false,    // its order says "immediately" in place of a date
-  other_cases: List<Text> = [],  // those that an order's attached messages name, apart from its own
-  // the values of the Case lines anywhere in an unreadable message, or in an order's attached ones
+  is_immediate: Bool = false,  // its order says "immediately" in place of a date
+  // The values of the Case lines anywhere in an unreadable message, or in an order's attached ones.
+  // Which cases they name can't be told until the whole mailbox is read.
   case_values: List<Text> = [],
   content: Content,
 }
 
-// `case_numbers` are the cases that an unreadable message's text seems to be about. Those in its
-// subject, or among other words on a Case line, can't be told until the whole mailbox is read.
-pub type Content = order(Order) | unreadable(reason: Text, case_numbers: List<Text>)
+pub type Content = order(Order) | unreadable(reason: Text)
 
 // Whether a message holds an order that's effective on the day that the message was sent.
 pub spec fn is_effective_as_sent(message: Message) -> Bool {
@@ -99,36 +97,35 @@ fn read_message(bytes: [u8]) -> Message {
   (root, flaws) = mime.parse(bytes, mime.Limits {})
   subject = root.headers.get_text("subject") else ""
   sent = sent_date(root.headers)
-  var has_unlabeled_terms = false, is_immediate = false, case_values = List<Text>()
-  content = {
+  has_attached_message = root.attachments().any(salvage.is_message)
+  reading = {
     // In an export that stopped early, "Term: 365" may have become "Term: 36".
     if not bytes.ends_with("\n") { fail Unreadable { reason: "it's cut off" } }
     if flaws.first() is some(flaw) { fail Unreadable { reason: "it's damaged: {flaw}" } }
-    text = plain_text(root)
-    has_unlabeled_terms = wording.has_unlabeled_terms(text, subject)
-    reading = wording.read(text, subject, sent?.day_number())
-    is_immediate = reading.is_immediate
-    case_values = mentions.case_values(salvage.attached_text(root))
-    Content.order(take reading.order)
+    wording.read(plain_text(root), subject, sent?.day_number())
   } catch e {
     reason = match e {
       Unreadable(unreadable) => copy unreadable.reason
       wording.Problem(problem) => problem.explain()
     }
 
-    case_values = mentions.case_values(salvage.whole_text(root))
-    Content.unreadable(reason, mentions.case_numbers(case_values))
+    return Message {
+      subject,
+      sent,
+      has_attached_message,
+      case_values: mentions.case_values(salvage.whole_text(root)),
+      content: :unreadable(reason),
+    }
   }
 
   Message {
     subject,
     sent,
-    has_attached_message: root.attachments().any(salvage.is_message),
-    has_unlabeled_terms,
-    is_immediate,
-    other_cases: other_cases(case_values, content),
-    case_values,
-    content,
+    has_attached_message,
+    has_unlabeled_terms: reading.has_unlabeled_terms,
+    is_immediate: reading.is_immediate,
+    case_values: mentions.case_values(salvage.attached_text(root)),
+    content: :order(take reading.order),
   }
 }
 
@@ -152,11 +149,6 @@ fn plain_text(root: mime.Part) -> Text {
   }
 
   texts.join("\n")
-}
-
-fn other_cases(case_values: [Text], content: Content) -> List<Text> {
-  :order(order) = content else return []
-  mentions.case_numbers(case_values).filter(number => number != order.case_number)
 }
 
 // The date is the one on the sender's own calendar.

@@ -4,7 +4,8 @@ import ./report
 
 const separator = "From court@example.org Mon Mar  2 09:00:00 2026\n"
 const body = "Case: CR-7\nOrder: 2\nEffective: 1970-01-11\nTerm: 365\n"
-const expected = Content.order(Order { case_number: "CR-7", effective: 10, number: "2", days: 365 })
+const body_order = Order { case_number: "CR-7", effective: 10, number: "2", days: 365 }
+const expected = Gist.order(body_order)
 const html = "Content-Type: text/html\n\n<p>\n{body}</p>\n"
 
 const alternatives = "Content-Type: multipart/alternative; boundary=b\n\n"
@@ -22,18 +23,26 @@ fn with_parts(parts: [Text]) -> Text {
     + "--m--\n"
 }
 
-fn contents(file: Str) -> List<Content> { read_all(file).map(message => copy message.content) }
+// A message's order, or else why it has none, and the numbers that its Case lines seem to give.
+type Gist = order(Order) | unreadable(reason: Text, case_numbers: List<Text>)
+
+fn contents(file: Str) -> List<Gist> {
+  read_all(file).map(message => match message.content {
+    :order(order) => Gist.order(order)
+    :unreadable(reason) => Gist.unreadable(reason, mentions.case_numbers(message.case_values))
+  })
+}
 
 test "a message gives its subject, its date and its order" {
   headers = "Subject: =?utf-8?Q?Pe=C3=B1a?=\nDate: Mon, 2 Mar 2026 23:30:00 -0800\n"
-  message = Message { subject: "Peña", sent: time.Date.of(2026, 3, 2), content: expected }
+  message = Message { subject: "Peña", sent: time.Date.of(2026, 3, 2), content: :order(body_order) }
   file = "{separator}{headers}\n{body}"
   expect read_all(file) == [message]
   expect read_all(file.replace("\n", "\r\n")) == [message]
 }
 
 test "an order needs no subject or date" {
-  expect read_all("{separator}Date: soon\n\n{body}") == [Message { content: expected }]
+  expect read_all("{separator}Date: soon\n\n{body}") == [Message { content: :order(body_order) }]
 }
 
 test "the text may be encoded, or have an HTML version beside it" {
@@ -84,7 +93,7 @@ test "an attached message is noticed, but isn't read" {
     .replace("alternative", "mixed")
     .replace(html, "Content-Type: message/rfc822\n\nTo: clerk\n\n{body}")
   expect read_all("{separator}{mixed}")
-    == [Message { has_attached_message: true, case_values: ["CR-7"], content: expected }]
+    == [Message { has_attached_message: true, case_values: ["CR-7"], content: :order(body_order) }]
 }
 
 test "any kind of attached message is noticed, and no other attachment is" {
@@ -96,7 +105,8 @@ test "any kind of attached message is noticed, and no other attachment is" {
     ("application/octet-stream; name=msg.pdf", false),
   )
   file = with_parts(["\n{body}", "Content-Type: {kind}\n\nTo: clerk\n\nTerm: 1"])
-  expect read_all(file) == [Message { has_attached_message: is_message, content: expected }]
+  expect read_all(file)
+    == [Message { has_attached_message: is_message, content: :order(body_order) }]
 }
 
 test "a correction that's forwarded as an attachment gets its case a CHECK line" {
@@ -199,10 +209,8 @@ test "any line that says it's a correction gets an order refused, and no other l
   form: u8,
 ) {
   form_line = ["", "Supersedes:\n", "Supersedes: None\n", "Supersedes: 1\n"][Int(form) % 4]
-  refused = Content.unreadable(
-    "it seems to correct an order, but no \"Supersedes:\" line names one",
-    ["CR-7"],
-  )
+  refused =
+    Gist.unreadable("it seems to correct an order, but no \"Supersedes:\" line names one", ["CR-7"])
   otherwise = contents(saying("", place, form_line))
   expect otherwise is [:order(_)]
   for shape in 0..256 {
@@ -236,7 +244,7 @@ test "\"superseding\" is only excused if a charge comes soon, and before any rul
   is_upper: Bool,
   place: Place,
 ) {
-  refused = Content.unreadable(
+  refused = Gist.unreadable(
     "it speaks of superseding, but no \"Supersedes:\" line names an order",
     ["CR-7"],
   )
@@ -292,7 +300,7 @@ test "whatever comes below a list, an order is refused just when the list may go
   listed = ["", " 1", " SO-1", " none"][Int(form) % 4]
   kind = if is_flowed { "text/plain; format=flowed" } else { "text/plain" }
   start = "{separator}Content-Type: {kind}\n\n{body}{label}{listed}\n"
-  refused = Content.unreadable(
+  refused = Gist.unreadable(
     "its \"{label}\" line should give order numbers on that line, with commas between them",
     ["CR-7"],
   )
@@ -329,7 +337,7 @@ test "a whole word about credit or concurrency is noticed, unless it has its own
   place = each(Place.all)
   label = each("Credit", "Concurrent with", "> Credit", "> Concurrent with", "Note")
   [message] = read_all(saying(line, place, "{label}: none\n")) else panic("there's one message")
-  expect message.content == expected
+  expect message.content == :order(body_order)
   expect message.has_unlabeled_terms == (needs != "" and needs != label and place != :quotation)
 }
 

@@ -65,7 +65,7 @@ pub proof fn every_case_is_listed(messages: [Message]) {
 
 // A case that has an order never looks final if the subject of a message with no order names it.
 pub proof fn named_case_never_looks_final(messages: [Message], at: Size, order: Order) {
-  require at < messages.size, messages[at].content is :unreadable(_, _)
+  require at < messages.size, messages[at].content is :unreadable(_)
   require any message in messages { message.content == :order(order) }
   require known_cases.names(messages[at].subject, order.case_number)
   claim if examine(messages) returns found { is_checked(found.cases, order.case_number) }

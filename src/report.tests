@@ -93,7 +93,7 @@ test "a copy is listed as superseded" {
 }
 
 test "a sender's text can't add lines or terminal codes" {
-  forged = Message { subject: "x\nCase B: 1 day", content: :unreadable("y\u{1b}[2J", []) }
+  forged = Message { subject: "x\nCase B: 1 day", content: :unreadable("y\u{1b}[2J") }
   expect write([forged]).text.contains("Message 1: x\u{fffd}Case B: 1 day\n  y\u{fffd}[2J\n")
 }
 
@@ -104,7 +104,7 @@ test "a doubt calls for review even if every message was read" {
 }
 
 test "an unreadable message calls for review even if it names no case" {
-  report = write([message("1", "2026-01-01", 1), Message { content: :unreadable("why", []) }])
+  report = write([message("1", "2026-01-01", 1), Message { content: :unreadable("why") }])
   expect report.needs_review
   expect not report.text.contains("CHECK")
 }

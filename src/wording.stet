@@ -48,7 +48,7 @@ pub fn Problem.explain(self) -> Text {
 }
 
 // `is_immediate` means that the order says "immediately", and so has its message's sent date.
-pub data Reading { order: Order, is_immediate: Bool }
+pub data Reading { order: Order, is_immediate: Bool, has_unlabeled_terms: Bool }
 
 // The subject can only get an order refused. No value is taken from it. `sent` is the day on which
 // the message was sent, which is what "immediately" means.
@@ -93,7 +93,11 @@ pub fn read(text: Str, subject: Str, sent: Day?) -> Reading {
   }
 
   order = Order { case_number, effective, number, days, supersedes, concurrent_with, credit }
-  Reading { order, is_immediate: written is :immediately }
+  Reading {
+    order,
+    is_immediate: written is :immediately,
+    has_unlabeled_terms: has_unlabeled_terms(text, subject),
+  }
 }
 
 pub proof fn sending_changes_no_written_date(text: Str, subject: Str, first: Day?, second: Day?) {
@@ -121,7 +125,7 @@ pub fn has_part_of_order(text: Str) -> Bool {
 }
 
 // Whether a message speaks of credit or concurrent terms, but has no line for it.
-pub fn has_unlabeled_terms(text: Str, subject: Str = "") -> Bool {
+fn has_unlabeled_terms(text: Str, subject: Str) -> Bool {
   // This saves splitting most messages into lines again.
   if not prose.may_speak_of_terms(text) and not prose.may_speak_of_terms(subject) { return false }
 
