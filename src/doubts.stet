@@ -1,5 +1,5 @@
 // Finds reasons for a person to check a case before relying on its sentence. They change no dates.
-part corrections, trace, chains, term_checks
+part message_checks, corrections, trace, chains, term_checks
 
 import ./concurrency { Links, run_together }
 import ./edges { Chain }
@@ -52,47 +52,6 @@ pub fn Reason.explain(self) -> Text {
   }
 }
 
-spec fn has_case(orders: [Order], case_number: Text) -> Bool {
-  any order in orders { order.case_number == case_number }
-}
-
-pub spec fn is_on_case_line(message: Message, case_number: Text) -> Bool {
-  any value in message.case_values { known_cases.names(value, case_number) }
-}
-
-// A case with no order is only named if its number is all that a value seems to give.
-spec fn is_named_by_case_lines(message: Message, orders: [Order], case_number: Text) -> Bool {
-  mentions.case_numbers(message.case_values).has(case_number)
-    or (has_case(orders, case_number) and is_on_case_line(message, case_number))
-}
-
-spec fn is_true_of_message(messages: [Message], orders: [Order], doubt: Doubt) -> Bool {
-  match doubt.reason {
-    :unreadable(at) => at < messages.size and match messages[at].content {
-      :unreadable(_) => is_named_by_case_lines(messages[at], orders, doubt.case_number)
-        or (has_case(orders, doubt.case_number)
-          and known_cases.names(messages[at].subject, doubt.case_number))
-      :order(order) => order.case_number == doubt.case_number
-        and is_disputed(orders, order.id())
-        and not is_voided(orders, order.id())
-    }
-    :attachment(at) => at < messages.size
-      and messages[at].content is :order(order)
-      and ((messages[at].has_attached_message and order.case_number == doubt.case_number)
-        or is_named_by_case_lines(messages[at], orders, doubt.case_number))
-    else => false
-  }
-}
-
-spec fn is_true_of_prose(messages: [Message], orders: [Order], doubt: Doubt) -> Bool {
-  doubt.reason is :unlabeled_terms(at)
-    and at < messages.size
-    and messages[at].has_unlabeled_terms
-    and messages[at].content is :order(order)
-    and order.case_number == doubt.case_number
-    and stands(orders, order)
-}
-
 // Whether what a doubt says is true of the mailbox, whose orders these are.
 pub spec fn is_warranted(messages: [Message], orders: [Order], doubt: Doubt) -> Bool {
   is_true_of_message(messages, orders, doubt)
@@ -128,7 +87,7 @@ pub fn find(messages: [Message], accounts: Ledger) -> List<Doubt> {
       + check_terms(in_replay_order(orders_in(messages)), accounts.terms, accounts.links)
 
   proof only_members_matter(orders_in(messages), in_replay_order(orders_in(messages)))
-  unread = unread_messages(messages, accounts)
+  about_messages = check_messages(messages, accounts)
   orders = in_replay_order(orders_in(messages))
   proof concurrency.same_members_have_same_links(
     accounts.links,
@@ -139,8 +98,8 @@ pub fn find(messages: [Message], accounts: Ledger) -> List<Doubt> {
   about_corrections = check_corrections(orders, accounts.terms, accounts.voided_by)
   about_terms = check_terms(orders, accounts.terms, accounts.links)
   about_prose = unlabeled_terms(messages, accounts)
-  proof filter_keeps_the_middle(unread, about_corrections, about_terms, about_prose)
-  unread + about_corrections + about_terms + about_prose
+  proof filter_keeps_the_middle(about_messages, about_corrections, about_terms, about_prose)
+  about_messages + about_corrections + about_terms + about_prose
 }
 
 proof fn filter_keeps_the_middle(a: [Doubt], b: [Doubt], c: [Doubt], d: [Doubt]) {
@@ -203,99 +162,6 @@ pub proof fn doubt_survives_reordering(
     prove is_warranted(first, these, doubt)
       == is_warranted(second, those, Doubt { case_number: doubt.case_number, reason })
   }
-}
-
-fn unread_messages(messages: [Message], accounts: Ledger) -> List<Doubt> {
-  proved require is_ledger_of(accounts, messages, orders_in(messages))
-  claim every doubt in result { is_true_of_message(messages, orders_in(messages), doubt) }
-  claim every doubt: Doubt {
-    if is_true_of_message(messages, orders_in(messages), doubt) { result.has(doubt) }
-  }
-
-  known = KnownCases(cases_with_orders(messages))
-  var doubts = List<Doubt>()
-  for at, message in messages {
-    invariant every doubt in doubts { is_true_of_message(messages, orders_in(messages), doubt) }
-    invariant every doubt: Doubt {
-      if doubt.reason is :unreadable(i) | :attachment(i)
-          and i < at
-          and is_true_of_message(messages, orders_in(messages), doubt) {
-        doubts.has(doubt)
-      }
-    }
-
-    if accounts.outcomes[at] is :disputed(order) {
-      doubts.push(doubt_about(order.id(), :unreadable(at)))
-    }
-
-    var named = named_by_case_lines(message, known)
-    match message.content {
-      :unreadable(_) => {
-        named.add_all(known.named_in(message.subject))
-        doubts.append(doubts_about_cases(named, :unreadable(at)))
-      }
-      :order(order) => {
-        if message.has_attached_message { named.add(order.case_number) }
-        doubts.append(doubts_about_cases(named, :attachment(at)))
-      }
-    }
-  }
-
-  doubts
-}
-
-fn unlabeled_terms(messages: [Message], accounts: Ledger) -> List<Doubt> {
-  proved require is_ledger_of(accounts, messages, orders_in(messages))
-  claim every doubt: Doubt {
-    result.has(doubt) == is_true_of_prose(messages, orders_in(messages), doubt)
-  }
-
-  var doubts = List<Doubt>()
-  for at, message in messages {
-    invariant every doubt: Doubt {
-      doubts.has(doubt)
-        == (doubt.reason is :unlabeled_terms(i)
-          and i < at
-          and is_true_of_prose(messages, orders_in(messages), doubt))
-    }
-
-    prove if message.content is :order(order) {
-      stands(orders_in(messages), order) == (accounts.outcomes[at] is :applied | :duplicate(_, _))
-    }
-
-    if message.has_unlabeled_terms
-        and accounts.outcomes[at] is :applied | :duplicate(_, _)
-        and message.content is :order(order) {
-      doubts.push(doubt_about(order.id(), :unlabeled_terms(at)))
-    }
-  }
-
-  doubts
-}
-
-fn named_by_case_lines(message: Message, known: KnownCases) -> Set<Text> {
-  var named = known.named_in_any(message.case_values)
-  named.extend(mentions.case_numbers(message.case_values))
-  named
-}
-
-fn doubts_about_cases(case_numbers: Set<Text>, reason: Reason) -> List<Doubt> {
-  claim every doubt: Doubt {
-    result.has(doubt) == (doubt.reason == reason and case_numbers.has(doubt.case_number))
-  }
-
-  case_numbers.keys().map(case_number => Doubt { case_number, reason })
-}
-
-fn cases_with_orders(messages: [Message]) -> Set<Text> {
-  claim every number: Text { result.has(number) == has_case(orders_in(messages), number) }
-
-  var numbers = Set<Text>()
-  for message in messages {
-    if message.content is :order(order) { numbers.add(order.case_number) }
-  }
-
-  numbers
 }
 
 fn doubt_about(id: OrderId, take reason: Reason) -> Doubt {
