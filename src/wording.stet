@@ -61,32 +61,19 @@ pub fn read(text: Str, subject: Str, sent: Day?) -> Reading {
         == if result.is_immediate { sent } else { calendar.parse(line.value) }
   }
 
+  // The first failure is the reason that the officer sees, so the order of these steps matters.
+  // NOTES.md lists it.
   own = own_lines(text)
   lines = own.filter_map(labeled)
   case_number = identifier(required(lines, :case_number)) else fail Problem.invalid(:case_number)
   number = identifier(required(lines, :number)) else fail Problem.invalid(:number)
   written = parse_effective(required(lines, :effective)) else fail Problem.invalid(:effective)
   days = parse_days(required(lines, :term)) else fail Problem.invalid(:term)
-
-  // Reading a correction as a new order would add its term to the one that it's meant to replace.
-  listed = optional(lines, :supersedes) else ""
-  supersedes = parse_numbers(listed) else fail Problem.invalid(:supersedes)
-  is_new = supersedes.is_empty()
-  if is_new and (speaks_of_superseding(own) or prose.speaks_of_superseding([subject])) {
-    fail Problem.unlabeled_correction
-  }
-
-  if list_goes_on(own, :supersedes, listed) { fail Problem.invalid(:supersedes) }
-  if supersedes.has(number) { fail Problem.supersedes_itself }
-
-  concurrent_with = read_concurrent(own, lines)
+  supersedes = read_supersedes(own, lines, subject, number)
+  concurrent_with = read_list(own, :concurrent, optional(lines, :concurrent))
+  refuse_second_list(own, :concurrent, concurrent_with)
   credit = parse_credit(optional(lines, :credit) else "none") else fail Problem.invalid(:credit)
-  if is_new and (own.any(prose.speaks_of_correcting) or prose.speaks_of_correcting(subject)) {
-    fail Problem.reworded_correction
-  }
-
-  if not is_new and own.count(is_like_supersedes_line) > 1 { fail Problem.repeated(:supersedes) }
-
+  refuse_other_corrections(own, subject, supersedes)
   effective = match written {
     :on(day) => day
     :immediately => sent else fail Problem.no_sent_date
@@ -106,22 +93,49 @@ pub proof fn sending_changes_no_written_date(text: Str, subject: Str, first: Day
   }
 }
 
-// Losing part of this list would make a term wait that the court meant to run at once.
-fn read_concurrent(own: [Str], lines: [Line]) -> List<Text> {
-  listed = optional(lines, :concurrent) else return []
-  names = parse_numbers(listed) else fail Problem.invalid(:concurrent)
-  if list_goes_on(own, :concurrent, listed) { fail Problem.invalid(:concurrent) }
-  if not names.is_empty() and own.count(line => label_ending(line, 2) == :concurrent) > 1 {
-    fail Problem.repeated(:concurrent)
+// Reading a correction as a new order would add its term to the one that it's meant to replace.
+fn read_supersedes(own: [Str], lines: [Line], subject: Str, number: Text) -> List<Text> {
+  listed = optional(lines, :supersedes)
+  if names_nothing(listed else "")
+      and (has_superseding_prose(own) or prose.speaks_of_superseding([subject])) {
+    fail Problem.unlabeled_correction
   }
 
-  names
+  supersedes = read_list(own, :supersedes, listed)
+  if supersedes.has(number) { fail Problem.supersedes_itself }
+  supersedes
+}
+
+// Looks for a correction that the Supersedes line leaves out. This isn't part of read_supersedes,
+// because a fault in any labeled line is given first.
+fn refuse_other_corrections(own: [Str], subject: Str, supersedes: [Text]) {
+  refuse_second_list(own, :supersedes, supersedes)
+  if supersedes.is_empty()
+      and (own.any(prose.speaks_of_correcting) or prose.speaks_of_correcting(subject)) {
+    fail Problem.reworded_correction
+  }
+}
+
+// Reads the order numbers on a field's line, if it has one. Losing any would leave a voided term
+// to be served, or make a term wait that the court meant to run at once.
+fn read_list(own: [Str], field: Field, listed: Str?) -> List<Text> {
+  value = listed else return []
+  numbers = parse_numbers(value) else fail Problem.invalid(field)
+  if list_goes_on(own, field, value) { fail Problem.invalid(field) }
+  numbers
+}
+
+// A second list has other words in front of its label, as in "Also supersedes: 2".
+fn refuse_second_list(own: [Str], field: Field, numbers: [Text]) {
+  if not numbers.is_empty() and own.count(line => has_label_ending_in(line, field)) > 1 {
+    fail Problem.repeated(field)
+  }
 }
 
 // Whether this text has a labeled line or speaks of superseding, and so mustn't be left out.
 pub fn has_part_of_order(text: Str) -> Bool {
   lines = own_lines(text)
-  lines.any(line => labeled(line) is not none) or speaks_of_superseding(lines)
+  lines.any(line => labeled(line) is not none) or has_superseding_prose(lines)
 }
 
 // Whether a message speaks of credit or concurrent terms, but has no line for it.
@@ -162,16 +176,15 @@ fn required(lines: [Line], field: Field) -> Str {
 
 fn has_label(line: Str, field: Field) -> Bool { labeled(line)?.field == field }
 
-// The label may have other words in front, as in "Also supersedes: 2".
-fn is_like_supersedes_line(line: Str) -> Bool { label_ending(line, 1) == :supersedes }
-
-// Returns the field that's named by the last words before the line's first colon.
-fn label_ending(line: Str, word_count: Size) -> Field? {
-  (label, some(_)) = line.cut(':') else return none
-  field_labeled(prose.words_in(label).last_items(word_count).join(" "))
+// Whether the last words before the line's first colon are one of the field's labels.
+fn has_label_ending_in(line: Str, field: Field) -> Bool {
+  (label, some(_)) = line.cut(':') else return false
+  word_count = field.label.words().count()
+  field_labeled(prose.words_in(label).last_items(word_count).join(" ")) == field
 }
 
-fn speaks_of_superseding(lines: [Str]) -> Bool {
+// Whether the text speaks of superseding, apart from on its Supersedes line.
+fn has_superseding_prose(lines: [Str]) -> Bool {
   prose.speaks_of_superseding(lines.filter(line => not has_label(line, :supersedes)))
 }
 
@@ -225,11 +238,13 @@ fn parse_credit(written: Str) -> u32? {
   if written.equals_no_case_ascii("none") { 0 } else { parse_days(written) }
 }
 
+fn names_nothing(listed: Str) -> Bool { listed.is_empty() or listed.equals_no_case_ascii("none") }
+
 // The result is sorted, so that listing the same numbers another way doesn't make a different
 // order.
 fn parse_numbers(written: Str) -> List<Text>? {
   var numbers = List<Text>()
-  if written.is_empty() or written.equals_no_case_ascii("none") { return numbers }
+  if names_nothing(written) { return numbers }
   for item in written.split(',') { numbers.push(try identifier(unicode.trim(item))) }
   numbers.sort()
   numbers.dedup()
