@@ -127,7 +127,8 @@ fn read_list(own: [Str], field: Field, listed: Str?) -> List<Text> {
 
 // A second list has other words in front of its label, as in "Also supersedes: 2".
 fn refuse_second_list(own: [Str], field: Field, numbers: [Text]) {
-  if not numbers.is_empty() and own.count(line => has_label_ending_in(line, field)) > 1 {
+  if numbers.is_empty() { return }
+  if own.any(line => labeled(line) is none and has_label_ending_in(line, field)) {
     fail Problem.repeated(field)
   }
 }
