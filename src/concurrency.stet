@@ -2,7 +2,7 @@
 part concurrency_lemmas
 
 import ./edges { Chain, Edges }
-import ./lineage { are_applied, is_applied, is_meaning, is_name_in, means }
+import ./lineage { Corrections, are_applied, is_applied, is_meaning, is_name_in, means }
 import ./order { Order, OrderId }
 import ./replay { stands }
 
@@ -63,11 +63,11 @@ pub spec fn Links.join(self, a: Size, b: Size) -> Bool {
 
 pub spec fn Links.is_traced(self, name: OrderId) -> Bool { @meanings.has(name) }
 
-pub fn Links.new(orders: [Order], applied: [Order]) -> Links {
-  proved require are_applied(applied, orders)
+pub fn Links.new(orders: [Order], corrections: Corrections, applied: [Order]) -> Links {
+  proved require corrections.are_of(orders) and are_applied(applied, orders)
   claim result.are_of(orders, applied)
 
-  meanings = lineage.find_meanings(orders, applied)
+  meanings = lineage.find_meanings(orders, corrections, applied)
   var named = Edges<Size>(), named_by = Edges<Size>()
   for at, order in applied {
     invariant every a: Size {

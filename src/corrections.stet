@@ -21,25 +21,23 @@ spec fn is_true_of_orders(orders: [Order], doubt: Doubt) -> Bool {
 
 spec fn Doubt.order(self, number: Text) -> OrderId { OrderId { case_number: @case_number, number } }
 
-// Each order, with those that any version of it supersedes.
-type Graph { orders: [Order], targets: Map<OrderId, Set<OrderId>> }
-  claim every id: OrderId { @targets.has(id) == is_present(@orders, id) }
-  claim every id, named in @targets {
-    every target: OrderId { named.has(target) == supersedes(@orders, id, target) }
-  }
-
-fn check_corrections(orders: [Order], terms: [Term], voided_by: Map<OrderId, Text>) -> List<Doubt> {
-  proved require has_standing_orders(terms, orders)
+fn check_corrections(
+  orders: [Order],
+  terms: [Term],
+  corrections: Corrections,
+  voided_by: Map<OrderId, Text>,
+) -> List<Doubt> {
+  proved require has_standing_orders(terms, orders) and corrections.are_of(orders)
   proved require every id: OrderId { voided_by.has(id) == is_voided(orders, id) }
   claim every doubt in result { is_true_of_orders(orders, doubt) }
   claim every doubt: Doubt {
     if is_true_of_orders(orders, doubt) { is_raised(result, doubt) }
   }
 
-  graph = supersessions(orders)
-  Trace { replaced_by, forks } = trace_corrections(graph, terms)
-  missing = missing_orders(graph)
-  unreplaced = unreplaced_orders(graph, replaced_by, voided_by)
+  present = ids_of(orders)
+  Trace { replaced_by, forks } = trace_corrections(orders, corrections, terms)
+  missing = missing_orders(orders, present, corrections)
+  unreplaced = unreplaced_orders(orders, present, replaced_by, voided_by)
   prove every doubt: Doubt {
     if doubt.reason is :replaced_twice(_, _, _) and is_true_of_orders(orders, doubt) {
       has_fork(forks.keys(), doubt.case_number)
@@ -49,61 +47,48 @@ fn check_corrections(orders: [Order], terms: [Term], voided_by: Map<OrderId, Tex
   missing + forks.keys() + unreplaced
 }
 
-fn supersessions(orders: [Order]) -> Graph {
-  claim result.orders == orders
-
-  var targets = Map<OrderId, Set<OrderId>>()
-  for at, order in orders {
-    invariant every id: OrderId { targets.has(id) == is_present(orders[..at], id) }
-    invariant every id, named in targets {
-      every target: OrderId { named.has(target) == supersedes(orders[..at], id, target) }
-    }
-
-    add_targets(edit targets.get_or_insert(order.id(), Set()), order)
-  }
-
-  Graph { orders, targets }
+spec fn lists_ids(ids: Set<OrderId>, orders: [Order]) -> Bool {
+  every id: OrderId { ids.has(id) == is_present(orders, id) }
 }
 
-fn add_targets(edit named: Set<OrderId>, order: Order) {
-  claim every target: OrderId {
-    named.has(target) == ((old named).has(target) or voids(order, target))
-  }
+fn ids_of(orders: [Order]) -> Set<OrderId> {
+  claim lists_ids(result, orders)
 
-  for number in order.supersedes {
-    named.add(OrderId { case_number: order.case_number, number })
-  }
+  var ids = Set<OrderId>()
+  for order in orders { ids.add(order.id()) }
+  ids
 }
 
 // If the number is a typing mistake, the order that was meant is still being counted.
-fn missing_orders(graph: Graph) -> List<Doubt> {
+fn missing_orders(orders: [Order], present: Set<OrderId>, corrections: Corrections) -> List<Doubt> {
+  proved require lists_ids(present, orders) and corrections.are_of(orders)
   claim every doubt in result {
-    doubt.reason is :missing(_, _) and is_true_of_orders(graph.orders, doubt)
+    doubt.reason is :missing(_, _) and is_true_of_orders(orders, doubt)
   }
 
   claim every doubt: Doubt {
-    if doubt.reason is :missing(_, _) and is_true_of_orders(graph.orders, doubt) {
-      result.has(doubt)
-    }
+    if doubt.reason is :missing(_, _) and is_true_of_orders(orders, doubt) { result.has(doubt) }
   } by {
     if doubt.reason is :missing(number, named_by) {
-      prove graph.targets.get(doubt.order(named_by)) is some(named)
-        and named.has(doubt.order(number))
+      prove present.has(doubt.order(named_by))
+        and corrections.has(doubt.order(named_by), doubt.order(number))
     }
   }
 
   var doubts = List<Doubt>()
-  for id, named in graph.targets {
-    for target in named {
-      if not graph.targets.has(target) {
+  for id in present {
+    for target in corrections.targets_of(id) {
+      if not present.has(target) {
         doubts.push(doubt_about(id, :missing(target.number, id.number)))
       }
     }
   }
 
-  prove every id, named in graph.targets {
-    every target in named {
-      graph.targets.has(target) or doubts.has(doubt_about(id, :missing(target.number, id.number)))
+  prove every id in present {
+    every target: OrderId {
+      if corrections.has(id, target) and not present.has(target) {
+        doubts.has(doubt_about(id, :missing(target.number, id.number)))
+      }
     }
   }
 
@@ -113,30 +98,30 @@ fn missing_orders(graph: Graph) -> List<Doubt> {
 // An order that no applied one leads to was voided with nothing in its place, as happens when two
 // orders supersede each other.
 fn unreplaced_orders(
-  graph: Graph,
+  orders: [Order],
+  present: Set<OrderId>,
   replaced_by: Map<OrderId, Text>,
   voided_by: Map<OrderId, Text>,
 ) -> List<Doubt> {
-  proved require every id: OrderId { voided_by.has(id) == is_voided(graph.orders, id) }
-  proved require every id: OrderId { replaced_by.has(id) == is_replaced(graph.orders, id) }
+  proved require lists_ids(present, orders)
+  proved require every id: OrderId { voided_by.has(id) == is_voided(orders, id) }
+  proved require every id: OrderId { replaced_by.has(id) == is_replaced(orders, id) }
   claim every doubt in result {
-    doubt.reason is :unreplaced(_) and is_true_of_orders(graph.orders, doubt)
+    doubt.reason is :unreplaced(_) and is_true_of_orders(orders, doubt)
   }
 
   claim every doubt: Doubt {
-    if doubt.reason is :unreplaced(_) and is_true_of_orders(graph.orders, doubt) {
-      result.has(doubt)
-    }
+    if doubt.reason is :unreplaced(_) and is_true_of_orders(orders, doubt) { result.has(doubt) }
   }
 
   var doubts = List<Doubt>()
-  for id, _ in graph.targets {
+  for id in present {
     if voided_by.has(id) and not replaced_by.has(id) {
       doubts.push(doubt_about(id, :unreplaced(id.number)))
     }
   }
 
-  prove every id, _ in graph.targets {
+  prove every id in present {
     if voided_by.has(id) and not replaced_by.has(id) {
       doubts.has(doubt_about(id, :unreplaced(id.number)))
     }

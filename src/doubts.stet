@@ -5,7 +5,7 @@ import ./concurrency { Links, run_together }
 import ./edges { Chain }
 import ./known_cases { KnownCases }
 import ./ledger { Ledger, account_for, have_same_orders, is_ledger_of, orders_in }
-import ./lineage { is_applied, is_present, leads_to, means, replaces, supersedes }
+import ./lineage { Corrections, is_applied, is_present, leads_to, means, replaces, supersedes }
 import ./mail { Message }
 import ./mentions
 import ./order { Order, OrderId }
@@ -83,8 +83,18 @@ pub fn find(messages: [Message], accounts: Ledger) -> List<Doubt> {
   }
 
   claim result.filter(doubt => doubt.is_about_orders())
-    == check_corrections(in_replay_order(orders_in(messages)), accounts.terms, accounts.voided_by)
-      + check_terms(in_replay_order(orders_in(messages)), accounts.terms, accounts.links)
+    == check_corrections(
+      in_replay_order(orders_in(messages)),
+      accounts.terms,
+      accounts.corrections,
+      accounts.voided_by,
+    )
+      + check_terms(
+        in_replay_order(orders_in(messages)),
+        accounts.terms,
+        accounts.corrections,
+        accounts.links,
+      )
 
   proof only_members_matter(orders_in(messages), in_replay_order(orders_in(messages)))
   about_messages = check_messages(messages, accounts)
@@ -95,8 +105,9 @@ pub fn find(messages: [Message], accounts: Ledger) -> List<Doubt> {
     orders,
     orders_of(accounts.terms),
   )
-  about_corrections = check_corrections(orders, accounts.terms, accounts.voided_by)
-  about_terms = check_terms(orders, accounts.terms, accounts.links)
+  about_corrections =
+    check_corrections(orders, accounts.terms, accounts.corrections, accounts.voided_by)
+  about_terms = check_terms(orders, accounts.terms, accounts.corrections, accounts.links)
   about_prose = unlabeled_terms(messages, accounts)
   proof filter_keeps_the_middle(about_messages, about_corrections, about_terms, about_prose)
   about_messages + about_corrections + about_terms + about_prose

@@ -145,6 +145,9 @@ fn Edges.spread(self, edit ranks: Map<Node, Int>, start: Node, rank: Int) {
     (old ranks).has(node) or (given == rank and @reaches(start, node))
   }
 
+  // In a long chain, this saves all but one start a search.
+  if ranks.has(start) { return }
+
   reached = graph.reachable([start], node => if ranks.has(node) { [] } else { @leaving(node) })
   prove every node in reached { @reaches(start, node) } by {
     if reached.keys().find(node) is some(at) { all_are_reached(self, reached.keys(), [start], at) }

@@ -1,5 +1,6 @@
 // Accounts for every message in the mailbox.
 import ./concurrency { Links }
+import ./lineage { Corrections }
 import ./mail { Message }
 import ./order { Order, OrderId }
 import ./replay { Replay, Term, has_standing_orders, is_disputed, is_first_voided_by, is_voided }
@@ -15,6 +16,7 @@ pub type Outcome =
 // Messages are named by their index, from 0.
 pub data Ledger {
   terms: List<Term>,
+  corrections: Corrections,
   links: Links,
   voided_by: Map<OrderId, Text>,
   outcomes: List<Outcome>,            // one for each message
@@ -65,12 +67,14 @@ pub spec fn is_ledger_of(ledger: Ledger, messages: [Message], orders: [Order]) -
     and (every at in 0..messages.size { is_accounted_for(messages, orders, ledger, at) })
     and (every id: OrderId { ledger.voided_by.has(id) == is_voided(orders, id) })
     and has_standing_orders(ledger.terms, orders)
+    and ledger.corrections.are_of(orders)
     and ledger.links.are_of(orders, replay.orders_of(ledger.terms))
 }
 
 pub fn account_for(messages: [Message]) -> Ledger {
   claim result.terms == replay.replay(orders_in(messages)).terms
   claim identical(result.voided_by, replay.replay(orders_in(messages)).voided_by)
+  claim identical(result.corrections, replay.replay(orders_in(messages)).corrections)
   claim identical(result.links, replay.replay(orders_in(messages)).links)
   claim is_ledger_of(result, messages, orders_in(messages))
 
@@ -88,6 +92,7 @@ pub fn account_for(messages: [Message]) -> Ledger {
     List.filled_by(messages.size, at => outcome_of(messages[at], at, replayed, first_message))
   Ledger {
     terms: replayed.terms,
+    corrections: replayed.corrections,
     links: replayed.links,
     voided_by: replayed.voided_by,
     outcomes,

@@ -1,4 +1,4 @@
-// Follows corrections forward, from an order to those that have taken its place.
+// Follows corrections, from an order to those that have taken its place, and back.
 import ./edges { Chain, Edges }
 import ./order { Order, OrderId }
 import ./replay { is_disputed, is_voided, stands, voids }
@@ -40,14 +40,6 @@ pub spec fn means(orders: [Order], name: OrderId, id: OrderId) -> Bool {
     and every other: OrderId { other == id or not replaces(orders, other, name) }
 }
 
-spec fn lists_corrections(corrections: Edges<OrderId>, orders: [Order]) -> Bool {
-  every target: OrderId {
-    every id: OrderId {
-      corrections.has(target, id) == supersedes(orders, id, target)
-    }
-  }
-}
-
 // Whether these are the orders that are neither voided nor disputed, once each.
 pub spec fn are_applied(applied: [Order], orders: [Order]) -> Bool {
   (every order in applied { stands(orders, order) })
@@ -69,47 +61,79 @@ pub spec fn is_meaning(meaning: Size?, orders: [Order], applied: [Order], name: 
   at < applied.size and means(orders, name, applied[at].id())
 }
 
-// Returns an edge from each superseded number to each order that supersedes it.
-fn corrections_in(orders: [Order]) -> Edges<OrderId> {
-  claim lists_corrections(result, orders)
+// Who supersedes whom. `forward` leads from a number to each order that supersedes it, and `back`
+// leads the other way.
+pub type Corrections { forward: Edges<OrderId>, back: Edges<OrderId> }
+  claim every target: OrderId {
+    every id: OrderId { @forward.has(target, id) == @back.has(id, target) }
+  }
 
-  var corrections = Edges<OrderId>()
+pub spec fn Corrections.has(self, id: OrderId, target: OrderId) -> Bool { @forward.has(target, id) }
+
+pub spec fn Corrections.are_of(self, orders: [Order]) -> Bool {
+  every target: OrderId {
+    every id: OrderId { @has(id, target) == supersedes(orders, id, target) }
+  }
+}
+
+pub fn Corrections.new(orders: [Order]) -> Corrections {
+  claim result.are_of(orders)
+
+  var corrections = Corrections { forward: Edges(), back: Edges() }
   for at, order in orders {
-    invariant lists_corrections(corrections, orders[..at])
+    invariant corrections.are_of(orders[..at])
 
-    add_correction(edit corrections, order)
+    corrections.add(order)
   }
 
   corrections
 }
 
-fn add_correction(edit corrections: Edges<OrderId>, order: Order) {
+fn Corrections.add(edit self, order: Order) {
   claim every target: OrderId {
     every id: OrderId {
-      corrections.has(target, id)
-        == ((old corrections).has(target, id) or (order.id() == id and voids(order, target)))
+      @has(id, target)
+        == ((old self).has(id, target) or (order.id() == id and voids(order, target)))
     }
   }
 
   for at, number in order.supersedes {
     invariant every target: OrderId {
+      every id: OrderId { @forward.has(target, id) == @back.has(id, target) }
+    }
+
+    invariant every target: OrderId {
       every id: OrderId {
-        corrections.has(target, id)
-          == ((old corrections).has(target, id)
+        @forward.has(target, id)
+          == ((old self).has(id, target)
             or (order.id() == id
               and target.case_number == order.case_number
               and order.supersedes[..at].has(target.number)))
       }
     }
 
-    corrections.add(order.peer(number), order.id())
+    @forward.add(order.peer(number), order.id())
+    @back.add(order.id(), order.peer(number))
   }
+}
+
+// Returns what any version of the order supersedes, once each.
+pub fn Corrections.targets_of(self, id: OrderId) -> List<OrderId> {
+  claim every target: OrderId { result.has(target) == @has(id, target) }
+
+  // Most orders have one target or none, and this saves making a set for them.
+  targets = @back.leaving(id)
+  if targets.size <= 1 { targets } else { Set.of(targets).keys() }
 }
 
 // For each name in an applied order's "Concurrent with" line, returns the index in `applied` of the
 // order that it means. A name that means none is left out.
-pub fn find_meanings(orders: [Order], applied: [Order]) -> Map<OrderId, Size> {
-  proved require are_applied(applied, orders)
+pub fn find_meanings(
+  orders: [Order],
+  corrections: Corrections,
+  applied: [Order],
+) -> Map<OrderId, Size> {
+  proved require corrections.are_of(orders) and are_applied(applied, orders)
   claim every name: OrderId {
     if is_name_in(applied, name) { is_meaning(result.get(name), orders, applied, name) }
   }
@@ -118,7 +142,6 @@ pub fn find_meanings(orders: [Order], applied: [Order]) -> Map<OrderId, Size> {
   var meanings = Map<OrderId, Size>()
   if names.is_empty() { return meanings }
 
-  corrections = corrections_in(orders)
   positions = positions_in(applied)
   for name in names {
     invariant every done in names {
@@ -162,19 +185,19 @@ fn positions_in(applied: [Order]) -> Map<OrderId, Size> {
 }
 
 spec fn is_only_one_reached(
-  corrections: Edges<OrderId>,
+  corrections: Corrections,
   positions: Map<OrderId, Size>,
   name: OrderId,
   id: OrderId,
 ) -> Bool {
-  positions.has(id) and corrections.reaches(name, id) and every other: OrderId {
-    if positions.has(other) and corrections.reaches(name, other) { other == id }
+  positions.has(id) and corrections.forward.reaches(name, id) and every other: OrderId {
+    if positions.has(other) and corrections.forward.reaches(name, other) { other == id }
   }
 }
 
 spec fn is_sole_heir(
   heir: Size?,
-  corrections: Edges<OrderId>,
+  corrections: Corrections,
   positions: Map<OrderId, Size>,
   name: OrderId,
 ) -> Bool {
@@ -186,11 +209,11 @@ spec fn is_sole_heir(
 }
 
 // Nothing supersedes an applied order, so its own number leads only to itself.
-fn meaning_of(name: OrderId, corrections: Edges<OrderId>, positions: Map<OrderId, Size>) -> Size? {
+fn meaning_of(name: OrderId, corrections: Corrections, positions: Map<OrderId, Size>) -> Size? {
   claim is_sole_heir(result, corrections, positions, name)
 
   var heir: OrderId? = none
-  reached = corrections.reached_from([name])
+  reached = corrections.forward.reached_from([name])
   for id in reached {
     invariant every done in reached {
       (positions.has(done) and not _rest.has(done)) == (heir == done)
@@ -207,7 +230,12 @@ fn meaning_of(name: OrderId, corrections: Edges<OrderId>, positions: Map<OrderId
 }
 
 // Returns the ancestors, and each order that corrections lead to from one of them.
-pub fn descended_from(orders: [Order], ancestors: [OrderId]) -> Set<OrderId> {
+pub fn descended_from(
+  orders: [Order],
+  corrections: Corrections,
+  ancestors: [OrderId],
+) -> Set<OrderId> {
+  proved require corrections.are_of(orders)
   claim every id: OrderId {
     if is_applied(orders, id) {
       result.has(id)
@@ -215,25 +243,14 @@ pub fn descended_from(orders: [Order], ancestors: [OrderId]) -> Set<OrderId> {
     }
   }
 
-  if ancestors.is_empty() { return Set() }
-
-  corrections = corrections_in(orders)
-  prove every id: OrderId {
-    every target: OrderId {
-      if is_applied(orders, id) {
-        corrections.reaches(target, id) == (target == id or replaces(orders, id, target))
-      }
-    }
-  } by {
-    reaching_is_replacing(corrections, orders, target, id)
-  }
-
-  corrections.reached_from(ancestors)
+  proof reaching_is_replacing(corrections, orders)
+  corrections.forward.reached_from(ancestors)
 }
 
 // For each applied order that replaces others, returns the earliest effective date of any version
 // of them.
-pub fn first_effective_days(orders: [Order]) -> Map<OrderId, Int> {
+pub fn first_effective_days(orders: [Order], corrections: Corrections) -> Map<OrderId, Int> {
+  proved require corrections.are_of(orders)
   claim every id: OrderId {
     every day: Int {
       if is_applied(orders, id) {
@@ -244,81 +261,71 @@ pub fn first_effective_days(orders: [Order]) -> Map<OrderId, Int> {
     }
   }
 
-  corrections = corrections_in(orders)
-  prove every id: OrderId {
-    every target: OrderId {
-      if is_applied(orders, id) {
-        corrections.reaches(target, id) == (target == id or replaces(orders, id, target))
-      }
-    }
-  } by {
-    reaching_is_replacing(corrections, orders, target, id)
-  }
-
+  proof reaching_is_replacing(corrections, orders)
   voided = orders.filter_map(order => {
-    if corrections.has_any_from(order.id()) { (order.id(), Int(order.effective)) } else { none }
+    if corrections.forward.has_any_from(order.id()) {
+      (order.id(), Int(order.effective))
+    } else {
+      none
+    }
   })
 
-  corrections.least_ranks(voided)
+  corrections.forward.least_ranks(voided)
 }
 
 proof fn paths_are_chains(
-  corrections: Edges<OrderId>,
+  corrections: Corrections,
   orders: [Order],
   target: OrderId,
   id: OrderId,
   links: Int,
 ) {
-  require lists_corrections(corrections, orders)
-  claim corrections.has_path(target, id, links) == leads_to(orders, id, target, links)
+  require corrections.are_of(orders)
+  claim corrections.forward.has_path(target, id, links) == leads_to(orders, id, target, links)
   decreases links
 
   if links > 0 {
     prove every next: OrderId {
-      corrections.has_path(next, id, links - 1) == leads_to(orders, id, next, links - 1)
+      corrections.forward.has_path(next, id, links - 1) == leads_to(orders, id, next, links - 1)
     } by {
       paths_are_chains(corrections, orders, next, id, links - 1)
     }
   }
 }
 
-proof fn reaching_is_replacing(
-  corrections: Edges<OrderId>,
-  orders: [Order],
-  target: OrderId,
-  id: OrderId,
-) {
-  require lists_corrections(corrections, orders), is_applied(orders, id)
-  claim corrections.reaches(target, id) == (target == id or replaces(orders, id, target))
-
-  prove every chain: Chain {
-    corrections.has_path(target, id, chain.links) == leads_to(orders, id, target, chain.links)
+proof fn reaching_is_replacing(corrections: Corrections, orders: [Order]) {
+  require corrections.are_of(orders)
+  claim every id: OrderId {
+    every target: OrderId {
+      if is_applied(orders, id) {
+        corrections.forward.reaches(target, id) == (target == id or replaces(orders, id, target))
+      }
+    }
   } by {
-    paths_are_chains(corrections, orders, target, id, chain.links)
+    prove every chain: Chain {
+      corrections.forward.has_path(target, id, chain.links)
+        == leads_to(orders, id, target, chain.links)
+    } by {
+      paths_are_chains(corrections, orders, target, id, chain.links)
+    }
   }
 }
 
 proof fn sole_heir_is_meant(
-  corrections: Edges<OrderId>,
+  corrections: Corrections,
   positions: Map<OrderId, Size>,
   orders: [Order],
   applied: [Order],
   name: OrderId,
   heir: Size?,
 ) {
-  require lists_corrections(corrections, orders), lists_positions(positions, applied)
+  require corrections.are_of(orders), lists_positions(positions, applied)
   require are_applied(applied, orders), is_sole_heir(heir, corrections, positions, name)
   claim is_meaning(heir, orders, applied, name)
 
   prove every id: OrderId { positions.has(id) == is_applied(orders, id) }
-  prove every id: OrderId {
-    if is_applied(orders, id) {
-      corrections.reaches(name, id) == (name == id or replaces(orders, id, name))
-    }
-  } by {
-    reaching_is_replacing(corrections, orders, name, id)
-  }
 
+  reaching_is_replacing(corrections, orders)
   prove every id: OrderId {
     if replaces(orders, id, name) { is_voided(orders, name) }
   }

@@ -2,7 +2,7 @@
 // and ends.
 import ./calendar { Day }
 import ./concurrency { Links, run_together }
-import ./lineage { are_applied }
+import ./lineage { Corrections, are_applied }
 import ./order { Order, OrderId }
 import ./schedule
 
@@ -28,7 +28,8 @@ pub data Replay {
   terms: List<Term>,              // by case, and then by date
   voided_by: Map<OrderId, Text>,  // the number of the earliest order that supersedes it
   disputed: Set<OrderId>,         // the numbers that two different orders have
-  links: Links,                   // which of the terms run together
+  corrections: Corrections,
+  links: Links,  // which of the terms run together
 }
 
 pub spec fn voids(correction: Order, id: OrderId) -> Bool {
@@ -123,6 +124,7 @@ pub fn replay(orders: [Order]) -> Replay {
 
   claim every term in result.terms { has_right_length(term) }
   claim starts_on_time(orders, result.terms)
+  claim result.corrections.are_of(orders)
   claim result.links.are_of(orders, orders_of(result.terms))
   claim only_overlap_together(orders, result.terms)
 
@@ -130,13 +132,14 @@ pub fn replay(orders: [Order]) -> Replay {
   voided_by = find_voided(sorted)
   disputed = find_disputed(sorted)
   standing = sorted.filter(order => not voided_by.has(order.id()) and not disputed.has(order.id()))
-  links = Links(sorted, standing)
+  corrections = Corrections(sorted)
+  links = Links(sorted, corrections, standing)
   proof concurrency.same_members_have_same_links(links, sorted, orders, standing)
   proof sorted_orders_can_be_scheduled(orders, standing, links)
   terms = terms_of(standing, links)
   proof terms_start_on_time(orders, standing, links, schedule.find_starts(standing, links), terms)
   prove orders_of(terms) == standing
-  Replay { terms, voided_by, disputed, links }
+  Replay { terms, voided_by, disputed, corrections, links }
 }
 
 // Nobody's sentence is shortened by running two terms at once when neither order asks for it.

@@ -54,15 +54,21 @@ spec fn is_credited_in(orders: [Order], order: Order, case_number: Text) -> Bool
   stands(orders, order) and order.case_number == case_number and order.credit > 0
 }
 
-fn check_terms(orders: [Order], terms: [Term], links: Links) -> List<Doubt> {
+fn check_terms(
+  orders: [Order],
+  terms: [Term],
+  corrections: Corrections,
+  links: Links,
+) -> List<Doubt> {
+  proved require corrections.are_of(orders)
   proved require has_standing_orders(terms, orders) and links.are_of(orders, orders_of(terms))
   claim every doubt: Doubt { result.has(doubt) == is_true_of_terms(orders, doubt) }
 
   untraced = untraced_names(terms, links)
   excess = excess_credit(terms)
-  dropped = dropped_credit(orders, terms)
-  unnamed = dropped_names(orders, terms)
-  restarted = restarted_terms(orders, terms)
+  dropped = dropped_credit(orders, terms, corrections)
+  unnamed = dropped_names(orders, terms, corrections)
+  restarted = restarted_terms(orders, terms, corrections)
   apart = credit_given_apart(terms, links)
 
   prove every doubt: Doubt {
@@ -129,14 +135,14 @@ fn excess_credit(terms: [Term]) -> List<Doubt> {
 }
 
 // A correction inherits no credit, which the court may not have meant.
-fn dropped_credit(orders: [Order], terms: [Term]) -> List<Doubt> {
-  proved require has_standing_orders(terms, orders)
+fn dropped_credit(orders: [Order], terms: [Term], corrections: Corrections) -> List<Doubt> {
+  proved require has_standing_orders(terms, orders) and corrections.are_of(orders)
   claim every doubt: Doubt {
     result.has(doubt) == (doubt.reason is :dropped_credit(_) and is_true_of_terms(orders, doubt))
   }
 
   credited = orders.filter_map(order => if order.credit > 0 { order.id() } else { none })
-  once_credited = lineage.descended_from(orders, credited)
+  once_credited = lineage.descended_from(orders, corrections, credited)
 
   var doubts = List<Doubt>()
   for at, term in terms {
@@ -156,15 +162,15 @@ fn dropped_credit(orders: [Order], terms: [Term]) -> List<Doubt> {
 }
 
 // Nor does it inherit names, so a term that was concurrent may now be added to the sentence.
-fn dropped_names(orders: [Order], terms: [Term]) -> List<Doubt> {
-  proved require has_standing_orders(terms, orders)
+fn dropped_names(orders: [Order], terms: [Term], corrections: Corrections) -> List<Doubt> {
+  proved require has_standing_orders(terms, orders) and corrections.are_of(orders)
   claim every doubt: Doubt {
     result.has(doubt) == (doubt.reason is :dropped_names(_) and is_true_of_terms(orders, doubt))
   }
 
   concurrent =
     orders.filter_map(order => if order.concurrent_with.is_empty() { none } else { order.id() })
-  once_concurrent = lineage.descended_from(orders, concurrent)
+  once_concurrent = lineage.descended_from(orders, corrections, concurrent)
 
   var doubts = List<Doubt>()
   for at, term in terms {
@@ -184,13 +190,13 @@ fn dropped_names(orders: [Order], terms: [Term]) -> List<Doubt> {
 }
 
 // An order is voided whole, so the days that were served under it only count as credit.
-fn restarted_terms(orders: [Order], terms: [Term]) -> List<Doubt> {
-  proved require has_standing_orders(terms, orders)
+fn restarted_terms(orders: [Order], terms: [Term], corrections: Corrections) -> List<Doubt> {
+  proved require has_standing_orders(terms, orders) and corrections.are_of(orders)
   claim every doubt: Doubt {
     result.has(doubt) == (doubt.reason is :restarted(_) and is_true_of_terms(orders, doubt))
   }
 
-  first_days = lineage.first_effective_days(orders)
+  first_days = lineage.first_effective_days(orders, corrections)
 
   var doubts = List<Doubt>()
   for at, term in terms {

@@ -30,12 +30,12 @@ spec fn Trace.is_closed(self, orders: [Order]) -> Bool {
 
 // Follows the corrections back from each applied order. An order that two of them lead to has been
 // replaced twice over.
-fn trace_corrections(graph: Graph, terms: [Term]) -> Trace {
-  proved require has_standing_orders(terms, graph.orders)
-  claim result.is_true(graph.orders)
+fn trace_corrections(orders: [Order], corrections: Corrections, terms: [Term]) -> Trace {
+  proved require has_standing_orders(terms, orders) and corrections.are_of(orders)
+  claim result.is_true(orders)
   claim every id: OrderId {
     every target: OrderId {
-      if replaces(graph.orders, id, target) {
+      if replaces(orders, id, target) {
         id.case_number == target.case_number and result.has_seen(target, id.number)
       }
     }
@@ -44,52 +44,50 @@ fn trace_corrections(graph: Graph, terms: [Term]) -> Trace {
   var trace = Trace { replaced_by: Map(), forks: Set() }
   for at, term in terms {
     // Every chain so far has been followed to its end, so a later one can stop where it joins one.
-    invariant trace.is_true(graph.orders) and trace.is_closed(graph.orders)
+    invariant trace.is_true(orders) and trace.is_closed(orders)
     invariant every i in 0..at {
-      trace.has_followed(graph.orders, terms[i].order.id(), terms[i].order.number)
+      trace.has_followed(orders, terms[i].order.id(), terms[i].order.number)
     }
 
-    trace.follow(graph, term.order.id())
+    trace.follow(orders, corrections, term.order.id())
   }
 
   prove every id: OrderId {
     every target: OrderId {
       every chain: Chain {
-        if is_applied(graph.orders, id)
+        if is_applied(orders, id)
             and chain.links > 0
-            and leads_to(graph.orders, id, target, chain.links) {
+            and leads_to(orders, id, target, chain.links) {
           id.case_number == target.case_number and trace.has_seen(target, id.number)
         }
       }
     }
   } by {
-    whole_chain_is_seen(trace, graph.orders, id, target, chain.links)
+    whole_chain_is_seen(trace, orders, id, target, chain.links)
   }
 
   trace
 }
 
-fn Trace.follow(edit self, graph: Graph, applied: OrderId) {
-  proved require is_applied(graph.orders, applied)
-  proved require @is_true(graph.orders) and @is_closed(graph.orders)
-  claim @is_true(graph.orders)
-  claim @is_closed(graph.orders)
-  claim @has_followed(graph.orders, applied, applied.number)
+fn Trace.follow(edit self, orders: [Order], corrections: Corrections, applied: OrderId) {
+  proved require corrections.are_of(orders) and is_applied(orders, applied)
+  proved require @is_true(orders) and @is_closed(orders)
+  claim @is_true(orders)
+  claim @is_closed(orders)
+  claim @has_followed(orders, applied, applied.number)
   claim every id: OrderId {
     every number: Text {
       if (old self).has_seen(id, number) { @has_seen(id, number) }
     }
   }
 
-  var pending = graph.targets[applied].keys()
-  prove every id in pending { replaces(graph.orders, applied, id) } by {
-    first_link(graph.orders, applied, id)
-  }
+  var pending = corrections.targets_of(applied)
+  prove every id in pending { replaces(orders, applied, id) } by { first_link(orders, applied, id) }
 
   while not pending.is_empty() {
-    invariant @is_true(graph.orders)
+    invariant @is_true(orders)
     invariant every id in pending {
-      id.case_number == applied.case_number and replaces(graph.orders, applied, id)
+      id.case_number == applied.case_number and replaces(orders, applied, id)
     }
 
     invariant every id: OrderId {
@@ -99,14 +97,14 @@ fn Trace.follow(edit self, graph: Graph, applied: OrderId) {
     }
 
     invariant every target: OrderId {
-      if supersedes(graph.orders, applied, target) {
+      if supersedes(orders, applied, target) {
         @has_seen(target, applied.number) or pending.has(target)
       }
     }
 
     invariant every id, number in @replaced_by {
       every target: OrderId {
-        if supersedes(graph.orders, id, target) {
+        if supersedes(orders, id, target) {
           @has_seen(target, number) or (number == applied.number and pending.has(target))
         }
       }
@@ -116,18 +114,18 @@ fn Trace.follow(edit self, graph: Graph, applied: OrderId) {
     id = pending.remove(pending.size - 1)
     prove every other in all_pending { other == id or pending.has(other) }
     prove every target: OrderId {
-      if supersedes(graph.orders, id, target) { replaces(graph.orders, applied, target) }
+      if supersedes(orders, id, target) { replaces(orders, applied, target) }
     } by {
-      next_link(graph.orders, applied, id, target)
+      next_link(orders, applied, id, target)
     }
 
     spec before = self
     spec waiting = pending
     is_new = @visit(id, applied.number)
-    if is_new and graph.targets.get(id) is some(targets) { pending.append(targets.keys()) }
+    if is_new { pending.append(corrections.targets_of(id)) }
     prove every other in waiting { pending.has(other) }
     prove every target: OrderId {
-      if is_new and supersedes(graph.orders, id, target) { pending.has(target) }
+      if is_new and supersedes(orders, id, target) { pending.has(target) }
     }
 
     prove every other, number in @replaced_by {
