@@ -1,5 +1,5 @@
 // Finds reasons for a person to check a case before relying on its sentence. They change no dates.
-part message_checks, corrections, trace, chains, term_checks
+part message_checks, corrections, trace, chains, term_checks, losses
 
 import ./concurrency { Links, run_together }
 import ./edges { Chain }
@@ -22,9 +22,7 @@ pub type Reason =
   | unreplaced(number: Text)
   | untraced(number: Text, name: Text)
   | excess_credit(number: Text)
-  | dropped_credit(number: Text)
-  | dropped_names(number: Text)
-  | restarted(number: Text)
+  | lost(number: Text, loss: Loss)
   | credit_apart
   | unlabeled_terms(at: Size)
 
@@ -41,11 +39,7 @@ pub fn Reason.explain(self) -> Text {
     :untraced(number, name) =>
       "order {number} is concurrent with order {name}, which can't be traced to one applied order"
     :excess_credit(number) => "order {number} has more credit than days"
-    :dropped_credit(number) => "order {number} gives no credit, but replaces an order that did"
-    :dropped_names(number) =>
-      "order {number} names no concurrent order, but replaces an order that did"
-    :restarted(number) =>
-      "order {number} takes effect after an order that it replaces, but gives no credit"
+    :lost(number, loss) => "order {number} {loss.explanation}"
     :credit_apart => "credit is given on terms that don't run together"
     :unlabeled_terms(at) =>
       "message {at + 1} speaks of credit or concurrent terms, but has no line for it"

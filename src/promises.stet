@@ -95,7 +95,7 @@ pub proof fn concurrency_is_never_lost_in_silence(
     earlier.concurrent_with.is_empty() or not order.concurrent_with.is_empty()
   }
 
-  doubt = Doubt { case_number: order.case_number, reason: :dropped_names(order.number) }
+  doubt = Doubt { case_number: order.case_number, reason: :lost(order.number, :names) }
   if examine(messages) returns found and looks_final(found.cases, messages, order, earlier) {
     prove not is_warranted(messages, orders_in(messages), doubt)
   }
@@ -113,8 +113,8 @@ pub proof fn time_served_is_never_lost_in_silence(
     order.effective + order.days <= earlier.effective + earlier.days - earlier.credit
   }
 
-  dropped = Doubt { case_number: order.case_number, reason: :dropped_credit(order.number) }
-  restarted = Doubt { case_number: order.case_number, reason: :restarted(order.number) }
+  dropped = Doubt { case_number: order.case_number, reason: :lost(order.number, :credit) }
+  restarted = Doubt { case_number: order.case_number, reason: :lost(order.number, :time_served) }
   if examine(messages) returns found and looks_final(found.cases, messages, order, earlier) {
     prove not is_warranted(messages, orders_in(messages), dropped)
     prove not is_warranted(messages, orders_in(messages), restarted)

@@ -12,14 +12,8 @@ spec fn is_true_of_terms(orders: [Order], doubt: Doubt) -> Bool {
     :excess_credit(number) => any order in orders {
       stands(orders, order) and order.id() == doubt.order(number) and order.credit > order.days
     }
-    :dropped_credit(number) => any order in orders {
-      stands(orders, order) and order.id() == doubt.order(number) and drops_credit(orders, order)
-    }
-    :dropped_names(number) => any order in orders {
-      stands(orders, order) and order.id() == doubt.order(number) and drops_names(orders, order)
-    }
-    :restarted(number) => any order in orders {
-      stands(orders, order) and order.id() == doubt.order(number) and restarts(orders, order)
+    :lost(number, loss) => any order in orders {
+      stands(orders, order) and order.id() == doubt.order(number) and loses(orders, order, loss)
     }
     :credit_apart => any a in orders {
       any b in orders {
@@ -29,24 +23,6 @@ spec fn is_true_of_terms(orders: [Order], doubt: Doubt) -> Bool {
       }
     }
     else => false
-  }
-}
-
-spec fn drops_credit(orders: [Order], order: Order) -> Bool {
-  order.credit == 0 and any earlier in orders {
-    earlier.credit > 0 and replaces(orders, order.id(), earlier.id())
-  }
-}
-
-spec fn drops_names(orders: [Order], order: Order) -> Bool {
-  order.concurrent_with.is_empty() and any earlier in orders {
-    not earlier.concurrent_with.is_empty() and replaces(orders, order.id(), earlier.id())
-  }
-}
-
-spec fn restarts(orders: [Order], order: Order) -> Bool {
-  order.days > 0 and order.credit == 0 and any earlier in orders {
-    earlier.effective < order.effective and replaces(orders, order.id(), earlier.id())
   }
 }
 
@@ -66,9 +42,7 @@ fn check_terms(
 
   untraced = untraced_names(terms, links)
   excess = excess_credit(terms)
-  dropped = dropped_credit(orders, terms, corrections)
-  unnamed = dropped_names(orders, terms, corrections)
-  restarted = restarted_terms(orders, terms, corrections)
+  lost = find_losses(orders, terms, corrections)
   apart = credit_given_apart(terms, links)
 
   prove every doubt: Doubt {
@@ -77,7 +51,7 @@ fn check_terms(
     apart_is_true(orders, terms, links, doubt)
   }
 
-  untraced + excess + dropped + unnamed + restarted + apart
+  untraced + excess + lost + apart
 }
 
 spec fn is_untraced(terms: [Term], links: Links, doubt: Doubt) -> Bool {
@@ -128,89 +102,6 @@ fn excess_credit(terms: [Term]) -> List<Doubt> {
   for term in terms {
     if term.order.credit > term.order.days {
       doubts.push(doubt_about(term.order.id(), :excess_credit(term.order.number)))
-    }
-  }
-
-  doubts
-}
-
-// A correction inherits no credit, which the court may not have meant.
-fn dropped_credit(orders: [Order], terms: [Term], corrections: Corrections) -> List<Doubt> {
-  proved require has_standing_orders(terms, orders) and corrections.are_of(orders)
-  claim every doubt: Doubt {
-    result.has(doubt) == (doubt.reason is :dropped_credit(_) and is_true_of_terms(orders, doubt))
-  }
-
-  credited = orders.filter_map(order => if order.credit > 0 { order.id() } else { none })
-  once_credited = lineage.descended_from(orders, corrections, credited)
-
-  var doubts = List<Doubt>()
-  for at, term in terms {
-    invariant every doubt: Doubt {
-      doubts.has(doubt)
-        == (doubt.reason is :dropped_credit(number) and any i in 0..at {
-          terms[i].order.id() == doubt.order(number) and drops_credit(orders, terms[i].order)
-        })
-    }
-
-    if term.order.credit == 0 and once_credited.has(term.order.id()) {
-      doubts.push(doubt_about(term.order.id(), :dropped_credit(term.order.number)))
-    }
-  }
-
-  doubts
-}
-
-// Nor does it inherit names, so a term that was concurrent may now be added to the sentence.
-fn dropped_names(orders: [Order], terms: [Term], corrections: Corrections) -> List<Doubt> {
-  proved require has_standing_orders(terms, orders) and corrections.are_of(orders)
-  claim every doubt: Doubt {
-    result.has(doubt) == (doubt.reason is :dropped_names(_) and is_true_of_terms(orders, doubt))
-  }
-
-  concurrent =
-    orders.filter_map(order => if order.concurrent_with.is_empty() { none } else { order.id() })
-  once_concurrent = lineage.descended_from(orders, corrections, concurrent)
-
-  var doubts = List<Doubt>()
-  for at, term in terms {
-    invariant every doubt: Doubt {
-      doubts.has(doubt)
-        == (doubt.reason is :dropped_names(number) and any i in 0..at {
-          terms[i].order.id() == doubt.order(number) and drops_names(orders, terms[i].order)
-        })
-    }
-
-    if term.order.concurrent_with.is_empty() and once_concurrent.has(term.order.id()) {
-      doubts.push(doubt_about(term.order.id(), :dropped_names(term.order.number)))
-    }
-  }
-
-  doubts
-}
-
-// An order is voided whole, so the days that were served under it only count as credit.
-fn restarted_terms(orders: [Order], terms: [Term], corrections: Corrections) -> List<Doubt> {
-  proved require has_standing_orders(terms, orders) and corrections.are_of(orders)
-  claim every doubt: Doubt {
-    result.has(doubt) == (doubt.reason is :restarted(_) and is_true_of_terms(orders, doubt))
-  }
-
-  first_days = lineage.first_effective_days(orders, corrections)
-
-  var doubts = List<Doubt>()
-  for at, term in terms {
-    invariant every doubt: Doubt {
-      doubts.has(doubt)
-        == (doubt.reason is :restarted(number) and any i in 0..at {
-          terms[i].order.id() == doubt.order(number) and restarts(orders, terms[i].order)
-        })
-    }
-
-    order = term.order
-    is_later = first_days.get(order.id()) is some(first) and first < order.effective
-    if is_later and order.days > 0 and order.credit == 0 {
-      doubts.push(doubt_about(order.id(), :restarted(order.number)))
     }
   }
 
