@@ -62,32 +62,33 @@ fn ids_of(orders: [Order]) -> Set<OrderId> {
 // If the number is a typing mistake, the order that was meant is still being counted.
 fn missing_orders(orders: [Order], present: Set<OrderId>, corrections: Corrections) -> List<Doubt> {
   proved require lists_ids(present, orders) and corrections.are_of(orders)
-  claim every doubt in result {
-    doubt.reason is :missing(_, _) and is_true_of_orders(orders, doubt)
-  }
-
   claim every doubt: Doubt {
-    if doubt.reason is :missing(_, _) and is_true_of_orders(orders, doubt) { result.has(doubt) }
-  } by {
-    if doubt.reason is :missing(number, named_by) {
-      prove present.has(doubt.order(named_by))
-        and corrections.has(doubt.order(named_by), doubt.order(number))
-    }
+    result.has(doubt) == (doubt.reason is :missing(_, _) and is_true_of_orders(orders, doubt))
   }
 
   var doubts = List<Doubt>()
   for id in present {
-    for target in corrections.targets_of(id) {
+    invariant every doubt: Doubt {
+      doubts.has(doubt)
+        == (doubt.reason is :missing(_, named_by)
+          and not _rest.has(doubt.order(named_by))
+          and is_true_of_orders(orders, doubt))
+    }
+
+    spec before = doubts
+    targets = corrections.targets_of(id)
+    for at, target in targets {
+      invariant every doubt: Doubt {
+        doubts.has(doubt)
+          == (before.has(doubt)
+            or (doubt.reason is :missing(number, named_by)
+              and doubt.order(named_by) == id
+              and targets[..at].has(doubt.order(number))
+              and not present.has(doubt.order(number))))
+      }
+
       if not present.has(target) {
         doubts.push(doubt_about(id, :missing(target.number, id.number)))
-      }
-    }
-  }
-
-  prove every id in present {
-    every target: OrderId {
-      if corrections.has(id, target) and not present.has(target) {
-        doubts.has(doubt_about(id, :missing(target.number, id.number)))
       }
     }
   }
