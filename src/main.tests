@@ -1,5 +1,8 @@
 // These tests run the real main on a simulated machine.
 import server/scenarios { CommandResult, run_command, start_command }
+import ./reports/emails {
+  email, email_with_part, immediate, march, order, sent_on, sentenced, separator,
+}
 
 const sample: [u8] = embed "../sample/orders.mbox"
 const sample_report: Str = embed "../sample/report.txt"
@@ -43,18 +46,8 @@ test "a report that's lost exits with 3" with scenarios {
   })
 }
 
-const separator = "From clerk@court.example Mon Mar  2 09:00:00 2026\n"
-
-fn email(body: Str, subject: Str = "Sentencing order") -> Text {
-  "{separator}Subject: {subject}\n\n{body}\n"
-}
-
-fn order(number: Int, days: Int, effective: Str = "2026-01-01", case_number: Str = "CR-7") -> Text {
-  "Case: {case_number}\nOrder: {number}\nEffective: {effective}\nTerm: {days} days\n"
-}
-
 // Runs the tool on the mailbox as a file, and then as standard input.
-fn expect_report(mailbox: Str, exit_code: u8, stdout: Str) {
+pub fn expect_report(mailbox: Str, exit_code: u8, stdout: Str) {
   scenarios.run(main, autostart: false, files: [("in", mailbox.bytes)], () => {
     expected = CommandResult { exit_code, stdout: "{stdout}\n" }
     expect run_command("in") == expected
@@ -161,12 +154,6 @@ test "a correction isn't applied without its \"Also supersedes\" line" with scen
 
     3 messages: 2 applied, 0 superseded, 1 unreadable
     """)
-}
-
-// Returns a message whose plain text is followed by one more MIME part.
-fn email_with_part(body: Str, part: Str, subject: Str = "Sentencing order") -> Text {
-  "{separator}Subject: {subject}\nContent-Type: multipart/mixed; boundary=b\n\n"
-    + "--b\nContent-Type: text/plain\n\n{body}--b\n{part}\n--b--\n\n"
 }
 
 fn email_with_pdf(subject: Str) -> Text {
@@ -284,11 +271,6 @@ test "credit and names tell a copy from another order, and must be well formed" 
     """)
 }
 
-// Returns an order that's effective on 2026-01-01, and may have one more line.
-fn sentenced(case_number: Str, number: Int, days: Int, line: Str = "") -> Text {
-  email("{order(number, days, case_number: case_number)}{line}\n")
-}
-
 test "orders run together if names lead from both to one order" with scenarios {
   mailbox = sentenced("CR-7", 1, 100)
     + sentenced("CR-7", 2, 60)
@@ -353,11 +335,11 @@ test "credit brings forward a release, and the term after it" with scenarios {
 
 test "a name follows corrections, but a correction inherits no lines" with scenarios {
   mailbox = email("{order(5, 200, "2026-02-01")}Supersedes: 4\nCredit: 20 days\n", "Amended order")
-    + email("{order(1, 365, "2026-03-01")}Credit: 10 days\n")
-    + email("{order(2, 180, "2026-03-01")}Concurrent with: 1\n")
-    + email("{order(3, 30, "2026-03-01")}Concurrent with: 2\n")
+    + email("{order(1, 365, march)}Credit: 10 days\n")
+    + email("{order(2, 180, march)}Concurrent with: 1\n")
+    + email("{order(3, 30, march)}Concurrent with: 2\n")
     + email("{order(4, 300, "2026-02-15")}Supersedes: 1\nCredit: 10 days\n")
-    + email("{order(6, 30, "2026-03-01")}Supersedes: 3\n", "Amended order")
+    + email("{order(6, 30, march)}Supersedes: 3\n", "Amended order")
   expect_report(mailbox, 1, """
     SENTENCES
 
@@ -386,7 +368,7 @@ test "a name follows corrections, but a correction inherits no lines" with scena
 test "a concurrent order can overtake one that's waiting, or wait behind it" with scenarios {
   mailbox = email(order(1, 90))
     + email(order(2, 30, "2026-01-15"))
-    + email("{order(3, 61, "2026-03-01")}Concurrent with: 1\n")
+    + email("{order(3, 61, march)}Concurrent with: 1\n")
     + email("{order(4, 10, "2026-05-01")}Concurrent with: 1\n")
     + email("{order(5, 10, "2026-07-01")}Concurrent with: 2, 1\n")
   expect_report(mailbox, 0, """
@@ -494,24 +476,11 @@ test "credit or concurrency that's only in prose gets a CHECK line" with scenari
     """)
 }
 
-fn dated_email(date: Str, body: Str, subject: Str = "Sentencing order") -> Text {
-  "{separator}Subject: {subject}\nDate: {date}\n\n{body}\n"
-}
-
-// `day` is a day of 2026, such as "Mon, 02 Mar".
-fn sent_on(day: Str, body: Str, subject: Str = "Sentencing order") -> Text {
-  dated_email("{day} 2026 09:00:00 -0500", body, subject)
-}
-
-fn immediate(number: Int, days: Int, case_number: Str = "CR-7") -> Text {
-  order(number, days, "immediately", case_number)
-}
-
 test "\"immediately\" is the sent date, on the sender's own calendar" with scenarios {
   shouted = "Case: CR-8\nOrder: 1\nEffective date: IMMEDIATELY\nTerm: 10 days\n"
   in_prose = "{order(1, 10, "2026-02-01", "CR-9")}This order takes effect immediately.\n"
-  mailbox = dated_email("Mon, 2 Mar 2026 23:30:00 -0500", immediate(1, 30))
-    + dated_email("Tue, 3 Mar 2026 00:30:00 +1000", shouted)
+  mailbox = email(immediate(1, 30), date: "Mon, 2 Mar 2026 23:30:00 -0500")
+    + email(shouted, date: "Tue, 3 Mar 2026 00:30:00 +1000")
     + sent_on("Wed, 04 Mar", in_prose)
   expect_report(mailbox, 0, """
     SENTENCES
@@ -535,7 +504,7 @@ test "\"immediately\" is the sent date, on the sender's own calendar" with scena
 test "an immediate order can wait, run concurrently and have credit" with scenarios {
   mailbox = sent_on("Mon, 02 Mar", immediate(3, 30))
     + sent_on("Mon, 09 Mar", "{immediate(2, 100)}Credit: 10 days\nConcurrent with: 1\n")
-    + sent_on("Fri, 20 Mar", order(1, 90, "2026-03-01"))
+    + sent_on("Fri, 20 Mar", order(1, 90, march))
   expect_report(mailbox, 0, """
     SENTENCES
 
@@ -552,7 +521,7 @@ test "an immediate order can wait, run concurrently and have credit" with scenar
 test "it can be superseded, and can supersede" with scenarios {
   mailbox = sent_on("Mon, 02 Mar", immediate(1, 365))
     + sent_on("Mon, 06 Apr", "{order(2, 180, "2026-02-15")}Supersedes: 1\n")
-    + sent_on("Tue, 07 Apr", order(1, 365, "2026-03-01", "CR-8"))
+    + sent_on("Tue, 07 Apr", order(1, 365, march, "CR-8"))
     + sent_on("Wed, 08 Apr", "{immediate(2, 30, "CR-8")}Supersedes: 1\n", "Amended order")
   expect_report(mailbox, 1, """
     SENTENCES
@@ -580,7 +549,7 @@ test "it can be superseded, and can supersede" with scenarios {
 
 test "another date or term makes a different order, which has its own date" with scenarios {
   mailbox = sent_on("Mon, 02 Mar", immediate(1, 30))
-    + sent_on("Mon, 02 Mar", order(1, 30, "2026-03-01"))
+    + sent_on("Mon, 02 Mar", order(1, 30, march))
     + sent_on("Tue, 03 Mar", immediate(1, 30, "CR-8"))
     + sent_on("Mon, 09 Mar", immediate(1, 60, "CR-8"))
   expect_report(mailbox, 1, """
@@ -613,9 +582,9 @@ test "another date or term makes a different order, which has its own date" with
 }
 
 test "\"immediately\" needs a sent date, and other wording is refused" with scenarios {
-  mailbox = email(order(1, 30, "2026-03-01"))
+  mailbox = email(order(1, 30, march))
     + email(immediate(2, 10))
-    + dated_email("last Monday", immediate(3, 10))
+    + email(immediate(3, 10), date: "last Monday")
     + email(immediate(4, 10), "Amended order")
     + sent_on("Mon, 02 Mar", order(5, 10, "forthwith"))
     + sent_on("Mon, 02 Mar", order(6, 10, "immediately upon arrest"))
@@ -701,8 +670,8 @@ test "a copy that arrives ahead of the original doesn't move the sentence" with 
 }
 
 test "a resend from a time zone where it's the day before moves the order back" with scenarios {
-  mailbox = dated_email("Tue, 3 Mar 2026 00:30:00 +0000", immediate(1, 30))
-    + dated_email("Mon, 2 Mar 2026 20:15:00 -0500", immediate(1, 30))
+  mailbox = email(immediate(1, 30), date: "Tue, 3 Mar 2026 00:30:00 +0000")
+    + email(immediate(1, 30), date: "Mon, 2 Mar 2026 20:15:00 -0500")
   expect_report(mailbox, 0, """
     SENTENCES
 
@@ -719,19 +688,14 @@ test "a resend from a time zone where it's the day before moves the order back" 
     """)
 }
 
-// Returns an order that's effective on 2026-03-01, and may have more lines.
-fn in_march(case_number: Str, number: Int, days: Int, lines: Str = "") -> Text {
-  email("{order(number, days, "2026-03-01", case_number)}{lines}\n")
-}
-
 test "a correction that drops \"Concurrent with\" gets a CHECK line" with scenarios {
-  mailbox = in_march("CR-7", 1, 365)
-    + in_march("CR-7", 2, 300, "Concurrent with: 1")
-    + in_march("CR-7", 3, 290, "Supersedes: 2")
-    + in_march("CR-8", 1, 365)
-    + in_march("CR-8", 2, 300, "Concurrent with: 1")
-    + in_march("CR-8", 3, 290, "Supersedes: 2\nConcurrent with: 1")
-    + in_march("CR-8", 4, 360, "Supersedes: 1")
+  mailbox = sentenced("CR-7", 1, 365, effective: march)
+    + sentenced("CR-7", 2, 300, "Concurrent with: 1", march)
+    + sentenced("CR-7", 3, 290, "Supersedes: 2", march)
+    + sentenced("CR-8", 1, 365, effective: march)
+    + sentenced("CR-8", 2, 300, "Concurrent with: 1", march)
+    + sentenced("CR-8", 3, 290, "Supersedes: 2\nConcurrent with: 1", march)
+    + sentenced("CR-8", 4, 360, "Supersedes: 1", march)
   expect_report(mailbox, 1, """
     SENTENCES
 
@@ -802,7 +766,7 @@ test "a correction that restarts a term with no credit gets a CHECK line" with s
 test "what's lost through another correction gets its CHECK lines, in order" with scenarios {
   mailbox = email("{order(4, 20, "2026-06-01")}Supersedes: 3\nConcurrent with: none\nCredit: 0\n")
     + email(order(1, 100))
-    + email("{order(2, 50, "2026-03-01")}Credit: 5 days\nConcurrent with: 1\n")
+    + email("{order(2, 50, march)}Credit: 5 days\nConcurrent with: 1\n")
     + email("{order(3, 40, "2026-06-01")}Supersedes: 2\n")
   expect_report(mailbox, 1, """
     SENTENCES
@@ -828,11 +792,12 @@ test "what's lost through another correction gets its CHECK lines, in order" wit
 }
 
 test "a superseding order isn't excused by an indictment or information after it" with scenarios {
-  mailbox = in_march("CR-7", 1, 365)
-    + email(order(2, 180, "2026-03-01"), "Superseding judgment on Indictment 26-114")
-    + in_march("CR-7", 3, 180, "This is a superseding order. For information, call the clerk.")
-    + in_march("CR-7", 4, 180, "SUPERSEDING ORDER\n\nIndictment: 26-114")
-    + in_march("CR-8", 1, 30, "On count 2 of the superseding felony information.")
+  notice = "This is a superseding order. For information, call the clerk."
+  mailbox = sentenced("CR-7", 1, 365, effective: march)
+    + email(order(2, 180, march), "Superseding judgment on Indictment 26-114")
+    + sentenced("CR-7", 3, 180, notice, march)
+    + sentenced("CR-7", 4, 180, "SUPERSEDING ORDER\n\nIndictment: 26-114", march)
+    + sentenced("CR-8", 1, 30, "On count 2 of the superseding felony information.", march)
   expect_report(mailbox, 1, """
     SENTENCES
 
@@ -864,12 +829,12 @@ test "a superseding order isn't excused by an indictment or information after it
 
 test "an order isn't applied without the end of its list" with scenarios {
   numbered = "Case: CR-8\nEffective: 2026-03-01\nOrder: SO-"
-  mailbox = in_march("CR-7", 1, 365)
-    + in_march("CR-7", 2, 90)
-    + in_march("CR-7", 3, 180, "Supersedes:\nthe following orders:\n1, 2")
-    + in_march("CR-7", 4, 180, "Concurrent with:\n-----------\n1, 2")
-    + in_march("CR-7", 5, 180, "Supersedes: 1\nand\n2")
-    + in_march("CR-7", 6, 180, "Supersedes: 1\nOrder number 2")
+  mailbox = sentenced("CR-7", 1, 365, effective: march)
+    + sentenced("CR-7", 2, 90, effective: march)
+    + sentenced("CR-7", 3, 180, "Supersedes:\nthe following orders:\n1, 2", march)
+    + sentenced("CR-7", 4, 180, "Concurrent with:\n-----------\n1, 2", march)
+    + sentenced("CR-7", 5, 180, "Supersedes: 1\nand\n2", march)
+    + sentenced("CR-7", 6, 180, "Supersedes: 1\nOrder number 2", march)
     + email("{numbered}1\nTerm: 365 days\n")
     + email("{numbered}2\nTerm: 90 days\n")
     + email("{numbered}3\nTerm: 180 days\nSupersedes: SO-1\n            SO-2\n")
@@ -913,9 +878,9 @@ test "an order isn't applied without the end of its list" with scenarios {
 }
 
 test "a courtroom or a signature below a list isn't more of it" with scenarios {
-  mailbox = in_march("CR-7", 1, 365, "Supersedes:\n\nSo ordered.\nCourtroom 4")
-    + in_march("CR-7", 2, 180, "Supersedes: 1\nCourtroom 4\n\nA. Smith\n555-0100")
-    + in_march("CR-7", 3, 30, "Supersedes:\nJudge: A. Smith")
+  mailbox = sentenced("CR-7", 1, 365, "Supersedes:\n\nSo ordered.\nCourtroom 4", march)
+    + sentenced("CR-7", 2, 180, "Supersedes: 1\nCourtroom 4\n\nA. Smith\n555-0100", march)
+    + sentenced("CR-7", 3, 30, "Supersedes:\nJudge: A. Smith", march)
   expect_report(mailbox, 0, """
     SENTENCES
 
@@ -937,8 +902,8 @@ test "a note beside the number doesn't hide an unreadable message's case" with s
   mailbox = "{separator}Subject: Sentencing order\nContent-Type: text/html\n\n"
     + "<p>Case: CR-7 - State v. Doe</p><p>Order: 2</p><p>Effective: 2026-03-01</p>\n"
     + "<p>Term: 180 days</p><p>Supersedes: 1</p>\n\n"
-    + in_march("CR-7", 1, 365)
-    + in_march("CR-8", 1, 30)
+    + sentenced("CR-7", 1, 365, effective: march)
+    + sentenced("CR-8", 1, 30, effective: march)
     + email("Case: (amended) cr-8\nNot CR-7.\n")
     + email("Case: (amended) CR-80\n")
   expect_report(mailbox, 1, """
@@ -1003,9 +968,9 @@ test "encoded, two-part and flowed messages are read from an export with CR LF" 
 test "an attached message gets a CHECK line for each case that it names" with scenarios {
   attached = "Content-Type: message/rfc822\n\nSubject: Orders\n\n"
     + "Case: CR-7\nCase: (amended) CR-8\nCase: CR-9\nCase: (amended) CR-90"
-  mailbox = email_with_part(order(1, 365, "2026-03-01"), attached)
-    + email(order(1, 30, "2026-03-01", "CR-8"))
-    + email(order(1, 10, "2026-03-01", "CR-80"), "Order in CR-8")
+  mailbox = email_with_part(order(1, 365, march), attached)
+    + email(order(1, 30, march, "CR-8"))
+    + email(order(1, 10, march, "CR-80"), "Order in CR-8")
   expect_report(mailbox, 1, """
     SENTENCES
 
@@ -1031,11 +996,11 @@ test "an attached message gets a CHECK line for each case that it names" with sc
 }
 
 test "a mistyped number, or a circle of corrections, gets a CHECK line" with scenarios {
-  mailbox = in_march("CR-7", 1, 100)
-    + in_march("CR-7", 2, 50, "Supersedes: 01")
-    + in_march("CR-8", 1, 30, "Supersedes: 2")
-    + in_march("CR-8", 2, 40, "Supersedes: 1")
-    + in_march("CR-8", 3, 20, "Supersedes: 3")
+  mailbox = sentenced("CR-7", 1, 100, effective: march)
+    + sentenced("CR-7", 2, 50, "Supersedes: 01", march)
+    + sentenced("CR-8", 1, 30, "Supersedes: 2", march)
+    + sentenced("CR-8", 2, 40, "Supersedes: 1", march)
+    + sentenced("CR-8", 3, 20, "Supersedes: 3", march)
   expect_report(mailbox, 1, """
     SENTENCES
 
@@ -1068,13 +1033,13 @@ test "a mistyped number, or a circle of corrections, gets a CHECK line" with sce
 }
 
 test "an order with two faults is refused for the one that comes first" with scenarios {
-  mailbox = in_march("CR-7", 1, 10, "Supersedes:\n9\n\nThis supersedes it.")
-    + in_march("CR-7", 2, 10, "Supersedes: 2\nand 9")
-    + in_march("CR-7", 3, 10, "Supersedes: 3\nConcurrent with: 1; 2")
-    + in_march("CR-7", 4, 10, "Supersedes: 9\nAlso supersedes: 8\nConcurrent with: 1; 2")
-    + in_march("CR-7", 5, 10, "Concurrent with: 1\nAlso concurrent with: 2\nCredit: some")
-    + in_march("CR-7", 6, 10, "Supersedes: 9\nAlso supersedes: 8\nCredit: some")
-    + email("{order(7, 10, "2026-03-01")}Credit: some\n", "Amended order")
+  mailbox = sentenced("CR-7", 1, 10, "Supersedes:\n9\n\nThis supersedes it.", march)
+    + sentenced("CR-7", 2, 10, "Supersedes: 2\nand 9", march)
+    + sentenced("CR-7", 3, 10, "Supersedes: 3\nConcurrent with: 1; 2", march)
+    + sentenced("CR-7", 4, 10, "Supersedes: 9\nAlso supersedes: 8\nConcurrent with: 1; 2", march)
+    + sentenced("CR-7", 5, 10, "Concurrent with: 1\nAlso concurrent with: 2\nCredit: some", march)
+    + sentenced("CR-7", 6, 10, "Supersedes: 9\nAlso supersedes: 8\nCredit: some", march)
+    + email("{order(7, 10, march)}Credit: some\n", "Amended order")
     + email("{immediate(8, 10)}Supersedes: 9\nAlso supersedes: 7\n")
   expect_report(mailbox, 1, """
     SENTENCES
@@ -1121,9 +1086,9 @@ test "an order with two faults is refused for the one that comes first" with sce
 
 test "an order that's partly in HTML, or cut off, gets its case a CHECK line" with scenarios {
   html = "Content-Type: text/html\n\n<p>Supersedes: 1</p>"
-  mailbox = in_march("CR-7", 1, 365)
-    + email_with_part(order(2, 180, "2026-03-01"), html)
-    + in_march("CR-8", 1, 365).cut_text("5 days").0
+  mailbox = sentenced("CR-7", 1, 365, effective: march)
+    + email_with_part(order(2, 180, march), html)
+    + sentenced("CR-8", 1, 365, effective: march).cut_text("5 days").0
   expect_report(mailbox, 1, """
     SENTENCES
 
@@ -1150,7 +1115,7 @@ test "an order that's partly in HTML, or cut off, gets its case a CHECK line" wi
 test "a correction is compared with each version of a disputed order" with scenarios {
   mailbox = email("{order(9, 20, "2026-06-01")}Supersedes: 2\n")
     + email("{order(10, 30, "2026-06-01")}Supersedes: 1\n")
-    + email("{order(1, 100, "2026-03-01")}Credit: 5 days\n")
+    + email("{order(1, 100, march)}Credit: 5 days\n")
     + email("{order(1, 100, "2026-06-01")}Concurrent with: 2\n")
     + email("{order(2, 50)}Concurrent with: 1\n")
   expect_report(mailbox, 1, """
@@ -1182,9 +1147,9 @@ test "a correction is compared with each version of a disputed order" with scena
 }
 
 test "\"From root\" begins a message, and a quoted \"From\" line is read as text" with scenarios {
-  mailbox = in_march("CR-7", 1, 30)
-    + "From root\nTo: clerk@court.example\n\n{order(1, 30, "2026-03-01")}\n"
-    + in_march("CR-7", 2, 10, "\n>From today, this supersedes order 1.")
+  mailbox = sentenced("CR-7", 1, 30, effective: march)
+    + "From root\nTo: clerk@court.example\n\n{order(1, 30, march)}\n"
+    + sentenced("CR-7", 2, 10, "\n>From today, this supersedes order 1.", march)
   expect_report(mailbox, 1, """
     SENTENCES
 
