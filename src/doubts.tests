@@ -1,7 +1,24 @@
+import ./calendar { Day }
 import ./order { Order }
 
-fn message(number: Str, supersedes: List<Text> = [], days: u32 = 1) -> Message {
-  order = Order { case_number: "A", effective: 0, number, days, supersedes }
+fn message(
+  number: Str,
+  supersedes: List<Text> = [],
+  days: u32 = 10,
+  effective: Day = 0,
+  credit: u32 = 0,
+  names: List<Text> = [],
+) -> Message {
+  order = Order {
+    case_number: "A",
+    effective,
+    number,
+    days,
+    supersedes,
+    concurrent_with: names,
+    credit,
+  }
+
   Message { content: :order(order) }
 }
 
@@ -120,31 +137,12 @@ test "a case whose only orders are voided or disputed can still be named by a su
   expect reasons(orders + [scan]).has("message 3 is about this case, but is unreadable")
 }
 
-fn with_lines(
-  number: Str,
-  credit: u32,
-  names: List<Text> = [],
-  supersedes: List<Text> = [],
-) -> Message {
-  order = Order {
-    case_number: "A",
-    effective: 0,
-    number,
-    days: 10,
-    supersedes,
-    concurrent_with: names,
-    credit,
-  }
-
-  Message { content: :order(order) }
-}
-
 test "doubts about names and credit come after the others, a kind at a time" {
   messages = [
-    with_lines("1", 5),
-    with_lines("2", 0, supersedes: ["1"]),
-    with_lines("3", 11, ["8", "9"]),
-    with_lines("4", 10, ["9"], ["7"]),
+    message("1", credit: 5),
+    message("2", ["1"]),
+    message("3", credit: 11, names: ["8", "9"]),
+    message("4", ["7"], credit: 10, names: ["9"]),
   ]
   expect reasons(each(copy messages[..], messages.reversed())) == [
     "order 4 supersedes order 7, which wasn't found",
@@ -158,25 +156,21 @@ test "doubts about names and credit come after the others, a kind at a time" {
 }
 
 test "only the applied order is doubted, however far back the credit or the name was" {
-  expect reasons([with_lines("1", 99, ["9"]), message("2", ["1"]), message("3", ["2"])]) == [
-    "order 3 gives no credit, but replaces an order that did",
-    "order 3 names no concurrent order, but replaces an order that did",
-  ]
-}
-
-fn on_day(effective: Int, plain: Message) -> Message {
-  :order(order) = plain.content else panic("it holds an order")
-  Message { content: :order(Order { ..order, effective }) }
+  expect reasons([message("1", credit: 99, names: ["9"]), message("2", ["1"]), message("3", ["2"])])
+    == [
+      "order 3 gives no credit, but replaces an order that did",
+      "order 3 names no concurrent order, but replaces an order that did",
+    ]
 }
 
 test "what corrections lose is listed a kind at a time, and each kind by the rows" {
   messages = [
-    with_lines("1", 5, ["6"]),
-    with_lines("2", 5, ["6"]),
-    on_day(9, message("3", ["1"])),
-    on_day(8, message("4", ["2"])),
-    with_lines("5", 5),
-    with_lines("6", 5),
+    message("1", credit: 5, names: ["6"]),
+    message("2", credit: 5, names: ["6"]),
+    message("3", ["1"], days: 1, effective: 9),
+    message("4", ["2"], days: 1, effective: 8),
+    message("5", credit: 5),
+    message("6", credit: 5),
   ]
   expect reasons(each(copy messages[..], messages.reversed())) == [
     "order 4 gives no credit, but replaces an order that did",
@@ -191,12 +185,12 @@ test "what corrections lose is listed a kind at a time, and each kind by the row
 
 test "a restart goes by the earliest version that's replaced, even through a circle" {
   replaced = [
-    on_day(5, message("1", ["2"])),
-    on_day(3, message("1")),
-    on_day(9, message("2", ["1"])),
+    message("1", ["2"], days: 1, effective: 5),
+    message("1", days: 1, effective: 3),
+    message("2", ["1"], days: 1, effective: 9),
   ]
   day = each(2, 3, 4, 10)
-  found = reasons(replaced[..] + [on_day(day, message("3", ["2"]))])
+  found = reasons(replaced[..] + [message("3", ["2"], days: 1, effective: day)])
   expect found
     == if day > 3 {
       ["order 3 takes effect after an order that it replaces, but gives no credit"]
@@ -206,14 +200,20 @@ test "a restart goes by the earliest version that's replaced, even through a cir
 }
 
 test "every two terms with credit have to run together" {
-  expect reasons([with_lines("1", 0), with_lines("2", 5, ["1"]), with_lines("3", 5, ["1"])])
-    .is_empty()
-  expect reasons([with_lines("1", 5, ["2", "3"]), with_lines("2", 5), with_lines("3", 5)])
-    == ["credit is given on terms that don't run together"]
+  expect reasons([
+    message("1"),
+    message("2", credit: 5, names: ["1"]),
+    message("3", credit: 5, names: ["1"]),
+  ]).is_empty()
+  expect reasons([
+    message("1", credit: 5, names: ["2", "3"]),
+    message("2", credit: 5),
+    message("3", credit: 5),
+  ]) == ["credit is given on terms that don't run together"]
 }
 
 test "prose about credit comes last, and counts in an applied order or a copy, but no other" {
-  orders = [message("1"), with_lines("2", 11, [], ["1"]), with_lines("2", 11, [], ["1"])]
+  orders = [message("1"), message("2", ["1"], credit: 11), message("2", ["1"], credit: 11)]
   others = [message("3"), message("3", days: 2)]
   messages = (orders[..] + others).map(plain => Message { ..plain, has_unlabeled_terms: true })
   expect reasons(messages) == [
