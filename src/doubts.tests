@@ -38,22 +38,22 @@ test "an unreadable message casts doubt on the case that it names" {
   expect reasons(messages) == ["message 2 is about this case, but is unreadable"]
 }
 
-test "so does a disputed order, until it's superseded" {
+test "a disputed order casts doubt on its case, until it's superseded" {
   expect reasons([message("1"), message("1", days: 2)]).size == 2
   expect reasons([message("1"), message("1", days: 2), message("2", ["1"])]).is_empty()
 }
 
-test "an attached message may hold another order" {
+test "a message that's attached to an order casts doubt on its case" {
   expect reasons([Message { ..message("1"), has_attached_message: true }])
     == ["message 1 has another message attached, which wasn't read"]
 }
 
-test "a correction of an order that isn't there" {
+test "a correction of an order that isn't there raises a doubt" {
   expect reasons([message("1"), message("2", ["01"])])
     == ["order 2 supersedes order 01, which wasn't found"]
 }
 
-test "two corrections of one order, directly or through another" {
+test "two corrections of one order raise a doubt, even if one is through another" {
   forked = [message("1"), message("2", ["1"]), message("3", ["1"])]
   expect reasons(forked) == ["orders 2 and 3 both replace order 1, and both are applied"]
   expect reasons([message("1"), message("2", ["1"]), message("3", ["1"]), message("4", ["2"])])
@@ -66,7 +66,7 @@ test "a doubt is given once, even if two chains of corrections lead to it" {
     == ["orders 4 and 5 both replace order 1, and both are applied"]
 }
 
-test "orders that supersede each other, until a third replaces them" {
+test "orders that supersede each other are doubted, until a third replaces them" {
   expect reasons([message("1", ["2"]), message("2", ["1"])]) == [
     "order 1 is voided, but no applied order replaces it",
     "order 2 is voided, but no applied order replaces it",
@@ -199,7 +199,7 @@ test "a restart goes by the earliest version that's replaced, even through a cir
     }
 }
 
-test "every two terms with credit have to run together" {
+test "credit raises a doubt unless every two terms that have it run together" {
   expect reasons([
     message("1"),
     message("2", credit: 5, names: ["1"]),

@@ -84,7 +84,7 @@ test "where flowed text is wrapped makes no difference" (wraps: [Bool; 64], dele
   expect contents("{separator}{header}\n\n{sent}") == [:order(order)]
 }
 
-test "other text isn't joined at a space" {
+test "text that isn't flowed isn't joined where a line ends in a space" {
   expect contents("{separator}To: clerk\n\n{body.replace("\n", " \n")}") == [expected]
 }
 
@@ -120,7 +120,7 @@ test "an order isn't applied without the part of it that's in HTML" {
   expect contents(file) == [:unreadable("part of its order is only in HTML", ["CR-7"])]
 }
 
-test "nor without a credit that's only in HTML" {
+test "an order isn't applied without a credit that's only in HTML" {
   file = with_parts(["\n{body}", "Content-Type: text/html\n\n<p>Credit: 10</p>"])
   expect contents(file) == [:unreadable("part of its order is only in HTML", ["CR-7"])]
 }

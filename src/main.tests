@@ -9,7 +9,7 @@ fn with_tool(scene: fn()) {
   scenarios.run(main, autostart: false, files: [("in", sample)], scene)
 }
 
-test "the sample mailbox, from a file or standard input" with scenarios {
+test "the sample mailbox gives the sample report, from a file or standard input" with scenarios {
   with_tool(() => {
     expected = CommandResult { exit_code: 1, stdout: sample_report }
     expect run_command("in") == expected

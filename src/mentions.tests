@@ -16,12 +16,12 @@ test "a message that's only HTML still names its case" {
     == [:unreadable("it has no plain-text body", ["CR-7"])]
 }
 
-test "so does one whose plain text only points to its HTML" {
+test "a message whose plain text only points to its HTML still names its case" {
   message = alternatives.replace("plain\n\n{body}", "plain\n\nSee the HTML.\n")
   expect contents("{separator}{message}") == [:unreadable("it has no \"Case:\" line", ["CR-7"])]
 }
 
-test "so does one that's only named in its plain text" {
+test "an unreadable message names a case that's in its plain text but not its HTML" {
   message = alternatives.replace(html, "Content-Type: text/html\n\nHello\n").replace("365", "long")
   expect contents("{separator}{message}") is [:unreadable(_, ["CR-7"])]
 }

@@ -479,7 +479,7 @@ fn compare_with_model(as_sent: [Letter]) {
 test "the report agrees with the model" (sent: List<Sent>) { compare_with_model(letters_of(sent)) }
 
 // Generated mailboxes seldom have a long chain of corrections and nothing else wrong.
-test "so does every way for four orders to supersede each other" {
+test "the report agrees with the model on every way for four orders to supersede each other" {
   set_time_limit(120s)
   numbers: List<Number> = [8, 9, 10, 11]
   for choices in 0..4096 {
@@ -492,7 +492,7 @@ test "so does every way for four orders to supersede each other" {
 }
 
 // In a generated mailbox most orders are voided or disputed. Here few are, so that names matter.
-test "so do six orders of one case, with any names and credit" (seed: u32) {
+test "the report agrees with the model on six orders with any names and credit" (seed: u32) {
   var rng = random.new(seed)
   for _ in 0..20 {
     var letters = List<Letter>()
@@ -514,7 +514,7 @@ test "so do six orders of one case, with any names and credit" (seed: u32) {
 }
 
 // Generated mailboxes seldom have one order in several forms. Here there are just two orders.
-test "so do copies that are sent on any day, with \"immediately\" or a date" (seed: u32) {
+test "the report agrees with the model on copies that say \"immediately\" or a date" (seed: u32) {
   var rng = random.new(seed)
   for _ in 0..20 {
     compare_with_model(List.filled_by(2 + rng.below(5), _ => {

@@ -106,7 +106,7 @@ test "a name means nothing if it's unknown, disputed, unreplaced or in another c
   expect meant(["1"], others).is_empty()
 }
 
-test "what's meant is listed once, as text, and leaves out the order itself" {
+test "a term lists the other orders that its names mean once each, sorted as text" {
   others = [order("9", 0, 1), correction("10", 5, 1, "1")]
   expect meant(["1", "10", "9", "X"], others) == ["10", "9"]
   own = Order { ..naming("2", ["1"]), supersedes: ["1"] }

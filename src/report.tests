@@ -24,7 +24,7 @@ test "a sentence can be vacated" {
     == "Case A: no days to serve"
 }
 
-test "the longest terms from the last date" {
+test "the longest terms add up rightly, even from the last date that can be written" {
   longest = u32.max_value()
   expect headline([message("1", "9999-12-31", longest), message("2", "9999-12-31", longest)])
     == "Case A: 8,589,934,590 days, from 9999-12-31 to 23528442-02-06"

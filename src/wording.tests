@@ -67,7 +67,7 @@ test "a number of more than 100 characters is refused" {
   expect read_order("{plain}Supersedes: {too_long}") fails Problem.invalid(:supersedes)
 }
 
-test "what an order supersedes" {
+test "a Supersedes line lists other orders with commas between them, or none" {
   expect read_order("{plain}Supersedes: None") == expected
   expect read_order("{plain}Supersedes:") == expected
   expect read_order("{plain}Supercedes: 3, 1a,3").supersedes == ["1A", "3"]
@@ -83,7 +83,7 @@ test "a correction in prose isn't taken for a new order" {
   expect read_order("{plain}Supersedes: 1\nThis supersedes order 1.").supersedes == ["1"]
 }
 
-test "nor is one that says \"supersede\", or that leaves a form's Supersedes line unfilled" {
+test "any form of \"supersede\" gets an order refused, even beside an unfilled Supersedes line" {
   ending = each(
     "This order shall supersede order 1.",
     "Superseding: 1",
@@ -174,7 +174,7 @@ test "other lines beside a Supersedes line aren't taken for a second one" {
   expect read_order("{plain}Supersedes: 1\n{line}").supersedes == ["1"]
 }
 
-test "and text that says nothing of the kind gets no order refused" {
+test "ordinary text that speaks of no correction gets no order refused" {
   filler = each(Filler.all).text
   expect read_order("{filler}\n{plain}{filler}") == expected
   expect read_order("{plain}Supersedes: none\n{filler}") == expected
@@ -222,7 +222,7 @@ test "a credit is read like a term, but may say \"none\"" {
   expect read_order("{plain}Credit: 5\nCredit: 5") fails Problem.repeated(:credit)
 }
 
-test "what an order is concurrent with" {
+test "a \"Concurrent with\" line lists orders with commas between them, or none" {
   expect read_order("{plain}Concurrent with:{each("", " None")}") == expected
   expect read_order("{plain}CONCURRENT WITH : 3, 1a,3").concurrent_with == ["1A", "3"]
   expect read_order("{plain}Concurrent with: 2").concurrent_with == ["2"]
@@ -256,7 +256,7 @@ test "\"immediately\" is the day that the message was sent, which changes no wri
   expect read_order("{plain}It takes effect {word}.\n> Effective: {word}", sent: sent) == expected
 }
 
-test "other words for it are refused, with a sent date or without" {
+test "other words for \"immediately\" are refused, with a sent date or without" {
   words =
     each("forthwith", "immediate", "immediately.", "immediately upon arrest", "not immediately")
   sent = each<Day?>(none, 5)

@@ -85,7 +85,7 @@ test "an immediate order can wait, run concurrently and have credit" with scenar
     """)
 }
 
-test "it can be superseded, and can supersede" with scenarios {
+test "an immediate order can be superseded, and can supersede" with scenarios {
   mailbox = sent_on("Mon, 02 Mar", immediate(1, 365))
     + sent_on("Mon, 06 Apr", "{order(2, 180, "2026-02-15")}Supersedes: 1\n")
     + sent_on("Tue, 07 Apr", order(1, 365, march, "CR-8"))
@@ -114,7 +114,7 @@ test "it can be superseded, and can supersede" with scenarios {
     """)
 }
 
-test "another date or term makes a different order, which has its own date" with scenarios {
+test "an immediate order isn't a copy of one with another date or term" with scenarios {
   mailbox = sent_on("Mon, 02 Mar", immediate(1, 30))
     + sent_on("Mon, 02 Mar", order(1, 30, march))
     + sent_on("Tue, 03 Mar", immediate(1, 30, "CR-8"))

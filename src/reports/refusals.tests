@@ -21,7 +21,7 @@ test "an order that amends another isn't added to it" with scenarios {
     """)
 }
 
-test "nor is one whose subject, prose or heading says that it's a correction" with scenarios {
+test "an order is refused if only its subject, prose or heading says it corrects" with scenarios {
   mailbox = email(order(2, 180), "Amended sentencing order")
     + email(order(1, 365))
     + email("{order(3, 180)}Supersedes: none\nThis order REPLACES order 1.\n")
