@@ -14,42 +14,44 @@ mailbox() {
   }"
 }
 
+# Runs the program on standard input, saves its report in the file out, and checks its exit code.
+replay_expecting_exit() {
+  code=0
+  "$PROGRAM" - > out || code=$?
+  [ "$code" = "$1" ] || { echo "expected exit code $1, but got $code"; exit 1; }
+}
+
 expect_line() {
   grep -qxF -- "$1" out || { echo "expected the line '$1', in a report that ends: $(tail -n 1 out)"; exit 1; }
 }
 
 # Many cases, each with a correction.
-mailbox 'int(i / 4)' 'i % 4' 'i % 4 == 3 ? 0 : "none"' | "$PROGRAM" - > out
+mailbox 'int(i / 4)' 'i % 4' 'i % 4 == 3 ? 0 : "none"' | replay_expecting_exit 0
 expect_line 'Case 49999: 3 days, from 2000-01-01 to 2000-01-04'
 expect_line '200,000 messages: 150,000 applied, 50,000 superseded, 0 unreadable'
 
 # One case, with every term served.
-mailbox 1 i '"none"' | "$PROGRAM" - > out
+mailbox 1 i '"none"' | replay_expecting_exit 0
 expect_line 'Case 1: 200,000 days, from 2000-01-01 to 2547-08-01'
 
 # One case, in which each order corrects the one before.
-mailbox 1 i 'i - 1 < 0 ? "none" : i - 1' | "$PROGRAM" - > out
+mailbox 1 i 'i - 1 < 0 ? "none" : i - 1' | replay_expecting_exit 0
 expect_line 'Case 1: 1 day, from 2000-01-01 to 2000-01-02'
 expect_line '200,000 messages: 1 applied, 199,999 superseded, 0 unreadable'
 
 # One case, in which 100,000 orders all correct the last of a chain of 100,000.
-code=0
-mailbox 1 i 'i == 0 ? "none" : i < 100000 ? i - 1 : 99999' | "$PROGRAM" - > out || code=$?
-[ "$code" = 1 ] || { echo "expected exit code 1, but got $code"; exit 1; }
+mailbox 1 i 'i == 0 ? "none" : i < 100000 ? i - 1 : 99999' | replay_expecting_exit 1
 expect_line '  CHECK: orders 100000 and 199999 both replace order 99999, and both are applied'
 expect_line '200,000 messages: 100,000 applied, 100,000 superseded, 0 unreadable'
 
 # One case, in which each order corrects the one before. Only the first has a name or an early date.
-code=0
 mailbox 1 i 'i == 0 ? "none\nConcurrent with: 0" : i - 1' |
   awk '/^Concurrent/ { is_first = 1 } is_first { sub("2000-01-01", "1999-01-01") } { print }' |
-  "$PROGRAM" - > out || code=$?
-[ "$code" = 1 ] || { echo "expected exit code 1, but got $code"; exit 1; }
+  replay_expecting_exit 1
 expect_line '  CHECK: order 199999 names no concurrent order, but replaces an order that did'
 expect_line '  CHECK: order 199999 takes effect after an order that it replaces, but gives no credit'
 
 # 200,000 cases, and 20,000 messages that name one of them only in their subject.
-code=0
 {
   awk 'BEGIN {
     for (i = 0; i < 20000; i++) {
@@ -59,20 +61,17 @@ code=0
     }
   }'
   mailbox '"CR-" i' 1 '"none"'
-} | "$PROGRAM" - > out || code=$?
-[ "$code" = 1 ] || { echo "expected exit code 1, but got $code"; exit 1; }
+} | replay_expecting_exit 1
 [ "$(grep -c CHECK out)" = 20000 ] || { echo "expected 20,000 CHECK lines"; exit 1; }
 grep -A 1 '^Case CR-199990:' out | grep -q 'CHECK: message 20000 ' || { echo "CR-199990 looks final"; exit 1; }
 expect_line '220,000 messages: 200,000 applied, 0 superseded, 20,000 unreadable'
 
 # The same cases, and one unreadable message with all of them on its Case line.
-code=0
 {
   printf 'From court@example.org Mon Mar  2 09:00:00 2026\nSubject: Orders\n\nCase: (amended)'
   awk 'BEGIN { for (i = 0; i < 200000; i++) printf " CR-%d and", i; print " others\n" }'
   mailbox '"CR-" i' 1 '"none"'
-} | "$PROGRAM" - > out || code=$?
-[ "$code" = 1 ] || { echo "expected exit code 1, but got $code"; exit 1; }
+} | replay_expecting_exit 1
 [ "$(grep -c 'CHECK: message 1 ' out)" = 200000 ] || { echo "expected 200,000 CHECK lines"; exit 1; }
 
 # Writes this many orders of 100 days with 10 days' credit. Each one's case is an awk expression of
@@ -90,18 +89,16 @@ concurrent_mailbox() {
 }
 
 # Cases of ten, in which each order names all of the earlier ones.
-concurrent_mailbox 200000 'int(i / 10)' 'i - i % 10' i | "$PROGRAM" - > out
+concurrent_mailbox 200000 'int(i / 10)' 'i - i % 10' i | replay_expecting_exit 0
 expect_line 'Case 19999: 90 days after credit, from 2000-01-01 to 2000-03-31'
 expect_line '200,000 messages: 200,000 applied, 0 superseded, 0 unreadable'
 
 # One case of 500, in which each order names them all.
-concurrent_mailbox 500 1 0 500 | "$PROGRAM" - > out
+concurrent_mailbox 500 1 0 500 | replay_expecting_exit 0
 expect_line 'Case 1: 90 days after credit, from 2000-01-01 to 2000-03-31'
 
 # One case of 200,000, whose orders run together in pairs.
-code=0
-concurrent_mailbox 200000 1 'i - i % 2' i | "$PROGRAM" - > out || code=$?
-[ "$code" = 1 ] || { echo "expected exit code 1, but got $code"; exit 1; }
+concurrent_mailbox 200000 1 'i - i % 2' i | replay_expecting_exit 1
 expect_line 'Case 1: 9,000,000 days after credit, from 2000-01-01 to 26641-03-01'
 expect_line "  CHECK: credit is given on terms that don't run together"
 
@@ -118,12 +115,12 @@ immediate_mailbox() {
 }
 
 # Many cases, each with one order.
-immediate_mailbox i 1 | "$PROGRAM" - > out
+immediate_mailbox i 1 | replay_expecting_exit 0
 expect_line 'Case 199999: 1 day, from 2003-01-01 to 2003-01-02'
 expect_line '200,000 messages: 200,000 applied, 0 superseded, 0 unreadable'
 
 # One order, and its copies.
-immediate_mailbox 1 1 | "$PROGRAM" - > out
+immediate_mailbox 1 1 | replay_expecting_exit 0
 expect_line 'Case 1: 1 day, from 2000-01-01 to 2000-01-02'
 expect_line '200,000 messages: 1 applied, 199,999 superseded, 0 unreadable'
 
@@ -135,5 +132,5 @@ expect_line '200,000 messages: 1 applied, 199,999 superseded, 0 unreadable'
   printf -- '--b\nContent-Type: application/pdf\nContent-Transfer-Encoding: base64\n\n'
   head -c 225000000 /dev/zero | base64
   printf -- '--b--\n'
-} | "$PROGRAM" - > out
+} | replay_expecting_exit 0
 expect_line 'Case 1: 31 days, from 2000-01-01 to 2000-02-01'
