@@ -50,8 +50,7 @@ proof fn whole_chain_is_seen(
 }
 
 proof fn only_members_matter(a: [Order], b: [Order]) {
-  require every order in a { b.has(order) }
-  require every order in b { a.has(order) }
+  require have_same_members(a, b)
   claim every doubt: Doubt { is_true_of_orders(a, doubt) == is_true_of_orders(b, doubt) }
   claim every doubt: Doubt { is_true_of_terms(a, doubt) == is_true_of_terms(b, doubt) }
 

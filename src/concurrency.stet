@@ -3,6 +3,7 @@ part concurrency_lemmas
 
 import ./edges { Chain, Edges }
 import ./lineage { Corrections, are_applied, is_applied, is_meaning, is_name_in, means }
+import ./members { have_same_members }
 import ./order { Order, OrderId }
 import ./replay { stands }
 

@@ -155,8 +155,7 @@ pub proof fn joining_is_running_together(
 }
 
 pub proof fn same_members_run_together(a: [Order], b: [Order]) {
-  require every order in a { b.has(order) }
-  require every order in b { a.has(order) }
+  require have_same_members(a, b)
   claim every id: OrderId {
     every other: OrderId { run_together(a, id, other) == run_together(b, id, other) }
   }
@@ -178,8 +177,7 @@ pub proof fn same_members_run_together(a: [Order], b: [Order]) {
 }
 
 pub proof fn same_members_have_same_links(links: Links, a: [Order], b: [Order], applied: [Order]) {
-  require every order in a { b.has(order) }
-  require every order in b { a.has(order) }
+  require have_same_members(a, b)
   require links.are_of(a, applied)
   claim links.are_of(b, applied)
 
@@ -188,8 +186,7 @@ pub proof fn same_members_have_same_links(links: Links, a: [Order], b: [Order], 
 }
 
 proof fn same_names(a: [Order], b: [Order]) {
-  require every order in a { b.has(order) }
-  require every order in b { a.has(order) }
+  require have_same_members(a, b)
   claim every id: OrderId {
     every other: OrderId { names(a, id, other) == names(b, id, other) }
   }
@@ -198,8 +195,7 @@ proof fn same_names(a: [Order], b: [Order]) {
 }
 
 proof fn same_paths(a: [Order], b: [Order], id: OrderId, goal: OrderId, count: Int) {
-  require every order in a { b.has(order) }
-  require every order in b { a.has(order) }
+  require have_same_members(a, b)
   require every one: OrderId {
     every other: OrderId { names(a, one, other) == names(b, one, other) }
   }

@@ -1,6 +1,7 @@
 // Gives all copies of an order that says "immediately" one date, so resending never delays it.
 import ./calendar { Day }
 import ./mail { Message }
+import ./members { have_same_members }
 import ./order { Order }
 
 spec fn agree_apart_from_date(a: Order, b: Order) -> Bool {
@@ -74,8 +75,7 @@ fn find_first_days(messages: [Message]) -> Map<Order, Day> {
 fn undated(order: Order) -> Order { Order { ..order, effective: 0 } }
 
 pub proof fn arrival_is_ignored(first: [Message], second: [Message]) {
-  require every message in first { second.has(message) }
-  require every message in second { first.has(message) }
+  require have_same_members(first, second)
   claim if date_copies(first) returns these and date_copies(second) returns those {
     every message in these { those.has(message) }
   }

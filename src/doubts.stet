@@ -7,6 +7,7 @@ import ./known_cases { KnownCases }
 import ./ledger { Ledger, account_for, have_same_orders, is_ledger_of, orders_in }
 import ./lineage { Corrections, is_applied, is_present, leads_to, means, replaces, supersedes }
 import ./mail { Message }
+import ./members { have_same_members }
 import ./mentions
 import ./order { Order, OrderId }
 import ./replay {
@@ -149,8 +150,7 @@ pub proof fn doubt_survives_reordering(
   doubt: Doubt,
 ) {
   require every message in first { second.has(message) }
-  require every order in these { those.has(order) }
-  require every order in those { these.has(order) }
+  require have_same_members(these, those)
   claim if is_warranted(first, these, doubt) { is_in_doubt(second, those, doubt.case_number) }
 
   only_members_matter(these, those)

@@ -1,5 +1,6 @@
 // Follows corrections, from an order to those that have taken its place, and back.
 import ./edges { Chain, Edges }
+import ./members { have_same_members }
 import ./order { Order, OrderId }
 import ./replay { is_disputed, is_voided, stands, voids }
 
@@ -332,8 +333,7 @@ proof fn sole_heir_is_meant(
 }
 
 pub proof fn same_members_mean_the_same(a: [Order], b: [Order]) {
-  require every order in a { b.has(order) }
-  require every order in b { a.has(order) }
+  require have_same_members(a, b)
   claim every id: OrderId { is_applied(a, id) == is_applied(b, id) }
   claim every order: Order { stands(a, order) == stands(b, order) }
   claim every id: OrderId {
@@ -356,8 +356,7 @@ pub proof fn same_members_mean_the_same(a: [Order], b: [Order]) {
 }
 
 proof fn same_chains(a: [Order], b: [Order], id: OrderId, target: OrderId, links: Int) {
-  require every order in a { b.has(order) }
-  require every order in b { a.has(order) }
+  require have_same_members(a, b)
   claim leads_to(a, id, target, links) == leads_to(b, id, target, links)
   decreases links
 

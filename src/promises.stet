@@ -6,6 +6,7 @@ import ./findings { examine }
 import ./ledger { have_same_orders, orders_in }
 import ./lineage { replaces }
 import ./mail { Message }
+import ./members { have_same_members }
 import ./order { Order }
 import ./replay { Term, has_standing_orders, stands }
 import ./sentence { Sentence, is_total_of }
@@ -130,8 +131,7 @@ spec fn looks_final(cases: [Case], messages: [Message], order: Order, earlier: O
 }
 
 pub proof fn same_messages_check_same_cases(first: [Message], second: [Message], number: Text) {
-  require every message in first { second.has(message) }
-  require every message in second { first.has(message) }
+  require have_same_members(first, second)
   claim if examine(first) returns these and examine(second) returns those {
     is_checked(these.cases, number) == is_checked(those.cases, number)
   }
@@ -158,8 +158,7 @@ spec fn is_checked(cases: [Case], number: Text) -> Bool {
 
 // The claims above start once copies share a date. This one starts before they're given it.
 pub proof fn arrival_moves_no_immediate_order(first: [Message], second: [Message], number: Text) {
-  require every message in first { second.has(message) }
-  require every message in second { first.has(message) }
+  require have_same_members(first, second)
   claim if examine(date_copies(first)) returns these
       and examine(date_copies(second)) returns those {
     is_checked(these.cases, number) == is_checked(those.cases, number)

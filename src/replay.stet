@@ -3,6 +3,7 @@
 import ./calendar { Day }
 import ./concurrency { Links, run_together }
 import ./lineage { Corrections, are_applied }
+import ./members { have_same_members }
 import ./order { Order, OrderId }
 import ./schedule
 
@@ -163,8 +164,7 @@ pub proof fn plain_orders_never_overlap(orders: [Order], i: Size, j: Size) {
 }
 
 pub proof fn arrival_is_ignored(first: [Order], second: [Order]) {
-  require every order in first { second.has(order) }
-  require every order in second { first.has(order) }
+  require have_same_members(first, second)
   claim if replay(first) returns these and replay(second) returns those { identical(these, those) }
 
   same_members_sorted(in_replay_order(first), in_replay_order(second), (a, b) => a < b)

@@ -194,8 +194,7 @@ proof fn apart_is_true(orders: [Order], terms: [Term], links: Links, doubt: Doub
 }
 
 proof fn same_members_doubt_the_same_terms(a: [Order], b: [Order]) {
-  require every order in a { b.has(order) }
-  require every order in b { a.has(order) }
+  require have_same_members(a, b)
   claim every doubt: Doubt { is_true_of_terms(a, doubt) == is_true_of_terms(b, doubt) }
 
   lineage.same_members_mean_the_same(a, b)
