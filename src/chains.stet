@@ -1,30 +1,30 @@
 // Lemmas about chains of corrections.
 part of doubts
 
-proof fn first_link(orders: [Order], id: OrderId, target: OrderId) {
+proof fn superseding_is_replacing(orders: [Order], id: OrderId, target: OrderId) {
   claim if is_applied(orders, id) and supersedes(orders, id, target) {
     replaces(orders, id, target)
   }
 
-  chain = Chain { links: 1 }
-  prove if supersedes(orders, id, target) { leads_to(orders, id, target, chain.links) }
+  chain = Chain { length: 1 }
+  prove if supersedes(orders, id, target) { leads_to(orders, id, target, chain.length) }
 }
 
-proof fn next_link(orders: [Order], id: OrderId, via: OrderId, target: OrderId) {
+proof fn replacing_goes_on(orders: [Order], id: OrderId, via: OrderId, target: OrderId) {
   claim if replaces(orders, id, via) and supersedes(orders, via, target) {
     replaces(orders, id, target)
   }
 
   prove every chain: Chain {
-    if chain.links > 0
+    if chain.length > 0
         and is_applied(orders, id)
-        and leads_to(orders, id, via, chain.links)
+        and leads_to(orders, id, via, chain.length)
         and supersedes(orders, via, target) {
       replaces(orders, id, target)
     }
   } by {
-    longer = Chain { links: chain.links + 1 }
-    prove leads_to(orders, id, target, longer.links)
+    longer = Chain { length: chain.length + 1 }
+    prove leads_to(orders, id, target, longer.length)
   }
 }
 
@@ -33,18 +33,18 @@ proof fn whole_chain_is_seen(
   orders: [Order],
   id: OrderId,
   target: OrderId,
-  links: Int,
+  length: Int,
 ) {
   require trace.is_closed(orders), trace.has_followed(orders, id, id.number)
-  require links > 0, leads_to(orders, id, target, links)
+  require length > 0, leads_to(orders, id, target, length)
   claim id.case_number == target.case_number and trace.has_seen(target, id.number)
-  decreases links
+  decreases length
 
   if orders.first_where(
-    order => voids(order, target) and leads_to(orders, id, order.id(), links - 1)
+    order => voids(order, target) and leads_to(orders, id, order.id(), length - 1)
   ) is some(order) {
-    if links > 1 {
-      whole_chain_is_seen(trace, orders, id, order.id(), links - 1)
+    if length > 1 {
+      whole_chain_is_seen(trace, orders, id, order.id(), length - 1)
     }
   }
 }

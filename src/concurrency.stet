@@ -17,17 +17,17 @@ pub spec fn names(orders: [Order], id: OrderId, other: OrderId) -> Bool {
 }
 
 // Whether following names this many times leads from one order to the other.
-spec fn follows(orders: [Order], id: OrderId, goal: OrderId, links: Int) -> Bool {
-  decreases links
+spec fn follows(orders: [Order], id: OrderId, goal: OrderId, length: Int) -> Bool {
+  decreases length
 
-  if links <= 0 { return id == goal }
+  if length <= 0 { return id == goal }
   any next in orders {
-    names(orders, id, next.id()) and follows(orders, next.id(), goal, links - 1)
+    names(orders, id, next.id()) and follows(orders, next.id(), goal, length - 1)
   }
 }
 
 spec fn reaches(orders: [Order], id: OrderId, goal: OrderId) -> Bool {
-  any chain: Chain { follows(orders, id, goal, chain.links) }
+  any chain: Chain { follows(orders, id, goal, chain.length) }
 }
 
 // Whether names lead from both orders to one, which may be either of them.

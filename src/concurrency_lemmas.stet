@@ -35,29 +35,29 @@ proof fn paths_follow_names(
   applied: [Order],
   from: Size,
   to: Size,
-  count: Int,
+  length: Int,
 ) {
   require links.are_of(orders, applied), from < applied.size
-  claim links.named.has_path(from, to, count)
-    == (to < applied.size and follows(orders, applied[from].id(), applied[to].id(), count))
-  decreases count
+  claim links.named.has_path(from, to, length)
+    == (to < applied.size and follows(orders, applied[from].id(), applied[to].id(), length))
+  decreases length
 
-  if count > 0 {
+  if length > 0 {
     prove every next: Size {
       if next < applied.size {
-        links.named.has_path(next, to, count - 1)
+        links.named.has_path(next, to, length - 1)
           == (to < applied.size
-            and follows(orders, applied[next].id(), applied[to].id(), count - 1))
+            and follows(orders, applied[next].id(), applied[to].id(), length - 1))
       }
     } by {
-      paths_follow_names(links, orders, applied, next, to, count - 1)
+      paths_follow_names(links, orders, applied, next, to, length - 1)
     }
 
     prove every next in orders {
       if names(orders, applied[from].id(), next.id())
           and to < applied.size
-          and follows(orders, next.id(), applied[to].id(), count - 1) {
-        links.named.has_path(from, to, count)
+          and follows(orders, next.id(), applied[to].id(), length - 1) {
+        links.named.has_path(from, to, length)
       }
     } by {
       named_is_applied_in_case(orders, applied[from].id(), next.id())
@@ -69,21 +69,21 @@ proof fn paths_follow_names(
   }
 }
 
-proof fn names_stay_in_case(orders: [Order], id: OrderId, goal: OrderId, count: Int) {
-  claim if is_applied(orders, id) and follows(orders, id, goal, count) {
+proof fn names_stay_in_case(orders: [Order], id: OrderId, goal: OrderId, length: Int) {
+  claim if is_applied(orders, id) and follows(orders, id, goal, length) {
     is_applied(orders, goal) and id.case_number == goal.case_number
   }
 
-  decreases count
+  decreases length
 
-  if count > 0 {
+  if length > 0 {
     prove every next in orders {
-      if names(orders, id, next.id()) and follows(orders, next.id(), goal, count - 1) {
+      if names(orders, id, next.id()) and follows(orders, next.id(), goal, length - 1) {
         is_applied(orders, goal) and id.case_number == goal.case_number
       }
     } by {
       named_is_applied_in_case(orders, id, next.id())
-      names_stay_in_case(orders, next.id(), goal, count - 1)
+      names_stay_in_case(orders, next.id(), goal, length - 1)
     }
   }
 }
@@ -94,10 +94,10 @@ proof fn reaches_agree(links: Links, orders: [Order], applied: [Order], from: Si
     == (to < applied.size and reaches(orders, applied[from].id(), applied[to].id()))
 
   prove every chain: Chain {
-    links.named.has_path(from, to, chain.links)
-      == (to < applied.size and follows(orders, applied[from].id(), applied[to].id(), chain.links))
+    links.named.has_path(from, to, chain.length)
+      == (to < applied.size and follows(orders, applied[from].id(), applied[to].id(), chain.length))
   } by {
-    paths_follow_names(links, orders, applied, from, to, chain.links)
+    paths_follow_names(links, orders, applied, from, to, chain.length)
   }
 }
 
@@ -108,11 +108,11 @@ proof fn reaching_stays_in_case(orders: [Order], id: OrderId, goal: OrderId) {
   }
 
   prove every chain: Chain {
-    if follows(orders, id, goal, chain.links) {
+    if follows(orders, id, goal, chain.length) {
       is_applied(orders, goal) and id.case_number == goal.case_number
     }
   } by {
-    names_stay_in_case(orders, id, goal, chain.links)
+    names_stay_in_case(orders, id, goal, chain.length)
   }
 }
 
@@ -164,11 +164,11 @@ pub proof fn same_members_run_together(a: [Order], b: [Order]) {
   prove every id: OrderId {
     every goal: OrderId {
       every chain: Chain {
-        follows(a, id, goal, chain.links) == follows(b, id, goal, chain.links)
+        follows(a, id, goal, chain.length) == follows(b, id, goal, chain.length)
       }
     }
   } by {
-    same_paths(a, b, id, goal, chain.links)
+    same_paths(a, b, id, goal, chain.length)
   }
 
   prove every id: OrderId {
@@ -194,20 +194,20 @@ proof fn same_names(a: [Order], b: [Order]) {
   lineage.same_members_mean_the_same(a, b)
 }
 
-proof fn same_paths(a: [Order], b: [Order], id: OrderId, goal: OrderId, count: Int) {
+proof fn same_paths(a: [Order], b: [Order], id: OrderId, goal: OrderId, length: Int) {
   require have_same_members(a, b)
   require every one: OrderId {
     every other: OrderId { names(a, one, other) == names(b, one, other) }
   }
 
-  claim follows(a, id, goal, count) == follows(b, id, goal, count)
-  decreases count
+  claim follows(a, id, goal, length) == follows(b, id, goal, length)
+  decreases length
 
-  if count > 0 {
+  if length > 0 {
     prove every next in a {
-      follows(a, next.id(), goal, count - 1) == follows(b, next.id(), goal, count - 1)
+      follows(a, next.id(), goal, length - 1) == follows(b, next.id(), goal, length - 1)
     } by {
-      same_paths(a, b, next.id(), goal, count - 1)
+      same_paths(a, b, next.id(), goal, length - 1)
     }
   }
 }

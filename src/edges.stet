@@ -8,17 +8,19 @@ pub spec fn Edges.has(self, from: Node, to: Node) -> Bool {
 }
 
 // Whether a path of this many edges leads from one node to the other.
-pub spec fn Edges.has_path(self, from: Node, to: Node, links: Int) -> Bool {
-  decreases links
+pub spec fn Edges.has_path(self, from: Node, to: Node, length: Int) -> Bool {
+  decreases length
 
-  if links <= 0 { return from == to }
-  any next: Node { @has(from, next) and @has_path(next, to, links - 1) }
+  if length <= 0 { return from == to }
+  any next: Node { @has(from, next) and @has_path(next, to, length - 1) }
 }
 
-pub spec data Chain { links: Int }
+// `any length: Int` would only cover 64 bits, so a proof couldn't always add one more edge to a
+// path. An Int in a spec record has no limit.
+pub spec data Chain { length: Int }
 
 pub spec fn Edges.reaches(self, from: Node, to: Node) -> Bool {
-  any chain: Chain { @has_path(from, to, chain.links) }
+  any chain: Chain { @has_path(from, to, chain.length) }
 }
 
 pub fn Edges.new<Node: Key + Copy + Owned>() -> Edges<Node> {
@@ -67,11 +69,11 @@ pub fn Edges.reached_from(self, starts: [Node]) -> Set<Node> {
   prove every start in starts {
     every node: Node {
       every chain: Chain {
-        if @has_path(start, node, chain.links) { reached.has(node) }
+        if @has_path(start, node, chain.length) { reached.has(node) }
       }
     }
   } by {
-    paths_stay_inside(self, reached, start, node, chain.links)
+    paths_stay_inside(self, reached, start, node, chain.length)
   }
 
   reached
@@ -108,11 +110,11 @@ pub fn Edges.least_ranks(self, starts: [(Node, Int)]) -> Map<Node, Int> {
   prove every start in starts {
     every node: Node {
       every chain: Chain {
-        if @has_path(start.0, node, chain.links) { is_ranked_by(ranks, node, start.1) }
+        if @has_path(start.0, node, chain.length) { is_ranked_by(ranks, node, start.1) }
       }
     }
   } by {
-    paths_never_raise(self, ranks, start.0, node, start.1, chain.links)
+    paths_never_raise(self, ranks, start.0, node, start.1, chain.length)
   }
 
   ranks
@@ -179,22 +181,22 @@ proof fn paths_never_raise<Node: Key + Copy + Owned>(
   from: Node,
   to: Node,
   most: Int,
-  links: Int,
+  length: Int,
 ) {
   require edges.never_raise(ranks)
-  claim if is_ranked_by(ranks, from, most) and edges.has_path(from, to, links) {
+  claim if is_ranked_by(ranks, from, most) and edges.has_path(from, to, length) {
     is_ranked_by(ranks, to, most)
   }
 
-  decreases links
+  decreases length
 
-  if links > 0 {
+  if length > 0 {
     prove every next: Node {
-      if is_ranked_by(ranks, next, most) and edges.has_path(next, to, links - 1) {
+      if is_ranked_by(ranks, next, most) and edges.has_path(next, to, length - 1) {
         is_ranked_by(ranks, to, most)
       }
     } by {
-      paths_never_raise(edges, ranks, next, to, most, links - 1)
+      paths_never_raise(edges, ranks, next, to, most, length - 1)
     }
   }
 }
@@ -222,10 +224,10 @@ proof fn all_are_reached<Node: Key + Copy + Owned>(
     all_are_reached(edges, found, starts, earlier)
     prove every start in starts {
       every chain: Chain {
-        if edges.has_path(start, found[earlier], chain.links) { edges.reaches(start, found[at]) }
+        if edges.has_path(start, found[earlier], chain.length) { edges.reaches(start, found[at]) }
       }
     } by {
-      path_goes_on(edges, start, found[earlier], found[at], max(chain.links, 0))
+      path_goes_on(edges, start, found[earlier], found[at], max(chain.length, 0))
     }
   }
 }
@@ -239,17 +241,17 @@ proof fn path_goes_on<Node: Key + Copy + Owned>(
   from: Node,
   via: Node,
   to: Node,
-  links: Int,
+  length: Int,
 ) {
-  require links >= 0, edges.has(via, to)
-  claim if edges.has_path(from, via, links) { edges.has_path(from, to, links + 1) }
-  decreases links
+  require length >= 0, edges.has(via, to)
+  claim if edges.has_path(from, via, length) { edges.has_path(from, to, length + 1) }
+  decreases length
 
-  if links > 0 {
+  if length > 0 {
     prove every next: Node {
-      if edges.has_path(next, via, links - 1) { edges.has_path(next, to, links) }
+      if edges.has_path(next, via, length - 1) { edges.has_path(next, to, length) }
     } by {
-      path_goes_on(edges, next, via, to, links - 1)
+      path_goes_on(edges, next, via, to, length - 1)
     }
   }
 }
@@ -259,7 +261,7 @@ proof fn paths_stay_inside<Node: Key + Copy + Owned>(
   inside: Set<Node>,
   from: Node,
   to: Node,
-  links: Int,
+  length: Int,
 ) {
   require every node in inside {
     every next: Node {
@@ -267,14 +269,14 @@ proof fn paths_stay_inside<Node: Key + Copy + Owned>(
     }
   }
 
-  claim if inside.has(from) and edges.has_path(from, to, links) { inside.has(to) }
-  decreases links
+  claim if inside.has(from) and edges.has_path(from, to, length) { inside.has(to) }
+  decreases length
 
-  if links > 0 {
+  if length > 0 {
     prove every next: Node {
-      if inside.has(next) and edges.has_path(next, to, links - 1) { inside.has(to) }
+      if inside.has(next) and edges.has_path(next, to, length - 1) { inside.has(to) }
     } by {
-      paths_stay_inside(edges, inside, next, to, links - 1)
+      paths_stay_inside(edges, inside, next, to, length - 1)
     }
   }
 }
@@ -292,12 +294,12 @@ pub proof fn reaching_turns_round<Node: Key + Copy + Owned>(
   claim edges.reaches(from, to) == reversed.reaches(to, from)
 
   prove every chain: Chain {
-    edges.has_path(from, to, chain.links) == reversed.has_path(to, from, chain.links)
+    edges.has_path(from, to, chain.length) == reversed.has_path(to, from, chain.length)
   } by {
-    path_turns_round(edges, reversed, from, to, chain.links)
+    path_turns_round(edges, reversed, from, to, chain.length)
 
     // The same goes the other way.
-    path_turns_round(reversed, edges, to, from, chain.links)
+    path_turns_round(reversed, edges, to, from, chain.length)
   }
 }
 
@@ -306,23 +308,23 @@ proof fn path_turns_round<Node: Key + Copy + Owned>(
   reversed: Edges<Node>,
   from: Node,
   to: Node,
-  links: Int,
+  length: Int,
 ) {
   require every a: Node {
     every b: Node { edges.has(a, b) == reversed.has(b, a) }
   }
 
-  claim if edges.has_path(from, to, links) { reversed.has_path(to, from, links) }
-  decreases links
+  claim if edges.has_path(from, to, length) { reversed.has_path(to, from, length) }
+  decreases length
 
-  if links > 0 {
+  if length > 0 {
     prove every next: Node {
-      if edges.has(from, next) and edges.has_path(next, to, links - 1) {
-        reversed.has_path(to, from, links)
+      if edges.has(from, next) and edges.has_path(next, to, length - 1) {
+        reversed.has_path(to, from, length)
       }
     } by {
-      path_turns_round(edges, reversed, next, to, links - 1)
-      path_goes_on(reversed, to, next, from, links - 1)
+      path_turns_round(edges, reversed, next, to, length - 1)
+      path_goes_on(reversed, to, next, from, length - 1)
     }
   }
 }

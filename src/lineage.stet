@@ -18,19 +18,19 @@ pub spec fn is_applied(orders: [Order], id: OrderId) -> Bool {
 }
 
 // Whether a chain of this many corrections leads from one order to the other.
-pub spec fn leads_to(orders: [Order], id: OrderId, target: OrderId, links: Int) -> Bool {
-  decreases links
+pub spec fn leads_to(orders: [Order], id: OrderId, target: OrderId, length: Int) -> Bool {
+  decreases length
 
-  if links <= 0 { return id == target }
+  if length <= 0 { return id == target }
   any order in orders {
-    voids(order, target) and leads_to(orders, id, order.id(), links - 1)
+    voids(order, target) and leads_to(orders, id, order.id(), length - 1)
   }
 }
 
 // Whether the first order is applied, and stands in the target's place.
 pub spec fn replaces(orders: [Order], id: OrderId, target: OrderId) -> Bool {
   is_applied(orders, id) and any chain: Chain {
-    chain.links > 0 and leads_to(orders, id, target, chain.links)
+    chain.length > 0 and leads_to(orders, id, target, chain.length)
   }
 }
 
@@ -279,17 +279,17 @@ proof fn paths_are_chains(
   orders: [Order],
   target: OrderId,
   id: OrderId,
-  links: Int,
+  length: Int,
 ) {
   require corrections.are_of(orders)
-  claim corrections.forward.has_path(target, id, links) == leads_to(orders, id, target, links)
-  decreases links
+  claim corrections.forward.has_path(target, id, length) == leads_to(orders, id, target, length)
+  decreases length
 
-  if links > 0 {
+  if length > 0 {
     prove every next: OrderId {
-      corrections.forward.has_path(next, id, links - 1) == leads_to(orders, id, next, links - 1)
+      corrections.forward.has_path(next, id, length - 1) == leads_to(orders, id, next, length - 1)
     } by {
-      paths_are_chains(corrections, orders, next, id, links - 1)
+      paths_are_chains(corrections, orders, next, id, length - 1)
     }
   }
 }
@@ -304,10 +304,10 @@ proof fn reaching_is_replacing(corrections: Corrections, orders: [Order]) {
     }
   } by {
     prove every chain: Chain {
-      corrections.forward.has_path(target, id, chain.links)
-        == leads_to(orders, id, target, chain.links)
+      corrections.forward.has_path(target, id, chain.length)
+        == leads_to(orders, id, target, chain.length)
     } by {
-      paths_are_chains(corrections, orders, target, id, chain.links)
+      paths_are_chains(corrections, orders, target, id, chain.length)
     }
   }
 }
@@ -347,24 +347,24 @@ pub proof fn same_members_mean_the_same(a: [Order], b: [Order]) {
   prove every id: OrderId {
     every target: OrderId {
       every chain: Chain {
-        leads_to(a, id, target, chain.links) == leads_to(b, id, target, chain.links)
+        leads_to(a, id, target, chain.length) == leads_to(b, id, target, chain.length)
       }
     }
   } by {
-    same_chains(a, b, id, target, chain.links)
+    same_chains(a, b, id, target, chain.length)
   }
 }
 
-proof fn same_chains(a: [Order], b: [Order], id: OrderId, target: OrderId, links: Int) {
+proof fn same_chains(a: [Order], b: [Order], id: OrderId, target: OrderId, length: Int) {
   require have_same_members(a, b)
-  claim leads_to(a, id, target, links) == leads_to(b, id, target, links)
-  decreases links
+  claim leads_to(a, id, target, length) == leads_to(b, id, target, length)
+  decreases length
 
-  if links > 0 {
+  if length > 0 {
     prove every order in a {
-      leads_to(a, id, order.id(), links - 1) == leads_to(b, id, order.id(), links - 1)
+      leads_to(a, id, order.id(), length - 1) == leads_to(b, id, order.id(), length - 1)
     } by {
-      same_chains(a, b, id, order.id(), links - 1)
+      same_chains(a, b, id, order.id(), length - 1)
     }
   }
 }
@@ -373,21 +373,21 @@ pub proof fn replacing_stays_in_case(orders: [Order], id: OrderId, target: Order
   claim if replaces(orders, id, target) { id.case_number == target.case_number }
 
   prove every chain: Chain {
-    if leads_to(orders, id, target, chain.links) { id.case_number == target.case_number }
+    if leads_to(orders, id, target, chain.length) { id.case_number == target.case_number }
   } by {
-    chain_stays_in_case(orders, id, target, chain.links)
+    chain_stays_in_case(orders, id, target, chain.length)
   }
 }
 
-proof fn chain_stays_in_case(orders: [Order], id: OrderId, target: OrderId, links: Int) {
-  claim if leads_to(orders, id, target, links) { id.case_number == target.case_number }
-  decreases links
+proof fn chain_stays_in_case(orders: [Order], id: OrderId, target: OrderId, length: Int) {
+  claim if leads_to(orders, id, target, length) { id.case_number == target.case_number }
+  decreases length
 
-  if links > 0 {
+  if length > 0 {
     prove every order in orders {
-      if leads_to(orders, id, order.id(), links - 1) { id.case_number == order.case_number }
+      if leads_to(orders, id, order.id(), length - 1) { id.case_number == order.case_number }
     } by {
-      chain_stays_in_case(orders, id, order.id(), links - 1)
+      chain_stays_in_case(orders, id, order.id(), length - 1)
     }
   }
 }

@@ -56,14 +56,14 @@ fn trace_corrections(orders: [Order], corrections: Corrections, terms: [Term]) -
     every target: OrderId {
       every chain: Chain {
         if is_applied(orders, id)
-            and chain.links > 0
-            and leads_to(orders, id, target, chain.links) {
+            and chain.length > 0
+            and leads_to(orders, id, target, chain.length) {
           id.case_number == target.case_number and trace.has_seen(target, id.number)
         }
       }
     }
   } by {
-    whole_chain_is_seen(trace, orders, id, target, chain.links)
+    whole_chain_is_seen(trace, orders, id, target, chain.length)
   }
 
   trace
@@ -82,7 +82,9 @@ fn Trace.follow(edit self, orders: [Order], corrections: Corrections, applied: O
   }
 
   var pending = corrections.targets_of(applied)
-  prove every id in pending { replaces(orders, applied, id) } by { first_link(orders, applied, id) }
+  prove every id in pending { replaces(orders, applied, id) } by {
+    superseding_is_replacing(orders, applied, id)
+  }
 
   while not pending.is_empty() {
     invariant @is_true(orders)
@@ -116,7 +118,7 @@ fn Trace.follow(edit self, orders: [Order], corrections: Corrections, applied: O
     prove every target: OrderId {
       if supersedes(orders, id, target) { replaces(orders, applied, target) }
     } by {
-      next_link(orders, applied, id, target)
+      replacing_goes_on(orders, applied, id, target)
     }
 
     spec before = self
