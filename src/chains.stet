@@ -49,15 +49,6 @@ proof fn whole_chain_is_seen(
   }
 }
 
-proof fn only_members_matter(a: [Order], b: [Order]) {
-  require have_same_members(a, b)
-  claim every doubt: Doubt { is_true_of_orders(a, doubt) == is_true_of_orders(b, doubt) }
-  claim every doubt: Doubt { is_true_of_terms(a, doubt) == is_true_of_terms(b, doubt) }
-
-  lineage.same_members_mean_the_same(a, b)
-  same_members_doubt_the_same_terms(a, b)
-}
-
 pub proof fn replacement_is_in_same_case(orders: [Order], target: OrderId) {
   claim if is_replaced(orders, target) {
     any other in orders {

@@ -5,7 +5,7 @@ pub spec fn is_replaced(orders: [Order], target: OrderId) -> Bool {
   any id: OrderId { replaces(orders, id, target) }
 }
 
-spec fn is_true_of_orders(orders: [Order], doubt: Doubt) -> Bool {
+spec fn is_true_of_corrections(orders: [Order], doubt: Doubt) -> Bool {
   match doubt.reason {
     :missing(number, named_by) => supersedes(orders, doubt.order(named_by), doubt.order(number))
       and not is_present(orders, doubt.order(number))
@@ -29,9 +29,9 @@ fn check_corrections(
 ) -> List<Doubt> {
   proved require has_standing_orders(terms, orders) and corrections.are_of(orders)
   proved require every id: OrderId { voided_by.has(id) == is_voided(orders, id) }
-  claim every doubt in result { is_true_of_orders(orders, doubt) }
+  claim every doubt in result { is_true_of_corrections(orders, doubt) }
   claim every doubt: Doubt {
-    if is_true_of_orders(orders, doubt) { is_raised(result, doubt) }
+    if is_true_of_corrections(orders, doubt) { is_raised(result, doubt) }
   }
 
   present = ids_of(orders)
@@ -39,7 +39,7 @@ fn check_corrections(
   missing = missing_orders(orders, present, corrections)
   unreplaced = unreplaced_orders(orders, present, replaced_by, voided_by)
   prove every doubt: Doubt {
-    if doubt.reason is :replaced_twice(_, _, _) and is_true_of_orders(orders, doubt) {
+    if doubt.reason is :replaced_twice(_, _, _) and is_true_of_corrections(orders, doubt) {
       has_fork(forks.keys(), doubt.case_number)
     }
   }
@@ -63,7 +63,7 @@ fn ids_of(orders: [Order]) -> Set<OrderId> {
 fn missing_orders(orders: [Order], present: Set<OrderId>, corrections: Corrections) -> List<Doubt> {
   proved require lists_ids(present, orders) and corrections.are_of(orders)
   claim every doubt: Doubt {
-    result.has(doubt) == (doubt.reason is :missing(_, _) and is_true_of_orders(orders, doubt))
+    result.has(doubt) == (doubt.reason is :missing(_, _) and is_true_of_corrections(orders, doubt))
   }
 
   var doubts = List<Doubt>()
@@ -72,7 +72,7 @@ fn missing_orders(orders: [Order], present: Set<OrderId>, corrections: Correctio
       doubts.has(doubt)
         == (doubt.reason is :missing(_, named_by)
           and not _rest.has(doubt.order(named_by))
-          and is_true_of_orders(orders, doubt))
+          and is_true_of_corrections(orders, doubt))
     }
 
     spec before = doubts
@@ -108,11 +108,13 @@ fn unreplaced_orders(
   proved require every id: OrderId { voided_by.has(id) == is_voided(orders, id) }
   proved require every id: OrderId { replaced_by.has(id) == is_replaced(orders, id) }
   claim every doubt in result {
-    doubt.reason is :unreplaced(_) and is_true_of_orders(orders, doubt)
+    doubt.reason is :unreplaced(_) and is_true_of_corrections(orders, doubt)
   }
 
   claim every doubt: Doubt {
-    if doubt.reason is :unreplaced(_) and is_true_of_orders(orders, doubt) { result.has(doubt) }
+    if doubt.reason is :unreplaced(_) and is_true_of_corrections(orders, doubt) {
+      result.has(doubt)
+    }
   }
 
   var doubts = List<Doubt>()

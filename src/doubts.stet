@@ -50,7 +50,7 @@ pub fn Reason.explain(self) -> Text {
 // Whether what a doubt says is true of the mailbox, whose orders these are.
 pub spec fn is_warranted(messages: [Message], orders: [Order], doubt: Doubt) -> Bool {
   is_true_of_message(messages, orders, doubt)
-    or is_true_of_orders(orders, doubt)
+    or is_true_of_corrections(orders, doubt)
     or is_true_of_terms(orders, doubt)
     or is_true_of_prose(messages, orders, doubt)
 }
@@ -139,6 +139,18 @@ pub spec fn is_in_doubt(messages: [Message], orders: [Order], case_number: Text)
   any doubt: Doubt {
     doubt.case_number == case_number and is_warranted(messages, orders, doubt)
   }
+}
+
+proof fn only_members_matter(a: [Order], b: [Order]) {
+  require have_same_members(a, b)
+  claim every doubt: Doubt {
+    is_true_of_corrections(a, doubt) == is_true_of_corrections(b, doubt)
+  }
+
+  claim every doubt: Doubt { is_true_of_terms(a, doubt) == is_true_of_terms(b, doubt) }
+
+  lineage.same_members_mean_the_same(a, b)
+  same_members_doubt_the_same_terms(a, b)
 }
 
 // A doubt about a message goes with that message to its new position.

@@ -92,12 +92,16 @@ pub proof fn concurrency_is_never_lost_in_silence(
   order: Order,
   earlier: Order,
 ) {
-  claim if examine(messages) returns found and looks_final(found.cases, messages, order, earlier) {
+  claim if examine(messages) returns found
+      and is_correction_of(orders_in(messages), order, earlier)
+      and not is_checked(found.cases, order.case_number) {
     earlier.concurrent_with.is_empty() or not order.concurrent_with.is_empty()
   }
 
   doubt = Doubt { case_number: order.case_number, reason: :lost(order.number, :names) }
-  if examine(messages) returns found and looks_final(found.cases, messages, order, earlier) {
+  if examine(messages) returns found
+      and is_correction_of(orders_in(messages), order, earlier)
+      and not is_checked(found.cases, order.case_number) {
     prove not is_warranted(messages, orders_in(messages), doubt)
   }
 }
@@ -110,24 +114,25 @@ pub proof fn time_served_is_never_lost_in_silence(
   earlier: Order,
 ) {
   require order.credit == 0, 0 < order.days <= earlier.days
-  claim if examine(messages) returns found and looks_final(found.cases, messages, order, earlier) {
+  claim if examine(messages) returns found
+      and is_correction_of(orders_in(messages), order, earlier)
+      and not is_checked(found.cases, order.case_number) {
     order.effective + order.days <= earlier.effective + earlier.days - earlier.credit
   }
 
   dropped = Doubt { case_number: order.case_number, reason: :lost(order.number, :credit) }
   restarted = Doubt { case_number: order.case_number, reason: :lost(order.number, :time_served) }
-  if examine(messages) returns found and looks_final(found.cases, messages, order, earlier) {
+  if examine(messages) returns found
+      and is_correction_of(orders_in(messages), order, earlier)
+      and not is_checked(found.cases, order.case_number) {
     prove not is_warranted(messages, orders_in(messages), dropped)
     prove not is_warranted(messages, orders_in(messages), restarted)
   }
 }
 
-// Whether an applied order replaces the earlier one, and its case has no CHECK line.
-spec fn looks_final(cases: [Case], messages: [Message], order: Order, earlier: Order) -> Bool {
-  orders_in(messages).has(order)
-    and orders_in(messages).has(earlier)
-    and replaces(orders_in(messages), order.id(), earlier.id())
-    and not is_checked(cases, order.case_number)
+// Whether both are among the orders, and the first is applied and replaces the earlier one.
+spec fn is_correction_of(orders: [Order], order: Order, earlier: Order) -> Bool {
+  orders.has(order) and orders.has(earlier) and replaces(orders, order.id(), earlier.id())
 }
 
 pub proof fn same_messages_check_same_cases(first: [Message], second: [Message], number: Text) {

@@ -299,7 +299,7 @@ proof fn terms_start_on_time(
   starts: Map<Size, Day>,
   terms: [Term],
 ) {
-  require links.are_of(orders, applied), are_terms_of(terms, applied, starts), terms.size <= 1 << 48
+  require links.are_of(orders, applied), are_terms_of(terms, applied, starts)
   require schedule.all_on_time(applied, links, starts)
   claim starts_on_time(orders, terms)
 

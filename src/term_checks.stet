@@ -175,9 +175,7 @@ fn credited_by_case(terms: [Term]) -> Map<Text, Set<Size>> {
 }
 
 proof fn apart_is_true(orders: [Order], terms: [Term], links: Links, doubt: Doubt) {
-  require has_standing_orders(terms, orders),
-    links.are_of(orders, orders_of(terms)),
-    terms.size <= 1 << 48
+  require has_standing_orders(terms, orders), links.are_of(orders, orders_of(terms))
   claim if doubt.reason is :credit_apart {
     has_credit_apart(terms, links, doubt.case_number) == is_true_of_terms(orders, doubt)
   }

@@ -7,7 +7,7 @@ type Trace { replaced_by: Map<OrderId, Text>, forks: Set<Doubt> }
 spec fn Trace.is_true(self, orders: [Order]) -> Bool {
   (every id, number in @replaced_by { replaces(orders, OrderId { ..id, number }, id) })
     and every fork in @forks {
-      fork.reason is :replaced_twice(_, _, _) and is_true_of_orders(orders, fork)
+      fork.reason is :replaced_twice(_, _, _) and is_true_of_corrections(orders, fork)
     }
 }
 
