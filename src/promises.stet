@@ -172,6 +172,7 @@ pub proof fn arrival_moves_no_immediate_order(first: [Message], second: [Message
       }
   }
 
+  // Once they're dated, each mailbox still has all of the other's messages.
   dating.arrival_is_ignored(first, second)
   dating.arrival_is_ignored(second, first)
   if date_copies(first) returns these and date_copies(second) returns those {

@@ -92,12 +92,6 @@ fn Trace.follow(edit self, orders: [Order], corrections: Corrections, applied: O
       id.case_number == applied.case_number and replaces(orders, applied, id)
     }
 
-    invariant every id: OrderId {
-      every number: Text {
-        if (old self).has_seen(id, number) { @has_seen(id, number) }
-      }
-    }
-
     invariant every target: OrderId {
       if supersedes(orders, applied, target) {
         @has_seen(target, applied.number) or pending.has(target)
@@ -112,9 +106,7 @@ fn Trace.follow(edit self, orders: [Order], corrections: Corrections, applied: O
       }
     }
 
-    spec all_pending = pending
     id = pending.remove(pending.size - 1)
-    prove every other in all_pending { other == id or pending.has(other) }
     prove every target: OrderId {
       if supersedes(orders, id, target) { replaces(orders, applied, target) }
     } by {
