@@ -29,8 +29,8 @@ pub data Replay {
   terms: List<Term>,              // by case, and then by date
   voided_by: Map<OrderId, Text>,  // the number of the earliest order that supersedes it
   disputed: Set<OrderId>,         // the numbers that two different orders have
-  corrections: Corrections,
-  links: Links,  // which of the terms run together
+  corrections: Corrections,       // who supersedes whom
+  links: Links,                   // which of the terms run together
 }
 
 pub spec fn voids(correction: Order, id: OrderId) -> Bool {
