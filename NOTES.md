@@ -36,7 +36,6 @@ The exceptions are known limits of today's program, which README.md describes.
   may come after a UTF-8 byte order mark.
 - The subject may be missing. So may the sent date, which is only shown, unless the order says
   "immediately". It's the `Date` header's, and never the `From ` line's.
-- The sender isn't checked, and a message that's flagged as deleted is read like any other.
 - An attachment is a message if its type says so, or its name ends in `.eml` or `.msg`.
 - Lines that a mail program wrapped as `format=flowed` are joined before they're read.
 - Labels ignore letter case. "Case number", "Order number", "Effective date" and "Supercedes" are
@@ -102,8 +101,6 @@ Those reasons use these terms:
 - Of several corrections of an order, the report names the first by effective date, then by number.
 
 ### Sentences
-- A case's orders with the same effective date go by order number, compared as text, so 10 comes
-  before 9. Where some terms run together, that can change when the sentence ends.
 - A sentence is the whole of a case's applied terms, whatever today's date is. Days between terms
   are stated, and aren't counted in it.
 - An order of 0 days can vacate another. A term with no days to serve waits its turn like any other,
@@ -129,8 +126,9 @@ Those reasons use these terms:
 ### `CHECK` lines
 A case gets its lines in this order. Kinds 5 to 10 only concern applied orders, and go by the rows.
 
-1. One for each message that names the case and is unreadable, and one for each that holds an order,
-   names the case and has a message attached. These go by the messages' positions.
+1. A message with no readable order names the case, or one of the case's orders is unreadable for
+   sharing its number. Or an order that names the case has a message attached. These go by the
+   messages' positions, and a message gives a case at most one line of each sort.
 2. A correction names an order that wasn't found.
 3. Two applied orders replace the same one. If several pairs do, only some may be named.
 4. An order is voided with no applied order in its place.

@@ -1,12 +1,24 @@
 # Amended Order Replayer
 
-Reads a clerk's mailbox of sentencing orders and replays them by effective date rather than by
-arrival, so a back-dated correction moves start dates and voids the orders that it supersedes.
+This program works out each case's current sentence from the orders that a court has emailed to its
+clerk. Corrections often arrive weeks after the orders that they amend, yet take effect on an
+earlier date. So the program replays the orders by effective date, and not by arrival, and voids the
+ones that corrections supersede.
+
+It's for a records officer, who exports the clerk's mailbox and runs the program on that file. The
+report gives each case's start and end dates, the orders that were voided, and every message that
+couldn't be read.
+
+## Running it
+
+From the top of this project, build the program and run it on the sample mailbox:
 
     stet build -o tmp/replay-orders
     tmp/replay-orders sample/orders.mbox
 
-The mailbox is an mbox file, or `-` for standard input. The sample gives this report:
+The mailbox is an mbox file, or `-` for standard input. In the sample, order 3 arrives last, but
+replaces order 1 and takes effect first. The program prints this report, and exits with 1 because
+message 4 needs a person's attention:
 
     SENTENCES
 
@@ -108,114 +120,104 @@ of one day or more takes effect after an order that it replaces, and gives no cr
 
 ## Limits
 
-- For "immediately", the sent date is trusted, so an order that's mailed days after it was signed
-  needs its date written out. So does one that's resent, if the export lacks its first message.
-- A correction in other words than those in NOTES.md, or one that's marked only in HTML or in an
-  attachment, isn't noticed. It's applied as a new order.
-- A superseding indictment, information or complaint doesn't count as a correction, unless "order",
-  "judgment" or "sentence", or a plural, comes between the two words. Other wording can still be
-  missed, such as "superseding decree on indictment", or "judgement" with an E in that place.
-- Prose isn't compared with a `Supersedes` line that names an order. If the line says 1 and the text
-  says that order 2 is replaced too, order 2 is still served.
-- A list that goes on below its label's line can still be missed if its order numbers have no digit,
-  such as `A`, or if it's in other wording, such as "as well as order 2" below `Supersedes: 1`.
-  Text after an empty line is only looked at if it's the first text below the label.
-- Only the words "credit", "concurrent" and "concurrently" are noticed, in a subject or in unquoted
-  plain text. Other words, such as "time served" or "at the same time", get no `CHECK` line.
-- Prose isn't compared with a `Credit` or `Concurrent with` line. The line is taken as it stands,
-  even if it says "none" and the text says otherwise.
+### These can leave a wrong sentence with no `CHECK` line
+
+**The mail is trusted.**
+- The sender isn't checked, so anyone who can mail the clerk can void a sentence. An unsigned draft,
+  or a message that's flagged as deleted, is read like any other.
+- A mistyped `Supersedes` number voids a later order of that number, and its `CHECK` line then goes.
+  If two different orders share a number, a correction voids both.
+- For "immediately", the sent date is trusted, even from a wrong clock. An order that's mailed days
+  after it was signed needs its date written out. So does one that's resent, if the export lacks its
+  first message.
+- The export must be whole, end in a newline and quote its `From ` lines. If it stops at the end of
+  a line, an order can lose its `Supersedes` line, and an encoded term can be shortened, as from 365
+  days to 36. An unquoted line such as "From 09:00 on 1 March 2026" can split an order too. Joining
+  an export to one with no final newline loses a message, and an empty one just gives "0 messages".
+
+**Only the labeled lines give values.**
+- Numbers are compared as text. `01` isn't `1`, `Order: 1 amended` is another order, and
+  `Case: CR-7 State v. Doe` is another case. On the same date, order 10 goes before order 9, which
+  can change when the sentence ends if some terms run together.
+- Unknown lines are ignored, such as `Suspended:` or `Additional credit:`. So is "months" below a
+  term, or "upon arrest" below "immediately".
+- Prose isn't compared with a `Credit` or `Concurrent with` line, even one that says "none", or with
+  a `Supersedes` line that names an order. If that says 1 and the text says that order 2 is replaced
+  too, order 2 is still served.
+- Where there's no line for them, only the words "credit", "concurrent" and "concurrently" are
+  noticed. "Time served" and "at the same time" aren't.
+- A list that goes on below its line is missed if its numbers have no digit, such as `A`, or if it's
+  in other wording, such as "as well as order 2". Text after an empty line is only looked at if it's
+  the first text below the label.
+- A labeled line in HTML is missed after some tags, such as `<center>`, so an order can be applied
+  without the credit that's given there.
+
+**A correction can go unnoticed.**
+- One that's in other words than those in NOTES.md, such as "is vacated", "amended judgement" with
+  an E or "superseding decree on indictment", is applied as a new order. So is one that's marked
+  only in HTML or in an attachment.
+- A reply that withdraws an order is taken for a copy if it repeats the order with no `>`.
+- One that travels with another case's readable order is missed if it's quoted, or is in a PDF, an
+  mbox file or `winmail.dat`. A text file that's a message's first part can be applied as its order.
 - A later correction that gives any credit gets no `CHECK` line for restarting the term, even if
   more days were served. Nor does one that keeps only some of its `Concurrent with` names.
+
+**An unreadable message may not be traced to its case,** though it's listed and the exit code is 1.
+- Its `Case` line is missed after some HTML tags, or if the line is numbered, has no colon or ends
+  in an unusual line break. A message whose MIME boundary never appears names no case by its text.
+- Prose, PDFs, files that aren't marked as text and attached messages' subjects aren't searched.
+- A number that's spelled another way, such as with a look-alike dash, isn't found in a subject. On
+  a `Case` line it can be missed if there are other words beside it.
+
+### Other limits
 - Terms of different cases aren't combined. They don't wait for each other or share credit, and an
   order can't name one in another case.
-- A case in which many thousands of orders all run together is slow: a chain of 5,000 takes about
-  5 seconds, and twice as many take four times as long. The same goes for thousands of names that
-  are each traced through thousands of corrections.
-- Prose and PDFs aren't searched for case numbers. In a subject, a number that's spelled another
-  way, such as with a look-alike dash, isn't found. On a `Case` line it can be missed if there are
-  other words beside it.
-- Wording such as "until superseded" gets an order refused, even with `Supersedes: none`.
-- The export must be whole, and must quote its `From ` lines. If it stops at the end of a line, or a
-  body has an unquoted line such as "From 09:00 on 1 March 2026", an order can lose its `Supersedes`
-  line and be applied as a new one.
+- Wording such as "until superseded" gets a good order refused, even with `Supersedes: none`.
+- A subject that's folded with a tab is garbled, a style sheet in an HTML footer can get a good
+  order refused, and an order that's sent in a leap second at midnight is dated the next day.
+- A case in which many orders all run together is slow. A chain of 5,000 takes about 5 seconds, and
+  twice as many take four times as long. A case of 500 that all name each other takes about 3
+  seconds. Thousands of names that are each traced through thousands of corrections are slow too.
 
-## What's proved, and what's tested
+## What's proved, and what's only tested
 
-The proofs cover what's decided about the messages once they've been read. Reading the mail and
-writing the report's text are only tested, apart from the two steps under "Effective dates". So a
-message that's missed, or a correction that's misread as a new order, breaks none of the proofs.
-The proofs hold for every mailbox, but don't rule out a crash, such as running out of memory.
+The proofs cover what the program decides about messages once they've been read, for every mailbox.
+A message that's missed or misread breaks none of them, and they don't rule out a crash, such as
+running out of memory. These things are proved:
 
-**Effective dates**
+- The order in which messages arrive changes no start, release or sentence, nor which cases have a
+  `CHECK` line.
+- An order gets exactly one term, however often it was sent, unless it's voided or a different order
+  has its number. Then it gets none, and there are no other terms.
+- A term ends after its days, is served for those days less its credit, and starts on the day that
+  the rules above give. Two terms of a case only share a day if their orders run together.
+- A sentence counts each day served once, and every case that has an order is listed once.
+- Every message is listed once, and truly, as applied, superseded or unreadable.
+- Every `CHECK` line is true of the messages as they were read, and a case gets one for each reason
+  in NOTES.md. For orders that are replaced twice, that's only proved to be one line in all.
+- In a case with no `CHECK` line, an applied order that replaces one with a `Concurrent with` name
+  has a name too. One that gives no credit, and has at least one day but no more than an order that
+  it replaces, would end no later than that order's release, if both started on their effective
+  dates.
+- The exit codes are as in the table, apart from that of a wrong command. After a report with exit
+  code 0, every message holds an order that's applied, or that an applied order replaces.
+- An order's text gives it the date on its `Effective` line, or the sent date for "immediately".
+  Copies that say "immediately" then take their earliest sent date, and no other date is moved.
 
-An effective date is never made up, and a written one is never changed by when a message was sent.
-Two steps of that are proved. That nothing changes a date between them is only tested.
-- When an order's text is read, it gets the date on its `Effective` line. It only gets the sent date
-  if that line says "immediately".
-- When copies are compared, those that say "immediately" and agree on all other values get the
-  earliest of their sent dates, ignoring times and zones. Nothing else changes. The order in which
-  they arrived changes no start, release or sentence, nor which cases have a `CHECK`.
+These things are only tested:
 
-**Sentences**
-- The same set of orders gives the same starts, releases and sentences, whatever order they arrived
-  in.
-- An order gets exactly one term, however often it was sent, unless it's voided or a different
-  order has its number. Then it gets none, and there are no other terms.
-- A term's end is its start plus its days. It's served for exactly its days less its own credit, or
-  for none if the credit is larger.
-- No day counts toward two terms of a case unless their orders run together, by the rule above. Two
-  orders that name nothing never share a day.
-- A term starts on the first day that its order is in effect and every term of its case that's
-  being served runs together with it. One that starts that same day only counts if its row is
-  above.
-- A case's sentence counts each day served once, and runs from the first day served to the last
-  release of a term that's served. It's no shorter than any one term after credit, and no longer
-  than their sum, which it equals if none overlap.
-- Every case that has an order is listed once, even if none of its orders is applied.
+- The mailbox is split into messages without losing one, and memory stays in proportion to it.
+- Subjects, dates and labeled lines are read rightly, and no date changes between reading an order
+  and comparing its copies.
+- An order is refused when it should be, for the reason that NOTES.md puts first.
+- `Case` lines, attached messages and words about credit or concurrency are found, and so are the
+  numbers of cases that have no order. The search for a case that has one is proved, apart from what
+  counts as a space, a capital, a letter or a digit.
+- The report's text is right, including its dates, how ties are broken and the order of its `CHECK`
+  lines.
 
-**Messages**
-- Every message has one outcome, which is true of it: applied, superseded (voided, or a copy) or
-  unreadable (it holds no order, or shares its number with a different one and isn't voided).
-- It's listed once, in the section for that outcome, and is counted once in the totals.
-- A voided order is put down to the earliest correction that names it.
+The tests compare whole reports with a slow, day-by-day model on generated mailboxes, and run the
+built program on mailboxes of 200,000 orders. To check a change, run both of these:
 
-**Review**
-- Every `CHECK` is true of the messages as they were read, and a case gets one for each reason that
-  NOTES.md lists. Finding which cases a message's text names, and noticing an attached message or
-  words about credit or concurrency, are only tested.
-- If two applied orders replace the same one, their case gets at least one `CHECK`, though maybe not
-  one for each such pair.
-- In a case with no `CHECK`, an applied order that replaces one with a `Concurrent with` name has a
-  name too. One that gives no credit, and has at least one day but no more than an order that it
-  replaces, would end no later than that order's release, if both started on their effective dates.
-- If a message holds no readable order, each case that has an order and whose number is in that
-  message's subject gets a `CHECK`. So does each whose number is on a `Case` line that was found in
-  it, or in a message that's attached to an order. Finding those lines is only tested, and so is
-  what counts as a space, a capital, a letter or a digit.
-- Which cases have a `CHECK` doesn't depend on arrival, and nor do the checks that name no message.
-- Unless the command is wrong or asks for help, the mailbox is read, and the report is made from
-  all of the messages that reading gives.
-- If reading fails, there's no report and the exit code is 2. If writing fails, it's 3. Otherwise
-  it's 1 when there's an unreadable message or a `CHECK`, and 0 when there's neither.
-- When there's neither, every message holds an order that's applied, or that an applied order has
-  replaced, directly or through other corrections.
-
-**Only tested**
-- Splitting the mailbox into messages without losing one, and failing if part of it can't be read.
-- Reading a message's subject, its sent date and its labeled lines, including the dates on them.
-- Refusing an order that seems to be an unlabeled correction, or to hold more than was read.
-- That "immediately" is accepted whenever there's a sent date, and which reason is given if there's
-  none.
-- That memory stays in proportion to the mailbox.
-- Converting dates to and from day numbers.
-- Writing the report's text, which includes the count of days between terms, whether credit is
-  shown, and the list of concurrent orders at the end of a row.
-- That ties go by order number, that `CHECK` lines come in order and none is repeated, and that a
-  wrong command exits with 2.
-
-The tests compare the whole report with a day-by-day model, on generated mailboxes, on generated
-cases of six orders with names and credit, on generated copies of orders that say "immediately", and
-on every way for four orders to supersede each other. They also run the built program on 200,000
-orders with and without credit and names, on 200,000 that say "immediately", on 500 that all name
-each other, on a chain of 200,000 corrections that loses a name and an early date, and on 200,000
-cases with 20,000 unreadable messages, or with one whose `Case` line names them all.
+    stet prove --thorough
+    stet test --thorough --scripts
