@@ -163,8 +163,9 @@ of one day or more takes effect after an order that it replaces, and gives no cr
   more days were served. Nor does one that keeps only some of its `Concurrent with` names.
 
 **An unreadable message may not be traced to its case,** though it's listed and the exit code is 1.
-- Its `Case` line is missed after some HTML tags, or if the line is numbered, has no colon or ends
-  in an unusual line break. A message whose MIME boundary never appears names no case by its text.
+- Its `Case` line is missed after some HTML tags, or if the line is numbered, has no colon or comes
+  after an unusual line break, such as a bare CR.
+- A message whose MIME boundary never appears names no case by its text.
 - Prose, PDFs, files that aren't marked as text and attached messages' subjects aren't searched.
 - A number that's spelled another way, such as with a look-alike dash, isn't found in a subject. On
   a `Case` line it can be missed if there are other words beside it.
